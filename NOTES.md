@@ -1,0 +1,21 @@
+# Notes
+
+## Open questions
+- **Is a dropped or an extra character a typing slip?** The spec's rule names a changed character
+  and a swap, but its aim is that one slip never produces someone else's code. So these count too,
+  and SAVE10 and SAVE100 can't both exist.
+- **Does one bad line refuse a partner's whole list?** No. The other lines are staged, and the
+  manager can read why each bad one was left out before accepting the batch.
+- **Which characters look alike?** O and 0; I, L and 1; Z and 2; S and 5; B and 8.
+- **How often can a code be redeemed?** Once.
+- **May a manager accept a batch that they submitted?** Yes.
+
+## Rules that must always hold
+1. One slip in typing my code never gives me someone else's, whether that is staged, issued or
+   recalled.
+2. A generated batch has exactly as many codes as I asked for, or it fails and tells me why.
+3. A recalled code is never issued again.
+4. A code can be redeemed only once, and only after its batch is accepted and before it's recalled.
+5. A redemption is never lost or changed, even by a recall.
+6. No batch is accepted with a blocked word in one of its codes.
+7. Only a manager accepts or recalls a batch.
