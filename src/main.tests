@@ -1,4 +1,5 @@
 // These tests run the real server on a simulated network, disk and clock.
+import json
 import server/scenarios { TestClient, anonymous, as_user, kill, start }
 
 with scenarios
@@ -12,6 +13,15 @@ fn log_in(name: Str) -> TestClient {
     .with_login(anonymous().post("/login", "name={name}&password={name}+password", :form))
 }
 
+fn new_user(name: Str, role: Str) -> Text {
+  json.object().put("name", name).put("password", "{name} password").put("role", role).finish()
+}
+
+fn add_user(admin: TestClient, name: Str, role: Str) -> TestClient {
+  expect admin.post("/users", new_user(name, role)).status() == 201
+  log_in(name)
+}
+
 test "the admin can log in, even after a crash, and nobody can sign up" {
   with_server(() => {
     kill()
@@ -19,5 +29,37 @@ test "the admin can log in, even after a crash, and nobody can sign up" {
     _ = log_in("admin")
     expect anonymous().post("/login", "name=admin&password=a+wrong+one", :form).status() == 401
     expect anonymous().post("/join", "name=eve&password=eve+password", :form).status() == 404
+  })
+}
+
+test "only the admin adds and removes users" {
+  with_server(() => {
+    admin = log_in("admin")
+    mona = add_user(admin, "mona", "manager")
+    expect mona.post("/users", new_user("eve", "manager")).status() == 403
+    expect mona.delete("/users/admin").status() == 403
+    expect admin.post("/users", new_user("eve", "owner")).status() == 400
+    expect admin.delete("/users/admin").status() == 409
+    expect admin.delete("/users/eve").status() == 404
+  })
+}
+
+test "a removed user is signed out, and their name stays taken" {
+  with_server(() => {
+    admin = log_in("admin")
+    mark = add_user(admin, "mark", "marketer")
+    expect admin.delete("/users/mark").status() == 204
+    expect mark.post("/logout", "").status() == 401
+    expect admin.post("/users", new_user("mark", "checkout")).status() == 409
+  })
+}
+
+test "a user can replace the password that the admin chose" {
+  with_server(() => {
+    mark = add_user(log_in("admin"), "mark", "marketer")
+    change = `{"old_password":"mark password","password":"only mark knows"}`
+    expect mark.put("/password", change).status() == 200
+    expect anonymous().post("/login", "name=mark&password=mark+password", :form).status() == 401
+    expect anonymous().post("/login", "name=mark&password=only+mark+knows", :form).status() == 200
   })
 }
