@@ -11,9 +11,11 @@ import server/members
 import server/saved_state
 import ./accounts
 import ./state { admin_rank, database }
+import ./word_routes
 
 fn add_routes(edit router: http.Router<Text>) {
   accounts.add_routes(edit router)
+  word_routes.add_routes(edit router)
   router.health("/healthz", () => true)
 }
 

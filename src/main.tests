@@ -22,6 +22,24 @@ fn add_user(admin: TestClient, name: Str, role: Str) -> TestClient {
   log_in(name)
 }
 
+// One signed-in user for each role.
+data Team { manager: TestClient, marketer: TestClient, checkout: TestClient }
+
+fn with_team(scene: fn(Team)) {
+  with_server(() => {
+    admin = log_in("admin")
+    scene(Team {
+      manager: add_user(admin, "mona", "manager"),
+      marketer: add_user(admin, "mark", "marketer"),
+      checkout: add_user(admin, "till", "checkout"),
+    })
+  })
+}
+
+fn Team.block(self, words: List<Text>) {
+  expect @manager.post("/blocked-words", json.object().put("words", words).finish()).status() == 204
+}
+
 test "the admin can log in, even after a crash, and nobody can sign up" {
   with_server(() => {
     kill()
@@ -61,5 +79,22 @@ test "a user can replace the password that the admin chose" {
     expect mark.put("/password", change).status() == 200
     expect anonymous().post("/login", "name=mark&password=mark+password", :form).status() == 401
     expect anonymous().post("/login", "name=mark&password=only+mark+knows", :form).status() == 200
+  })
+}
+
+test "a manager keeps the list of blocked words" {
+  with_team(team => {
+    team.block(["darn", "slob", "5108"])
+    expect team.marketer.get("/blocked-words").json_at("items") == `["slob","darn"]`
+    expect team.marketer.post("/blocked-words", `{"words":["heck"]}`).status() == 403
+    expect team.marketer.delete("/blocked-words/darn").status() == 403
+    expect team.checkout.get("/blocked-words").status() == 403
+
+    refused = team.manager.post("/blocked-words", `{"words":["heck","-"]}`)
+    expect refused.status() == 400 and refused.text_at("field") == "words[1]"
+
+    expect team.manager.delete("/blocked-words/S1OB").status() == 204
+    expect team.manager.delete("/blocked-words/slob").status() == 404
+    expect team.manager.get("/blocked-words").json_at("items") == `["darn"]`
   })
 }

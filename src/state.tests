@@ -9,7 +9,21 @@ fn broken_rule(before: State, user_id: Str, make_edit: fn(edit State)) -> Text {
   if tx.broken_rule is some(rule) { "{rule.text()}" } else { "" }
 }
 
+fn with_staff() -> State {
+  var state = State {}
+  state.roles.put("mona", :manager)
+  state.roles.put("mark", :marketer)
+  state.roles.put("till", :checkout)
+  state
+}
+
 test "nobody makes themselves a manager" {
-  expect broken_rule(State {}, "mark", state => state.roles.put("mark", :manager))
+  expect broken_rule(with_staff(), "mark", state => state.roles.put("mark", :manager))
     == "only an admin gives or takes a role"
+}
+
+test "only a manager changes the blocked words" {
+  expect broken_rule(with_staff(), "mona", state => state.blocked.add("DARN", "darn")) == ""
+  expect broken_rule(with_staff(), "mark", state => state.blocked.add("DARN", "darn"))
+    == "only a manager changes the blocked words"
 }
