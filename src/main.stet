@@ -7,9 +7,11 @@ import system
 import server/auth
 import server/config
 import server/http
+import server/jobs
 import server/members
 import server/saved_state
 import ./accounts
+import ./minting
 import ./state { admin_rank, database }
 import ./word_routes
 
@@ -17,6 +19,9 @@ fn add_routes(edit router: http.Router<Text>) {
   accounts.add_routes(edit router)
   word_routes.add_routes(edit router)
   router.health("/healthz", () => true)
+  router.background(() => {
+    jobs.when_due(database, state => state.queue.turns.times(it => it.due), minting.take_turn)
+  })
 }
 
 fn sign_in(request: http.SignInRequest) -> auth.SignIn<Text> {

@@ -1,28 +1,46 @@
 // The stored data, and the rules that every change to it has to pass.
 import server/saved_state { Tx }
 import server/store
+import ./batch { Batch, can_move, is_abandoned, is_whole }
 import ./blocked
+import ./queue { Queue }
+import ./slips
 
 pub type Role = marketer | manager | checkout
 
 // The server library's own rank for whoever manages accounts. Everyone else has rank 0.
 pub const admin_rank = 1
 
+// `position` is its place in its batch, counting from 0.
+pub data Code { printed: Text, batch_id: Text, position: Size }
+pub data CodeIndexes { place: store.Index<(Text, Int)> }
+
+pub CodeIndexes is store.Indexes<Text, Code> {
+  fn add_keys(edit self, _key: Text, row: Code) { @place.add((row.batch_id, row.position)) }
+}
+
 pub type State {
   pub roles: store.Table<Text, Role> = store.Table(),  // by member id
   pub blocked: blocked.Words = blocked.Words(),
+  pub batches: store.Table<Text, Batch> = store.Table(),
+  pub codes: store.Table<Text, Code, store.InMemory, CodeIndexes> = store.Table(),  // by key
+  pub queue: Queue = Queue(),
 }
 
 pub State is store.Tables
 
 pub const database = saved_state.Database<State>.new()
 
+pub fn State.has_code_near(self, key: Str) -> Bool {
+  slips.has_neighbor(key, other => @codes.has(other))
+}
+
 pub State is saved_state.Stored {
   keeps_members = true
 
   fn rules(before: State, after: State, edit tx: Tx) {
     // A new table won't compile until it's listed here.
-    State { roles, blocked: words } = after
+    State { roles, blocked: words, batches, codes, queue: _ } = after
 
     by_admin = roles.all_changes(before.roles, (_, _, _) => tx.role >= admin_rank)
     tx.guard_rule("only an admin gives or takes a role", by_admin)
@@ -30,5 +48,47 @@ pub State is saved_state.Stored {
     is_manager = before.roles.get(tx.user_id) is some(:manager)
     words_by_manager = words.by_key.all_changes(before.blocked.by_key, (_, _, _) => is_manager)
     tx.guard_rule("only a manager changes the blocked words", words_by_manager)
+
+    in_order = batches.all_changes(
+      before.batches,
+      (_, old_row, new_row) => match (old_row, new_row) {
+        (none, some(new)) => new.status is :filling
+        (some(was), some(new)) => was.status == new.status or can_move(was.status, new.status)
+        (_, none) => false
+      },
+    )
+
+    tx.guard_rule("a batch only moves forward, and is never removed", in_order)
+
+    is_exact = batches.all_changes(before.batches, (_, _, row) => {
+      if row is some(new) and is_whole(new.status) { new.remaining() == 0 } else { true }
+    })
+
+    tx.guard_rule("a finished batch has all that was asked for", is_exact)
+
+    sizes_match = codes.totals_match(
+      before.codes,
+      key: row => row.batch_id,
+      amount: _ => 1,
+      totals: batches,
+      totals_before: before.batches,
+      total: row => row.size,
+    )
+
+    tx.guard_rule("a batch's size is its number of codes", sizes_match)
+
+    codes_stay = codes.all_changes(before.codes, (_, old_row, new_row) => match (old_row, new_row) {
+      (none, some(new)) => before.batches.get(new.batch_id)?.status is some(:filling)
+      (some(was), none) => batches.get(was.batch_id) is some(owner) and is_abandoned(owner.status)
+      _ => false
+    })
+
+    tx.guard_rule("codes join only a filling batch, and leave only an abandoned one", codes_stay)
+
+    kept_apart = codes.all_changes(before.codes, (key, _, row) => {
+      row is none or not after.has_code_near(key)
+    })
+
+    tx.guard_rule("no two codes are one slip apart", kept_apart)
   }
 }

@@ -27,3 +27,60 @@ test "only a manager changes the blocked words" {
   expect broken_rule(with_staff(), "mark", state => state.blocked.add("DARN", "darn"))
     == "only a manager changes the blocked words"
 }
+
+// Batch "a" asked for one code, and has it. That's ACDE.
+fn with_batch(status: batch.Status) -> State {
+  var state = with_staff()
+  state.batches.put("a", Batch { name: "A", pattern: "@@@@", requested: 1, status, history: [] })
+  state.add_code("ACDE")
+  state
+}
+
+fn State.add_code(edit self, key: Str) {
+  @codes.put(key, Code { printed: key, batch_id: "a", position: 0 })
+  _ = @batches.update("a", row => { row.size += 1 })
+}
+
+fn State.remove_code(edit self, key: Str) {
+  @codes.remove(key)
+  _ = @batches.update("a", row => { row.size -= 1 })
+}
+
+fn State.set_status(edit self, status: batch.Status) {
+  _ = @batches.update("a", row => { row.status = status })
+}
+
+fn State.replace_code(edit self) {
+  @remove_code("ACDE")
+  @add_code("WXYY")
+}
+
+test "a batch only moves forward" {
+  rule = "a batch only moves forward, and is never removed"
+  expect broken_rule(with_batch(:filling), "", state => state.set_status(:staged)) == ""
+  expect broken_rule(with_batch(:staged), "", state => state.set_status(:filling)) == rule
+  expect broken_rule(with_batch(:staged), "", state => state.batches.remove("a")) == rule
+}
+
+test "a batch can't be staged with the wrong number of codes" {
+  expect broken_rule(with_batch(:filling), "", state => {
+    state.add_code("WXYY")
+    state.set_status(:staged)
+  }) == "a finished batch has all that was asked for"
+
+  expect broken_rule(with_batch(:filling), "", state => state.codes.remove("ACDE"))
+    == "a batch's size is its number of codes"
+}
+
+test "a batch's codes stay as they are unless it's abandoned" {
+  expect broken_rule(with_batch(:failed(:too_crowded)), "", state => state.remove_code("ACDE"))
+    == ""
+  expect broken_rule(with_batch(:staged), "", state => state.replace_code())
+    == "codes join only a filling batch, and leave only an abandoned one"
+}
+
+test "a code that's one slip from another can't be saved" {
+  expect broken_rule(with_batch(:filling), "", state => state.add_code("WXYY")) == ""
+  expect broken_rule(with_batch(:filling), "", state => state.add_code(each("ACDX", "ADCE", "ACD")))
+    == "no two codes are one slip apart"
+}

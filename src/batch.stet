@@ -1,0 +1,51 @@
+// A batch of codes, and the steps of its life.
+import ./pattern { Pattern }
+
+pub const max_quantity = 100_000
+pub type Quantity = Int where 1 <= it <= max_quantity
+
+pub type Failure = too_crowded
+
+pub type Status =
+  | filling  // It's waiting for its turn, or its codes are being added.
+  | staged
+  | failed(Failure)
+
+pub table can_move(from: Status, to: Status) -> Bool {
+  :filling | :staged or :failed(_) => true
+  _        | _                     => false
+}
+
+// Whether the batch has all of its codes, and keeps them.
+pub table is_whole(status: Status) -> Bool {
+  :staged                => true
+  :filling or :failed(_) => false
+}
+
+// Whether the batch ended without being issued, so that its codes are set free.
+pub table is_abandoned(status: Status) -> Bool {
+  :failed(_)          => true
+  :filling or :staged => false
+}
+
+// `by` is a user's name, or none for what the service did itself.
+pub data Event { status: Status, by: Text?, at: Moment }
+
+pub data Batch {
+  name: Text,
+  pattern: Pattern,
+  requested: Quantity,
+  size: Size = 0,  // how many codes it has now
+  status: Status = :filling,
+  history: List<Event>,
+}
+
+// How many codes are still to be drawn.
+pub fn Batch.remaining(self) -> Int { @requested - @size }
+
+pub fn Batch.move_to(edit self, status: Status, by: Text?, at: Moment) {
+  require can_move(@status, status)
+
+  @status = status
+  @history.push(Event { status, by, at })
+}
