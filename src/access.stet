@@ -1,13 +1,14 @@
 // Who may do what. Everyone works for one retailer, so roles decide that, and no row has an owner.
 import error
+import server/saved_state { Tx }
 import ./state { Role, State }
 
-pub type Action = see_batches | block_words
+pub type Action = submit | see_batches | block_words
 
 table may(role: Role, action: Action) -> Bool {
-  :manager  | _            => true
-  :marketer | :see_batches => true
-  _         | _            => false
+  :manager  | _                       => true
+  :marketer | :submit or :see_batches => true
+  _         | _                       => false
 }
 
 // Fails with 403 unless the member's role allows the action. In a change, pass `tx.user_id`.
@@ -16,4 +17,9 @@ pub fn permit(state: State, member_id: Str, action: Action) {
   if not is_allowed {
     fail error.forbidden("Your role doesn't allow that.", code: "not_allowed")
   }
+}
+
+// The name that a signed-in user's change is recorded under.
+pub fn user_name(tx: Tx) -> Text {
+  (tx.members.get(tx.user_id) else panic("the change is made for a member")).name
 }

@@ -1,6 +1,6 @@
 // These tests run the real server on a simulated network, disk and clock.
 import json
-import server/scenarios { TestClient, anonymous, as_user, kill, start }
+import server/scenarios { Reply, TestClient, anonymous, as_user, becomes_true, kill, start }
 
 with scenarios
 
@@ -38,6 +38,24 @@ fn with_team(scene: fn(Team)) {
 
 fn Team.block(self, words: List<Text>) {
   expect @manager.post("/blocked-words", json.object().put("words", words).finish()).status() == 204
+}
+
+fn new_batch(pattern: Str, quantity: Int) -> Text {
+  json.object().put("name", "Spring").put("pattern", pattern).put("quantity", quantity).finish()
+}
+
+// Waits until the batch is no longer filling, and returns its path.
+fn Team.wait_for(self, submitted: Reply) -> Text {
+  expect submitted.status() == 202
+  path = "/batches/{submitted.text_at("id")}"
+  expect becomes_true(1m, () => @status_of(path) != "filling")
+  path
+}
+
+fn Team.status_of(self, path: Str) -> Text { @marketer.get(path).text_at("status") }
+
+fn Team.generate(self, pattern: Str, quantity: Int) -> Text {
+  @wait_for(@marketer.post("/batches", new_batch(pattern, quantity)))
 }
 
 test "the admin can log in, even after a crash, and nobody can sign up" {
@@ -96,5 +114,49 @@ test "a manager keeps the list of blocked words" {
     expect team.manager.delete("/blocked-words/S1OB").status() == 204
     expect team.manager.delete("/blocked-words/slob").status() == 404
     expect team.manager.get("/blocked-words").json_at("items") == `["darn"]`
+  })
+}
+
+test "a generated batch is staged with exactly the number asked for" {
+  with_team(team => {
+    made = team.marketer.get(team.generate("SAVE-****-####", 1_200))
+    expect made.text_at("status") == "staged" and made.int_at("codes") == 1_200
+    expect made.text_at("history.0.by") == "mark" and made.text_at("history.1.status") == "staged"
+  })
+}
+
+test "a batch that can't be generated fails with a reason" {
+  with_team(team => {
+    team.block(["slob"])
+    refusal = team.marketer.post("/batches", new_batch("VIP-###", 101))
+    expect refusal.status() == 422 and refusal.text_at("error") == "pattern_too_small"
+    blocked = team.marketer.post("/batches", new_batch("**5L-0B**", 1))
+    expect blocked.status() == 422 and blocked.text_at("error") == "blocked_word"
+
+    expect team.status_of(team.generate("VIP-#", 1)) == "staged"
+    failed = team.marketer.get(team.generate("VIP-#", 1))
+    expect failed.text_at("status") == "failed" and failed.int_at("codes") == 0
+    expect failed.text_at("failure.reason") == "too_crowded"
+  })
+}
+
+test "a bad pattern or quantity is refused" {
+  with_team(team => {
+    for (pattern, quantity) in [("", 1), ("A_#", 1), ("****", 0), ("********", 100_001)] {
+      expect team.marketer.post("/batches", new_batch(pattern, quantity)).status() == 400
+    }
+
+    expect team.marketer.get("/batches").int_at("items.size") == 0
+  })
+}
+
+test "batches are listed a page at a time, newest first" {
+  with_team(team => {
+    paths = [team.generate("****", 1), team.generate("****", 2)]
+    first = team.marketer.get("/batches?limit=1")
+    second = team.marketer.get("/batches?limit=1&from={first.text_at("next")}")
+    expect paths[1].ends_with(first.text_at("items.0.id"))
+    expect paths[0].ends_with(second.text_at("items.0.id")) and second.json_at("next") == "null"
+    expect team.marketer.get("/batches/none").status() == 404
   })
 }

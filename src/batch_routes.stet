@@ -1,0 +1,108 @@
+// The routes that submit batches and show them.
+import error
+import json { Json }
+import server/http { Accepted, Reply, Request, Response, SignedIn }
+import server/verbs { Verbs }
+import ./access
+import ./batch { Batch, Failure, Quantity, Status }
+import ./minting
+import ./paging { Page, Wanted }
+import ./pattern { Pattern }
+import ./state { State, database }
+
+pub fn add_routes(edit router: http.Router<Text>) {
+  router.write("POST /batches", generate)
+  router.read("GET /batches", list)
+  router.read("GET /batches/:id", show)
+}
+
+data EventView is Json { status: Text, by: Text?, at: Moment }
+data FailureView is Json { reason: Text, message: Text }
+
+data BatchView is Json {
+  id: Text,
+  name: Text,
+  pattern: Text,
+  status: Text,
+  failure: FailureView?,
+  requested: Int,
+  codes: Int,
+  history: List<EventView>,
+}
+
+table status_name(status: Status) -> Str {
+  :filling   => "filling"
+  :staged    => "staged"
+  :failed(_) => "failed"
+}
+
+table explain(failure: Failure) -> Str {
+  :too_crowded => "The pattern ran out of codes that are clear of other codes and of blocked words."
+}
+
+fn view(state: State, id: Str) -> BatchView {
+  found = error.found(state.batches.get(id))
+  BatchView {
+    id,
+    name: found.name,
+    pattern: found.pattern,
+    status: status_name(found.status),
+    failure: match found.status {
+      :failed(failure) => FailureView { reason: failure.name, message: explain(failure) }
+      else => none
+    },
+    requested: found.requested,
+    codes: found.size,
+    history: found.history.map(event => {
+      EventView { status: status_name(event.status), by: event.by, at: event.at }
+    }),
+  }
+}
+
+type Name = Text where 1 <= it.char_count() <= 200, "must be 1 to 200 characters"
+data NewBatch is Json { name: Name, pattern: Pattern, quantity: Quantity }
+
+fn generate(caller: SignedIn<Text>, request: Request, new: NewBatch) -> Response {
+  database.write(request, caller, (state, tx) => {
+    access.permit(state, tx.user_id, :submit)
+    if pattern.is_too_small(new.pattern, u32(new.quantity)) {
+      fail error.new(
+        422,
+        "The pattern can't keep that many codes apart.",
+        code: "pattern_too_small",
+      )
+    }
+
+    if pattern.fixed_keys(new.pattern).any(key => state.blocked.any_in(key)) {
+      fail error.new(422, "The pattern has a blocked word in it.", code: "blocked_word")
+    }
+
+    id = tx.new_id()
+    minting.submit(
+      edit state,
+      id,
+      new.name,
+      new.pattern,
+      new.quantity,
+      access.user_name(tx),
+      tx.now,
+    )
+    Accepted(view(state, id)).respond()
+  })
+}
+
+// The newest comes first.
+fn list(caller: SignedIn<Text>, request: Request, wanted: Wanted) -> Page<BatchView> {
+  database.read(request, state => {
+    access.permit(state, caller.id, :see_batches)
+    page = state.batches.all().reversed().page(wanted.from, wanted.limit, (id, _) => copy id)
+    Page { items: page.items.map(id => view(state, id)), next: page.next }
+  })
+}
+
+fn show(caller: SignedIn<Text>, request: Request, id: Str) -> BatchView {
+  database.read(request, state => {
+    access.permit(state, caller.id, :see_batches)
+    view(state, id)
+  })
+}
