@@ -4,7 +4,7 @@ import ./pattern { Pattern }
 pub const max_quantity = 100_000
 pub type Quantity = Int where 1 <= it <= max_quantity
 
-pub type Failure = too_crowded
+pub type Failure = too_crowded | nothing_usable
 
 pub type Status =
   | filling  // It's waiting for its turn, or its codes are being added.
@@ -31,17 +31,29 @@ pub table is_abandoned(status: Status) -> Bool {
 // `by` is a user's name, or none for what the service did itself.
 pub data Event { status: Status, by: Text?, at: Moment }
 
+pub type Source = pattern(Pattern) | list
+
+// Why a code was kept out of a batch.
+pub type Refusal = malformed | blocked_word | duplicate | too_close
+
 pub data Batch {
   name: Text,
-  pattern: Pattern,
-  requested: Quantity,
-  size: Size = 0,  // how many codes it has now
+  source: Source,
+  requested: Quantity,  // the quantity that was asked for, or the number of codes in the list
+  rejected: Size = 0,   // how many of the list's codes were kept out
+  size: Size = 0,       // how many codes it has now
   status: Status = :filling,
   history: List<Event>,
 }
 
-// How many codes are still to be drawn.
-pub fn Batch.remaining(self) -> Int { @requested - @size }
+// How many codes are still to be drawn, or to be screened. Nothing makes up for a missing code in a
+// generated batch.
+pub fn Batch.remaining(self) -> Int {
+  match @source {
+    :pattern(_) => @requested - @size
+    :list => @requested - @size - @rejected
+  }
+}
 
 pub fn Batch.move_to(edit self, status: Status, by: Text?, at: Moment) {
   require can_move(@status, status)

@@ -2,18 +2,25 @@
 import error
 import json { Json }
 import server/http { Accepted, Reply, Request, Response, SignedIn }
+import server/saved_state { Tx }
 import server/verbs { Verbs }
 import ./access
 import ./batch { Batch, Failure, Quantity, Status }
-import ./minting
+import ./minting { Submission }
 import ./paging { Page, Wanted }
 import ./pattern { Pattern }
 import ./state { State, database }
+import ./upload
+
+// The longest list of the longest codes is a little over 4 MB.
+const list_limits = http.Options { max_body: 8 << 20, cpu: 2s }
 
 pub fn add_routes(edit router: http.Router<Text>) {
   router.write("POST /batches", generate)
+  router.with(list_limits, group => group.write("POST /imports", import_list))
   router.read("GET /batches", list)
   router.read("GET /batches/:id", show)
+  router.read("GET /batches/:id/rejections", list_rejections)
 }
 
 data EventView is Json { status: Text, by: Text?, at: Moment }
@@ -22,11 +29,12 @@ data FailureView is Json { reason: Text, message: Text }
 data BatchView is Json {
   id: Text,
   name: Text,
-  pattern: Text,
+  pattern: Text?,
   status: Text,
   failure: FailureView?,
   requested: Int,
   codes: Int,
+  rejected: Int,
   history: List<EventView>,
 }
 
@@ -37,7 +45,8 @@ table status_name(status: Status) -> Str {
 }
 
 table explain(failure: Failure) -> Str {
-  :too_crowded => "The pattern ran out of codes that are clear of other codes and of blocked words."
+  :too_crowded    => "The pattern ran out of codes that are clear of other codes and of blocked words."
+  :nothing_usable => "Every code in the list was rejected."
 }
 
 fn view(state: State, id: Str) -> BatchView {
@@ -45,7 +54,7 @@ fn view(state: State, id: Str) -> BatchView {
   BatchView {
     id,
     name: found.name,
-    pattern: found.pattern,
+    pattern: if found.source is :pattern(text) { some(text) } else { none },
     status: status_name(found.status),
     failure: match found.status {
       :failed(failure) => FailureView { reason: failure.name, message: explain(failure) }
@@ -53,6 +62,7 @@ fn view(state: State, id: Str) -> BatchView {
     },
     requested: found.requested,
     codes: found.size,
+    rejected: found.rejected,
     history: found.history.map(event => {
       EventView { status: status_name(event.status), by: event.by, at: event.at }
     }),
@@ -77,18 +87,32 @@ fn generate(caller: SignedIn<Text>, request: Request, new: NewBatch) -> Response
       fail error.new(422, "The pattern has a blocked word in it.", code: "blocked_word")
     }
 
-    id = tx.new_id()
-    minting.submit(
-      edit state,
-      id,
-      new.name,
-      new.pattern,
-      new.quantity,
-      access.user_name(tx),
-      tx.now,
-    )
-    Accepted(view(state, id)).respond()
+    submission = new_submission(edit tx, new.name)
+    minting.submit_pattern(edit state, submission, new.pattern, new.quantity)
+    Accepted(view(state, submission.id)).respond()
   })
+}
+
+data NewImport is http.Query { name: Name }
+
+fn import_list(
+  caller: SignedIn<Text>,
+  request: Request,
+  new: NewImport,
+  body: http.Body,
+) -> Response {
+  access.permit(database.state(), caller.id, :submit)  // before the work of reading the list
+  lines = upload.read_lines(body.bytes)
+  database.write(request, caller, (state, tx) => {
+    access.permit(state, tx.user_id, :submit)
+    submission = new_submission(edit tx, new.name)
+    minting.submit_list(edit state, submission, lines)
+    Accepted(view(state, submission.id)).respond()
+  })
+}
+
+fn new_submission(edit tx: Tx, name: Str) -> Submission {
+  Submission { id: tx.new_id(), name, by: access.user_name(tx), at: tx.now }
 }
 
 // The newest comes first.
@@ -104,5 +128,24 @@ fn show(caller: SignedIn<Text>, request: Request, id: Str) -> BatchView {
   database.read(request, state => {
     access.permit(state, caller.id, :see_batches)
     view(state, id)
+  })
+}
+
+data RejectionView is Json { line: Int, text: Text, reason: Text }
+
+fn list_rejections(
+  caller: SignedIn<Text>,
+  request: Request,
+  id: Str,
+  wanted: Wanted,
+) -> Page<RejectionView> {
+  database.read(request, state => {
+    access.permit(state, caller.id, :see_batches)
+    if not state.batches.has(id) { fail error.not_found() }
+    page = state.rejections.all().under(id).page(wanted.from, wanted.limit, ((_, line), row) => {
+      RejectionView { line, text: row.text, reason: row.reason.name }
+    })
+
+    Page { items: page.items, next: page.next }
   })
 }

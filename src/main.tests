@@ -58,6 +58,10 @@ fn Team.generate(self, pattern: Str, quantity: Int) -> Text {
   @wait_for(@marketer.post("/batches", new_batch(pattern, quantity)))
 }
 
+fn Team.upload(self, list: Str) -> Text {
+  @wait_for(@marketer.post("/imports?name=Partner", list, :text))
+}
+
 test "the admin can log in, even after a crash, and nobody can sign up" {
   with_server(() => {
     kill()
@@ -158,5 +162,21 @@ test "batches are listed a page at a time, newest first" {
     expect paths[1].ends_with(first.text_at("items.0.id"))
     expect paths[0].ends_with(second.text_at("items.0.id")) and second.json_at("next") == "null"
     expect team.marketer.get("/batches/none").status() == 404
+  })
+}
+
+test "a partner's list is staged without its bad lines, which are reported" {
+  with_team(team => {
+    _ = team.generate("VIP-2027", 1)
+    path = team.upload("WELCOME\nv1p 2o72\nTHANKS\n")
+    made = team.marketer.get(path)
+    expect made.text_at("status") == "staged"
+    expect (made.int_at("requested"), made.int_at("codes"), made.int_at("rejected")) == (3, 2, 1)
+    expect team.marketer.get("{path}/rejections").json_at("items")
+      == `[{"line":2,"text":"v1p 2o72","reason":"too_close"}]`
+
+    expect team.marketer.get(team.upload("thanks")).text_at("failure.reason") == "nothing_usable"
+    expect team.marketer.post("/imports?name=Partner", "\n", :text).status() == 400
+    expect team.marketer.get("/batches/none/rejections").status() == 404
   })
 }

@@ -1,5 +1,6 @@
 import server/saved_state
 import ./slips { edit_distance }
+import ./upload
 
 const now = Moment.epoch()
 
@@ -18,8 +19,10 @@ fn finish(edit state: State) -> Int {
   steps
 }
 
+fn submission(id: Str) -> Submission { Submission { id, name: "Spring", by: "mark", at: now } }
+
 fn generate(edit state: State, id: Str, source: Pattern, quantity: Quantity) -> Batch {
-  submit(edit state, id, "Spring", source, quantity, "mark", now)
+  submit_pattern(edit state, submission(id), source, quantity)
   _ = finish(edit state)
   state.batches.get(id) else panic("it was submitted")
 }
@@ -52,8 +55,44 @@ test "no drawn code has a blocked word" {
 
 test "a pattern that runs out of room fails, and frees its codes for the next batch" {
   var state = State {}
-  submit(edit state, "a", "Too many", "####", 1_000, "mark", now)
+  submit_pattern(edit state, submission("a"), "####", 1_000)
   expect generate(edit state, "b", "####", 300).status is :staged
   expect state.batches.get("a") is some(Batch { status: :failed(:too_crowded), size: 0, .. })
   expect state.codes.size() == 300
+}
+
+fn queue_list(edit state: State, id: Str, text: Str) {
+  submit_list(edit state, submission(id), upload.read_lines(text))
+}
+
+fn refusals(state: State, id: Str) -> List<(Int, Refusal)> {
+  state.rejections.all().under(id).to_list().map((((_, line), row)) => (line, row.reason))
+}
+
+test "a list's bad lines are left out, each with its reason" {
+  var state = State {}
+  state.blocked.add("DARN", "darn")
+  queue_list(edit state, "a", "BOLD-42\n8o1d 42\nBOLD-43\nBOLD-24\nBOLD-4\n\nX-DAR-N\n50%\nbold-77")
+  _ = finish(edit state)
+  expect state.codes.all().values().map(row => row.printed) == ["BOLD-42", "bold-77"]
+  expect refusals(state, "a") == [
+    (2, :duplicate),
+    (3, :too_close),
+    (4, :too_close),
+    (5, :too_close),
+    (7, :blocked_word),
+    (8, :malformed),
+  ]
+}
+
+test "a long list is screened to its end, and the earlier of two lists gets a code they share" {
+  var state = State {}
+  count = each(500, 501, 1_001)
+  text = List.filled_by(count, n => "{n.zero_pad(4)}X{n.zero_pad(4)}").join("\n")
+  queue_list(edit state, "b", text)
+  queue_list(edit state, "a", text)
+  _ = finish(edit state)
+  expect state.batches.get("b") is some(first) and first.status is :staged and first.size == count
+  expect state.batches.get("a")?.status is some(:failed(:nothing_usable))
+  expect refusals(state, "a").size == count and state.uploads.size() == 0
 }

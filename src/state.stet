@@ -1,10 +1,11 @@
 // The stored data, and the rules that every change to it has to pass.
 import server/saved_state { Tx }
 import server/store
-import ./batch { Batch, can_move, is_abandoned, is_whole }
+import ./batch { Batch, Refusal, can_move, is_abandoned, is_whole }
 import ./blocked
 import ./queue { Queue }
 import ./slips
+import ./upload { Line }
 
 pub type Role = marketer | manager | checkout
 
@@ -19,12 +20,18 @@ pub CodeIndexes is store.Indexes<Text, Code> {
   fn add_keys(edit self, _key: Text, row: Code) { @place.add((row.batch_id, row.position)) }
 }
 
+pub data Rejection { text: Text, reason: Refusal }
+
 pub type State {
   pub roles: store.Table<Text, Role> = store.Table(),  // by member id
   pub blocked: blocked.Words = blocked.Words(),
   pub batches: store.Table<Text, Batch> = store.Table(),
   pub codes: store.Table<Text, Code, store.InMemory, CodeIndexes> = store.Table(),  // by key
   pub queue: Queue = Queue(),
+
+  // The parts of lists that are still to be screened, by batch and the number of codes before them.
+  pub uploads: store.Table<(Text, Int), List<Line>> = store.Table(),
+  pub rejections: store.Table<(Text, Int), Rejection> = store.Table(),  // by batch and line number
 }
 
 pub State is store.Tables
@@ -40,7 +47,7 @@ pub State is saved_state.Stored {
 
   fn rules(before: State, after: State, edit tx: Tx) {
     // A new table won't compile until it's listed here.
-    State { roles, blocked: words, batches, codes, queue: _ } = after
+    State { roles, blocked: words, batches, codes, queue: _, uploads: _, rejections: _ } = after
 
     by_admin = roles.all_changes(before.roles, (_, _, _) => tx.role >= admin_rank)
     tx.guard_rule("only an admin gives or takes a role", by_admin)

@@ -31,7 +31,7 @@ test "only a manager changes the blocked words" {
 // Batch "a" asked for one code, and has it. That's ACDE.
 fn with_batch(status: batch.Status) -> State {
   var state = with_staff()
-  state.batches.put("a", Batch { name: "A", pattern: "@@@@", requested: 1, status, history: [] })
+  state.batches.put("a", Batch { name: "A", source: :list, requested: 1, status, history: [] })
   state.add_code("ACDE")
   state
 }
