@@ -3,7 +3,7 @@ import error
 import server/saved_state { Tx }
 import ./state { Role, State }
 
-pub type Action = submit | see_batches | block_words
+pub type Action = submit | see_batches | decide | block_words
 
 table may(role: Role, action: Action) -> Bool {
   :manager  | _                       => true

@@ -1,4 +1,4 @@
-// The routes that submit batches and show them.
+// The routes that submit batches, show them and decide about them.
 import error
 import json { Json }
 import server/http { Accepted, Reply, Request, Response, SignedIn }
@@ -6,6 +6,7 @@ import server/saved_state { Tx }
 import server/verbs { Verbs }
 import ./access
 import ./batch { Batch, Failure, Quantity, Status }
+import ./decisions
 import ./minting { Submission }
 import ./paging { Page, Wanted }
 import ./pattern { Pattern }
@@ -21,6 +22,9 @@ pub fn add_routes(edit router: http.Router<Text>) {
   router.read("GET /batches", list)
   router.read("GET /batches/:id", show)
   router.read("GET /batches/:id/rejections", list_rejections)
+  router.write("POST /batches/:id/accept", accept)
+  router.write("POST /batches/:id/discard", discard)
+  router.read("GET /batches/:id/export", export_codes)
 }
 
 data EventView is Json { status: Text, by: Text?, at: Moment }
@@ -41,6 +45,8 @@ data BatchView is Json {
 table status_name(status: Status) -> Str {
   :filling   => "filling"
   :staged    => "staged"
+  :accepted  => "accepted"
+  :discarded => "discarded"
   :failed(_) => "failed"
 }
 
@@ -148,4 +154,41 @@ fn list_rejections(
 
     Page { items: page.items, next: page.next }
   })
+}
+
+fn accept(caller: SignedIn<Text>, request: Request, id: Str) -> Response {
+  screening = database.read(request, state => {
+    access.permit(state, caller.id, :decide)
+    decisions.screen(state, id)
+  })
+
+  database.write(request, caller, (state, tx) => {
+    access.permit(state, tx.user_id, :decide)
+    decisions.accept(edit state, id, screening, access.user_name(tx), tx.now)
+    http.json_of(200, view(state, id))
+  })
+}
+
+fn discard(caller: SignedIn<Text>, request: Request, id: Str) -> Response {
+  database.write(request, caller, (state, tx) => {
+    access.permit(state, tx.user_id, :decide)
+    decisions.discard(edit state, id, access.user_name(tx), tx.now)
+    http.json_of(200, view(state, id))
+  })
+}
+
+// The codes as they're to be printed, one on each line.
+fn export_codes(caller: SignedIn<Text>, request: Request, id: Str) -> Response {
+  lines = database.read(request, state => {
+    access.permit(state, caller.id, :see_batches)
+    if error.found(state.batches.get(id)).status is not :accepted {
+      fail error.conflict("Only an accepted batch can be exported.", code: "wrong_status")
+    }
+
+    var text = ""
+    for row in state.codes.all_by(it => it.place).under(id) { text.add("{row.value().printed}\n") }
+    text
+  })
+
+  http.text(200, lines).as_attachment("batch-{id}.txt")
 }

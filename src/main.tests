@@ -62,6 +62,14 @@ fn Team.upload(self, list: Str) -> Text {
   @wait_for(@marketer.post("/imports?name=Partner", list, :text))
 }
 
+// Accepts the batch, and returns its codes.
+fn Team.issue(self, path: Str) -> List<Text> {
+  expect @manager.post("{path}/accept", "").text_at("status") == "accepted"
+  exported = @marketer.get("{path}/export")
+  expect exported.status() == 200
+  exported.body.lines().map(line => copy line)
+}
+
 test "the admin can log in, even after a crash, and nobody can sign up" {
   with_server(() => {
     kill()
@@ -178,5 +186,30 @@ test "a partner's list is staged without its bad lines, which are reported" {
     expect team.marketer.get(team.upload("thanks")).text_at("failure.reason") == "nothing_usable"
     expect team.marketer.post("/imports?name=Partner", "\n", :text).status() == 400
     expect team.marketer.get("/batches/none/rejections").status() == 404
+  })
+}
+
+test "a batch is exported once a manager has accepted it, as it was written and in order" {
+  with_team(team => {
+    path = team.upload("Welcome-10\nautumn sale\n")
+    expect team.marketer.get("{path}/export").status() == 409
+    expect team.marketer.post("{path}/accept", "").status() == 403
+    expect team.issue(path) == ["Welcome-10", "autumn sale"]
+    expect team.marketer.get(path).text_at("history.2.by") == "mona"
+
+    expect team.manager.post("{path}/{each("accept", "discard")}", "").status() == 409
+    expect team.manager.post("/batches/none/accept", "").status() == 404
+  })
+}
+
+test "a word that's blocked after a batch is staged stops it from being accepted" {
+  with_team(team => {
+    path = team.upload("WELCOME\nBIG-5LOB\n")
+    team.block(["slob"])
+    expect team.manager.post("{path}/accept", "").text_at("error") == "blocked_word"
+
+    expect team.manager.post("{path}/discard", "").text_at("status") == "discarded"
+    expect team.issue(team.upload("WELCOME\nBIG-5LOB\n")) == ["WELCOME"]
+    expect team.manager.post("{path}/accept", "").text_at("error") == "wrong_status"
   })
 }

@@ -93,6 +93,7 @@ fn add_code(edit state: State, id: Str, edit filling: Batch, printed: Str) -> Re
 }
 
 fn free_codes(edit state: State, id: Str, edit abandoned: Batch) {
+  _ = state.uploads.remove_range(:under(id))
   for key in state.codes.all_by(it => it.place).under(id).limit(step_size).keys() {
     state.codes.remove(key)
     abandoned.size -= 1

@@ -1,4 +1,5 @@
 import server/saved_state
+import ./decisions
 import ./slips { edit_distance }
 import ./upload
 
@@ -95,4 +96,17 @@ test "a long list is screened to its end, and the earlier of two lists gets a co
   expect state.batches.get("b") is some(first) and first.status is :staged and first.size == count
   expect state.batches.get("a")?.status is some(:failed(:nothing_usable))
   expect refusals(state, "a").size == count and state.uploads.size() == 0
+}
+
+test "a list that's discarded at any point frees its codes before it's sent again" {
+  var state = State {}, tx = saved_state.fake_tx("", now)
+  text = List.filled_by(1_001, n => "{n.zero_pad(4)}X{n.zero_pad(4)}").join("\n")
+  queue_list(edit state, "a", text)
+  for _ in 0..each(0..=3) { take_turn(edit state, edit tx, 0) }
+
+  decisions.discard(edit state, "a", "mona", now)
+  queue_list(edit state, "b", text)
+  _ = finish(edit state)
+  expect state.batches.get("a")?.size == 0 and state.batches.get("b")?.size == 1_001
+  expect state.uploads.size() == 0
 }

@@ -1,7 +1,7 @@
 // The stored data, and the rules that every change to it has to pass.
 import server/saved_state { Tx }
 import server/store
-import ./batch { Batch, Refusal, can_move, is_abandoned, is_whole }
+import ./batch { Batch, Refusal, can_move, is_abandoned, is_decision, is_whole }
 import ./blocked
 import ./queue { Queue }
 import ./slips
@@ -66,6 +66,14 @@ pub State is saved_state.Stored {
     )
 
     tx.guard_rule("a batch only moves forward, and is never removed", in_order)
+
+    decided_by_manager = batches.all_changes(before.batches, (_, old_row, new_row) => {
+      is_decided =
+        new_row is some(new) and is_decision(new.status) and old_row?.status != new.status
+      is_manager or not is_decided
+    })
+
+    tx.guard_rule("only a manager decides about a batch", decided_by_manager)
 
     is_exact = batches.all_changes(before.batches, (_, _, row) => {
       if row is some(new) and is_whole(new.status) { new.remaining() == 0 } else { true }

@@ -62,6 +62,16 @@ test "a batch only moves forward" {
   expect broken_rule(with_batch(:staged), "", state => state.batches.remove("a")) == rule
 }
 
+test "only a manager decides about a batch" {
+  decision: batch.Status = each(:accepted, :discarded)
+  expect broken_rule(with_batch(:staged), "mona", state => state.set_status(decision)) == ""
+  expect broken_rule(
+    with_batch(:staged),
+    each("mark", "till", ""),
+    state => state.set_status(decision),
+  ) == "only a manager decides about a batch"
+}
+
 test "a batch can't be staged with the wrong number of codes" {
   expect broken_rule(with_batch(:filling), "", state => {
     state.add_code("WXYY")
