@@ -3,11 +3,12 @@ import error
 import server/saved_state { Tx }
 import ./state { Role, State }
 
-pub type Action = submit | see_batches | decide | block_words
+pub type Action = submit | see_batches | review | decide | block_words | redeem
 
 table may(role: Role, action: Action) -> Bool {
   :manager  | _                       => true
   :marketer | :submit or :see_batches => true
+  :checkout | :redeem                 => true
   _         | _                       => false
 }
 

@@ -39,6 +39,7 @@ data BatchView is Json {
   requested: Int,
   codes: Int,
   rejected: Int,
+  redeemed: Int,
   history: List<EventView>,
 }
 
@@ -69,6 +70,7 @@ fn view(state: State, id: Str) -> BatchView {
     requested: found.requested,
     codes: found.size,
     rejected: found.rejected,
+    redeemed: state.redemptions.count_by(it => it.batch, id),
     history: found.history.map(event => {
       EventView { status: status_name(event.status), by: event.by, at: event.at }
     }),

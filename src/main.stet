@@ -12,6 +12,7 @@ import server/members
 import server/saved_state
 import ./accounts
 import ./batch_routes
+import ./code_routes
 import ./minting
 import ./state { admin_rank, database }
 import ./word_routes
@@ -19,6 +20,7 @@ import ./word_routes
 fn add_routes(edit router: http.Router<Text>) {
   accounts.add_routes(edit router)
   batch_routes.add_routes(edit router)
+  code_routes.add_routes(edit router)
   word_routes.add_routes(edit router)
   router.health("/healthz", () => true)
   router.background(() => {

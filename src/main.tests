@@ -1,5 +1,6 @@
 // These tests run the real server on a simulated network, disk and clock.
 import json
+import tasks
 import server/scenarios { Reply, TestClient, anonymous, as_user, becomes_true, kill, start }
 
 with scenarios
@@ -68,6 +69,14 @@ fn Team.issue(self, path: Str) -> List<Text> {
   exported = @marketer.get("{path}/export")
   expect exported.status() == 200
   exported.body.lines().map(line => copy line)
+}
+
+fn redemption(code: Str, order: Str) -> Text {
+  json.object().put("code", code).put("order", order).finish()
+}
+
+fn Team.redeem(self, code: Str, order: Str = "order-1") -> Reply {
+  @checkout.post("/redemptions", redemption(code, order))
 }
 
 test "the admin can log in, even after a crash, and nobody can sign up" {
@@ -211,5 +220,45 @@ test "a word that's blocked after a batch is staged stops it from being accepted
     expect team.manager.post("{path}/discard", "").text_at("status") == "discarded"
     expect team.issue(team.upload("WELCOME\nBIG-5LOB\n")) == ["WELCOME"]
     expect team.manager.post("{path}/accept", "").text_at("error") == "wrong_status"
+  })
+}
+
+test "a code is redeemed once, only after it's accepted, and however its lookalikes are typed" {
+  with_team(team => {
+    path = team.upload("BOLD-42\n")
+    expect team.checkout.get("/codes/BOLD-42").text_at("status") == "staged"
+    expect team.redeem("BOLD-42").text_at("error") == "not_issued"
+
+    _ = team.issue(path)
+    for slip in ["BOLD-43", "BOLD-24", "BOLD-4", "BOLD-422", "BOLD_42", ""] {
+      expect team.redeem(slip).status() == 404
+    }
+
+    used = team.redeem("8o1d 4z", "order-7")
+    expect used.status() == 201 and used.text_at("code") == "BOLD-42"
+    expect team.redeem("BOLD-42").text_at("error") == "already_redeemed"
+    expect team.checkout.get("/codes/bold42").text_at("redemption.order") == "order-7"
+    expect team.marketer.get(path).int_at("redeemed") == 1
+  })
+}
+
+test "when several orders use one code at once, only one gets it" {
+  with_team(team => {
+    _ = team.issue(team.upload("WELCOME"))
+    replies = simulate(only: [], () => tasks.map_index(3, i => team.redeem("WELCOME", "order-{i}")))
+    expect replies.map(reply => reply.status()).sorted() == [201, 409, 409]
+  })
+}
+
+test "a manager reviews a staged batch's codes, a page at a time" {
+  with_team(team => {
+    path = team.upload("WELCOME\nAUTUMN\n")
+    first = team.manager.get("{path}/codes?limit=1")
+    second = team.manager.get("{path}/codes?limit=1&from={first.text_at("next")}")
+    expect first.text_at("items.0.code") == "WELCOME" and first.int_at("items.size") == 1
+    expect second.text_at("items.0.code") == "AUTUMN" and second.json_at("next") == "null"
+
+    expect team.manager.post("{path}/discard", "").status() == 200
+    expect team.redeem("WELCOME").status() == 404
   })
 }

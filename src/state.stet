@@ -22,11 +22,19 @@ pub CodeIndexes is store.Indexes<Text, Code> {
 
 pub data Rejection { text: Text, reason: Refusal }
 
+pub data Redemption { batch_id: Text, order: Text, by: Text, at: Moment }
+pub data RedemptionIndexes { batch: store.Index<Text> }
+
+pub RedemptionIndexes is store.Indexes<Text, Redemption> {
+  fn add_keys(edit self, _key: Text, row: Redemption) { @batch.add(row.batch_id) }
+}
+
 pub type State {
   pub roles: store.Table<Text, Role> = store.Table(),  // by member id
   pub blocked: blocked.Words = blocked.Words(),
   pub batches: store.Table<Text, Batch> = store.Table(),
   pub codes: store.Table<Text, Code, store.InMemory, CodeIndexes> = store.Table(),  // by key
+  pub redemptions: store.Table<Text, Redemption, store.InMemory, RedemptionIndexes> = store.Table(),
   pub queue: Queue = Queue(),
 
   // The parts of lists that are still to be screened, by batch and the number of codes before them.
@@ -47,7 +55,16 @@ pub State is saved_state.Stored {
 
   fn rules(before: State, after: State, edit tx: Tx) {
     // A new table won't compile until it's listed here.
-    State { roles, blocked: words, batches, codes, queue: _, uploads: _, rejections: _ } = after
+    State {
+      roles,
+      blocked: words,
+      batches,
+      codes,
+      redemptions,
+      queue: _,
+      uploads: _,
+      rejections: _,
+    } = after
 
     by_admin = roles.all_changes(before.roles, (_, _, _) => tx.role >= admin_rank)
     tx.guard_rule("only an admin gives or takes a role", by_admin)
@@ -105,5 +122,16 @@ pub State is saved_state.Stored {
     })
 
     tx.guard_rule("no two codes are one slip apart", kept_apart)
+
+    only_issued = redemptions.all_changes(before.redemptions, (key, _, row) => {
+      row is not some(new)
+        or (before.codes.get(key)?.batch_id == new.batch_id
+          and before.batches.get(new.batch_id)?.status is some(:accepted))
+    })
+
+    tx.guard_rule("only an accepted batch's codes are redeemed", only_issued)
+
+    history_stays = redemptions.all_old_rows(before.redemptions, _ => false)
+    tx.guard_rule("a redemption is never changed or removed", history_stays)
   }
 }

@@ -94,3 +94,23 @@ test "a code that's one slip from another can't be saved" {
   expect broken_rule(with_batch(:filling), "", state => state.add_code(each("ACDX", "ADCE", "ACD")))
     == "no two codes are one slip apart"
 }
+
+fn State.redeem(edit self, key: Str, order: Str) {
+  @redemptions.put(key, Redemption { batch_id: "a", order, by: "till", at: Moment.epoch() })
+}
+
+test "only an accepted batch's codes are redeemed" {
+  rule = "only an accepted batch's codes are redeemed"
+  status: batch.Status = each(:filling, :staged, :discarded)
+  expect broken_rule(with_batch(:accepted), "till", state => state.redeem("ACDE", "1")) == ""
+  expect broken_rule(with_batch(:accepted), "till", state => state.redeem("WXYY", "1")) == rule
+  expect broken_rule(with_batch(status), "till", state => state.redeem("ACDE", "1")) == rule
+}
+
+test "a redemption is never changed or removed" {
+  rule = "a redemption is never changed or removed"
+  var used = with_batch(:accepted)
+  used.redeem("ACDE", "1")
+  expect broken_rule(used, "till", state => state.redeem("ACDE", "2")) == rule
+  expect broken_rule(used, "mona", state => state.redemptions.remove("ACDE")) == rule
+}
