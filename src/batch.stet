@@ -10,31 +10,33 @@ pub type Status =
   | filling  // It's waiting for its turn, or its codes are being added.
   | staged
   | accepted  // Its codes are issued.
+  | recalled  // Its codes stay on record for good, and the unused ones no longer work.
   | discarded
   | failed(Failure)
 
 pub table can_move(from: Status, to: Status) -> Bool {
-  :filling | :staged or :discarded or :failed(_) => true
-  :staged  | :accepted or :discarded             => true
-  _        | _                                   => false
+  :filling  | :staged or :discarded or :failed(_) => true
+  :staged   | :accepted or :discarded             => true
+  :accepted | :recalled                           => true
+  _         | _                                   => false
 }
 
 // Whether the batch has all of its codes, and keeps them.
 pub table is_whole(status: Status) -> Bool {
-  :staged or :accepted                 => true
+  :staged or :accepted or :recalled    => true
   :filling or :discarded or :failed(_) => false
 }
 
 // Whether the batch ended without being issued, so that its codes are set free.
 pub table is_abandoned(status: Status) -> Bool {
-  :discarded or :failed(_)         => true
-  :filling or :staged or :accepted => false
+  :discarded or :failed(_)                      => true
+  :filling or :staged or :accepted or :recalled => false
 }
 
 // Whether it takes a manager to give a batch this status.
 pub table is_decision(status: Status) -> Bool {
-  :accepted or :discarded           => true
-  :filling or :staged or :failed(_) => false
+  :accepted or :recalled or :discarded => true
+  :filling or :staged or :failed(_)    => false
 }
 
 // `by` is a user's name, or none for what the service did itself.

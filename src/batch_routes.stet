@@ -24,6 +24,7 @@ pub fn add_routes(edit router: http.Router<Text>) {
   router.read("GET /batches/:id/rejections", list_rejections)
   router.write("POST /batches/:id/accept", accept)
   router.write("POST /batches/:id/discard", discard)
+  router.write("POST /batches/:id/recall", recall)
   router.read("GET /batches/:id/export", export_codes)
 }
 
@@ -47,6 +48,7 @@ table status_name(status: Status) -> Str {
   :filling   => "filling"
   :staged    => "staged"
   :accepted  => "accepted"
+  :recalled  => "recalled"
   :discarded => "discarded"
   :failed(_) => "failed"
 }
@@ -175,6 +177,14 @@ fn discard(caller: SignedIn<Text>, request: Request, id: Str) -> Response {
   database.write(request, caller, (state, tx) => {
     access.permit(state, tx.user_id, :decide)
     decisions.discard(edit state, id, access.user_name(tx), tx.now)
+    http.json_of(200, view(state, id))
+  })
+}
+
+fn recall(caller: SignedIn<Text>, request: Request, id: Str) -> Response {
+  database.write(request, caller, (state, tx) => {
+    access.permit(state, tx.user_id, :decide)
+    decisions.recall(edit state, id, access.user_name(tx), tx.now)
     http.json_of(200, view(state, id))
   })
 }

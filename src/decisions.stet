@@ -37,6 +37,10 @@ pub fn discard(edit state: State, id: Str, by: Str, now: Moment) {
   if not is_queued { state.queue.join(id, now) }
 }
 
+pub fn recall(edit state: State, id: Str, by: Str, now: Moment) {
+  state.batches.put(id, moved(state, id, :recalled, by, now))
+}
+
 // Returns the batch as it would be after the move. Fails with 404 or 409 if it can't make that.
 fn moved(state: State, id: Str, status: Status, by: Str, now: Moment) -> Batch {
   var found = error.found(state.batches.get(id))

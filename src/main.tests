@@ -262,3 +262,45 @@ test "a manager reviews a staged batch's codes, a page at a time" {
     expect team.redeem("WELCOME").status() == 404
   })
 }
+
+test "a recall stops the unused codes, and the redeemed ones keep their history" {
+  with_team(team => {
+    path = team.upload("WELCOME\nAUTUMN\n")
+    expect team.manager.post("{path}/recall", "").text_at("error") == "wrong_status"
+    _ = team.issue(path)
+    used = team.redeem("WELCOME")
+    expect used.status() == 201
+    expect team.manager.post("{path}/recall", "").text_at("status") == "recalled"
+
+    kill()
+    start([])
+    expect team.checkout.get("/codes/WELCOME").body == used.body
+    expect team.manager.get("{path}/codes").text_at("items.1.status") == "recalled"
+    expect team.redeem("AUTUMN").text_at("error") == "recalled"
+    expect team.marketer.get("{path}/export").status() == 409
+    expect team.manager.post("{path}/{each("accept", "discard", "recall")}", "").status() == 409
+  })
+}
+
+test "a recalled code is never issued again, and nor is one that's a slip from it" {
+  with_team(team => {
+    path = team.upload("VIP-7")
+    _ = team.issue(path)
+    expect team.manager.post("{path}/recall", "").status() == 200
+    expect team.status_of(team.upload("VIP-7\nv1p7\nVIP-8\n")) == "failed"
+    expect team.status_of(team.generate("VIP-#", 1)) == "failed"
+  })
+}
+
+test "a redemption that races a recall is either counted by it or refused" {
+  with_team(team => {
+    path = team.upload("WELCOME")
+    _ = team.issue(path)
+    replies = simulate(only: [], () => tasks.map_index(2, i => {
+      if i == 0 { team.manager.post("{path}/recall", "") } else { team.redeem("WELCOME") }
+    }))
+
+    outcome = (replies[0].int_at("redeemed"), replies[1].status())
+    expect outcome is (1, 201) | (0, 409)
+  })
+}

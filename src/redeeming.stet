@@ -3,7 +3,7 @@ import error
 import ./code
 import ./state { Redemption, State }
 
-pub type Standing = staged | active | redeemed
+pub type Standing = staged | active | redeemed | recalled
 
 // Returns none if there's no such code. An abandoned batch's codes are as good as gone.
 pub fn standing(state: State, key: Str) -> Standing? {
@@ -13,6 +13,7 @@ pub fn standing(state: State, key: Str) -> Standing? {
   match (state.batches.get(row.batch_id) else panic("batches are never removed")).status {
     :filling | :staged => :staged
     :accepted => :active
+    :recalled => :recalled
     :discarded | :failed(_) => none
   }
 }
@@ -24,6 +25,7 @@ pub fn redeem(edit state: State, typed: Str, order: Str, by: Str, now: Moment) -
     :active => {}
     :staged => fail error.conflict("The code hasn't been issued.", code: "not_issued")
     :redeemed => fail error.conflict("The code has been used.", code: "already_redeemed")
+    :recalled => fail error.conflict("The code has been recalled.", code: "recalled")
   }
 
   row = state.codes.get(key) else panic("an active code is there")

@@ -101,7 +101,7 @@ fn State.redeem(edit self, key: Str, order: Str) {
 
 test "only an accepted batch's codes are redeemed" {
   rule = "only an accepted batch's codes are redeemed"
-  status: batch.Status = each(:filling, :staged, :discarded)
+  status: batch.Status = each(:filling, :staged, :recalled, :discarded)
   expect broken_rule(with_batch(:accepted), "till", state => state.redeem("ACDE", "1")) == ""
   expect broken_rule(with_batch(:accepted), "till", state => state.redeem("WXYY", "1")) == rule
   expect broken_rule(with_batch(status), "till", state => state.redeem("ACDE", "1")) == rule
@@ -113,4 +113,17 @@ test "a redemption is never changed or removed" {
   used.redeem("ACDE", "1")
   expect broken_rule(used, "till", state => state.redeem("ACDE", "2")) == rule
   expect broken_rule(used, "mona", state => state.redemptions.remove("ACDE")) == rule
+}
+
+test "a recall is a manager's, and is final" {
+  expect broken_rule(with_batch(:accepted), "mona", state => state.set_status(:recalled)) == ""
+  expect broken_rule(with_batch(:accepted), "mark", state => state.set_status(:recalled))
+    == "only a manager decides about a batch"
+
+  status: batch.Status = each(:filling, :staged, :accepted, :discarded)
+  expect broken_rule(with_batch(:recalled), "mona", state => state.set_status(status))
+    == "a batch only moves forward, and is never removed"
+
+  expect broken_rule(with_batch(:recalled), "mona", state => state.replace_code())
+    == "codes join only a filling batch, and leave only an abandoned one"
 }
