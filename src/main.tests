@@ -1,7 +1,9 @@
 // These tests run the real server on a simulated network, disk and clock.
 import json
 import tasks
-import server/scenarios { Reply, TestClient, anonymous, as_user, becomes_true, kill, start }
+import server/access_test { Customer }
+import server/request_search
+import server/scenarios { Reply, TestClient, anonymous, as_user, becomes_true, kill, start, wait }
 
 with scenarios
 
@@ -303,4 +305,99 @@ test "a redemption that races a recall is either counted by it or refused" {
     outcome = (replies[0].int_at("redeemed"), replies[1].status())
     expect outcome is (1, 201) | (0, 409)
   })
+}
+
+test "lists that are sent at once never both get a code, or codes a slip apart" {
+  with_team(team => {
+    lists = ["WELCOME\nAUTUMN", "WELCOME\nAUTUNM", "WELCONE\nAUTUMN"]
+    replies = simulate(only: [], () => tasks.map_index(3, i => {
+      team.marketer.post("/imports?name=Partner", lists[i], :text)
+    }))
+
+    sizes = replies.map(reply => team.marketer.get(team.wait_for(reply)).int_at("codes"))
+    expect sizes.sorted() == [0, 0, 2]
+  })
+}
+
+// This runs many times, with a crash, a power loss, a full disk or a failed sync at each write in
+// turn. 501 codes take two steps.
+test "whatever fails, a batch ends up with exactly its quantity, and a retry doesn't make another" {
+  set_time_limit(120s)
+  with_team(team => {
+    marketer = team.marketer.with_header("idempotency-key", "spring")
+    first = simulate(() => {
+      reply = marketer.post("/batches", new_batch("*****", 501))
+      wait(1s)
+      reply
+    })
+
+    path = team.wait_for(marketer.post("/batches", new_batch("*****", 501)))
+    if first.end is :status(202) { expect path.ends_with(first.text_at("id")) }
+    expect Set.of(team.issue(path)).size == 501
+    expect team.marketer.get("/batches").int_at("items.size") == 1
+  })
+}
+
+test "whatever fails, a redemption that was confirmed is kept, and a retry gets the same answer" {
+  with_team(team => {
+    _ = team.issue(team.upload("WELCOME"))
+    till = team.checkout.with_header("idempotency-key", "order-1")
+    first = simulate(() => till.post("/redemptions", redemption("WELCOME", "order-1")))
+    if first.end is :status(201) {
+      expect till.get("/codes/WELCOME").text_at("status") == "redeemed"
+    }
+
+    expect till.post("/redemptions", redemption("WELCOME", "order-1")).status() == 201
+    expect team.redeem("WELCOME", "order-2").status() == 409
+  })
+}
+
+// Makes a team and takes it through every route, so that the next two tests have working requests
+// to start from. All users share all of the data, so only their roles keep them from anything.
+fn set_up_team(name: Str) -> Customer {
+  admin = log_in("admin")
+  team = Team {
+    manager: add_user(admin, "{name}_manager", "manager"),
+    marketer: add_user(admin, "{name}_marketer", "marketer"),
+    checkout: add_user(admin, "{name}_checkout", "checkout"),
+  }
+
+  _ = add_user(admin, "{name}_spare", "checkout")
+  expect admin.delete("/users/{name}_spare").status() == 204
+  change = `{"old_password":"` + name + `_other password","password":"another password"}`
+  expect add_user(admin, "{name}_other", "checkout").put("/password", change).status() == 200
+
+  team.block(["darn{name}", "heck{name}"])
+  expect team.manager.delete("/blocked-words/heck{name}").status() == 204
+  expect team.manager.post("{team.generate("******", 1)}/discard", "").status() == 200
+  recalled = team.generate("******", 1)
+  _ = team.issue(recalled)
+  expect team.manager.post("{recalled}/recall", "").status() == 200
+  _ = team.upload("{name}-staged\n?")
+  issued = team.generate("******", 3)
+  _ = team.issue(issued)
+  listed = team.manager.get("{issued}/codes")
+  expect team.redeem(listed.text_at("items.0.code"), "{name} order").status() == 201
+  expect team.checkout.get("/codes/{listed.text_at("items.1.code")}").status() == 200
+
+  Customer {
+    people: [admin, team.manager, team.marketer, team.checkout],
+    refused: [
+      (team.manager, "/users/*"),
+      (team.marketer, "POST PUT DELETE /* except /batches /imports /login /logout /password"),
+      (team.marketer, "GET /codes/*"),
+      (team.marketer, "GET /batches/:id/codes"),
+      (team.checkout, "/* except /codes/* /redemptions /login /logout /password /healthz"),
+    ],
+  }
+}
+
+test "each role is kept to its own routes" {
+  set_time_limit(5m)
+  access_test.run(with_server, set_up_team, [:shared("/*")])
+}
+
+test "no sequence of requests breaks a rule" (seed: request_search.Seed) {
+  set_time_limit(5m)
+  request_search.run(with_server, seed, set_up_team)
 }
