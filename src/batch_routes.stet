@@ -16,16 +16,20 @@ import ./upload
 // The longest list of the longest codes is a little over 4 MB.
 const list_limits = http.Options { max_body: 8 << 20, cpu: 2s }
 
+// These two read every code of a batch, which for the largest takes seconds.
+const accept_limits = http.Options { time_limit: 2m }
+const export_limits = http.Options { slow: :finish }
+
 pub fn add_routes(edit router: http.Router<Text>) {
   router.write("POST /batches", generate)
   router.with(list_limits, group => group.write("POST /imports", import_list))
   router.read("GET /batches", list)
   router.read("GET /batches/:id", show)
   router.read("GET /batches/:id/rejections", list_rejections)
-  router.write("POST /batches/:id/accept", accept)
+  router.with(accept_limits, group => group.write("POST /batches/:id/accept", accept))
   router.write("POST /batches/:id/discard", discard)
   router.write("POST /batches/:id/recall", recall)
-  router.read("GET /batches/:id/export", export_codes)
+  router.with(export_limits, group => group.read("GET /batches/:id/export", export_codes))
 }
 
 data EventView is Json { status: Text, by: Text?, at: Moment }
