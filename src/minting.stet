@@ -36,66 +36,104 @@ fn submit(edit state: State, new: Submission, source: Source, requested: Quantit
 // Takes one step for the batch at this place in the queue.
 pub fn take_turn(edit state: State, edit tx: Tx, place: Int) {
   id = (state.queue.turns.get(place) else panic("a turn that's due is there")).batch_id
-  var current = state.batches.get(id) else panic("batches are never removed")
-  if is_abandoned(current.status) {
-    free_codes(edit state, id, edit current)
-  } else {
-    match current.source {
-      :pattern(wanted) => draw_codes(edit state, id, edit current, wanted, tx.now)
-      :list => screen_lines(edit state, id, edit current, tx.now)
-    }
+  current = state.batch(id)
+  match (current.status, current.source) {
+    (:filling, :pattern(wanted)) => draw_codes(edit state, id, wanted, tx.now)
+    (:filling, :list) => screen_lines(edit state, id, tx.now)
+    (:discarded | :failed(_), _) => free_codes(edit state, id)
+    (:staged | :accepted | :recalled, _) => panic("a finished batch isn't in the queue")
   }
 
-  has_more = current.status is :filling or (is_abandoned(current.status) and current.size > 0)
-  state.batches.put(id, current)
+  Batch { status, size, .. } = state.batch(id)
+  has_more = status is :filling or (is_abandoned(status) and size > 0)
   if has_more { state.queue.stay(place) } else { state.queue.leave(place, tx.now) }
 }
 
-fn draw_codes(edit state: State, id: Str, edit filling: Batch, wanted: Pattern, now: Moment) {
-  size_before = filling.size
+fn draw_codes(edit state: State, id: Str, wanted: Pattern, now: Moment) {
+  needed = state.batch(id).remaining()
+  var added = 0
   for _ in 0..step_size {
-    if filling.remaining() == 0 { break }
-    _ = add_code(edit state, id, edit filling, pattern.draw(wanted))
+    invariant only_gained_codes(old state, state, id)
+
+    if added == needed { break }
+    if add_code(edit state, id, pattern.draw(wanted)) is none { added += 1 }
   }
 
-  if filling.remaining() == 0 {
-    filling.move_to(:staged, none, now)
-  } else if filling.size == size_before {
-    filling.move_to(:failed(:too_crowded), none, now)
-  }
+  _ = state.batches.update(id, row => {
+    if row.remaining() == 0 {
+      row.move_to(:staged, none, now)
+    } else if added == 0 {
+      row.move_to(:failed(:too_crowded), none, now)
+    }
+  })
 }
 
-fn screen_lines(edit state: State, id: Str, edit filling: Batch, now: Moment) {
-  part = (id, filling.size + filling.rejected)
+fn screen_lines(edit state: State, id: Str, now: Moment) {
+  Batch { size, rejected, .. } = state.batch(id)
+  part = (id, size + rejected)
   lines = state.uploads.get(part) else panic("a list that's filling has a next part")
   state.uploads.remove(part)
+
+  var refused = 0
   for line in lines {
-    reason = add_code(edit state, id, edit filling, line.text) else continue
+    invariant only_gained_codes(old state, state, id)
+
+    reason = add_code(edit state, id, line.text) else continue
     state.rejections.insert((id, line.number), Rejection { text: line.text, reason })
-    filling.rejected += 1
+    refused += 1
   }
 
-  if filling.remaining() == 0 {
-    filling.move_to(if filling.size > 0 { :staged } else { :failed(:nothing_usable) }, none, now)
-  }
+  _ = state.batches.update(id, row => {
+    row.rejected += refused
+    if row.remaining() == 0 {
+      row.move_to(if row.size > 0 { :staged } else { :failed(:nothing_usable) }, none, now)
+    }
+  })
 }
 
 // Adds a code to the batch, or returns why it can't. No code gets in by any other way.
-fn add_code(edit state: State, id: Str, edit filling: Batch, printed: Str) -> Refusal? {
+fn add_code(edit state: State, id: Str, printed: Str) -> Refusal? {
   key = code.key_of(printed) else return :malformed
   if state.blocked.any_in(key) { return :blocked_word }
   if state.codes.has(key) { return :duplicate }
   if state.has_code_near(key) { return :too_close }
 
+  var filling = state.batch(id)
   state.codes.insert(key, Code { printed, batch_id: id, position: filling.size })
   filling.size += 1
+  state.batches.put(id, filling)
   none
 }
 
-fn free_codes(edit state: State, id: Str, edit abandoned: Batch) {
+fn free_codes(edit state: State, id: Str) {
   _ = state.uploads.remove_range(:under(id))
   for key in state.codes.all_by(it => it.place).under(id).limit(step_size).keys() {
+    invariant only_lost_codes(old state, state, id)
+
+    if state.codes.get(key)?.batch_id != id { panic("the index has just the batch's own codes") }
+
+    var abandoned = state.batch(id)
     state.codes.remove(key)
     abandoned.size -= 1
+    state.batches.put(id, abandoned)
   }
+}
+
+spec fn only_gained_codes(before: State, after: State, id: Text) -> Bool {
+  only_resized(before, after, id) and every key: Text {
+    after.codes.row(key) == before.codes.row(key)
+      or (before.codes.row(key) is none and after.codes.row(key)?.batch_id == id)
+  }
+}
+
+spec fn only_lost_codes(before: State, after: State, id: Text) -> Bool {
+  only_resized(before, after, id) and every key: Text {
+    after.codes.row(key) == before.codes.row(key)
+      or (after.codes.row(key) is none and before.codes.row(key)?.batch_id == id)
+  }
+}
+
+spec fn only_resized(before: State, after: State, id: Text) -> Bool {
+  after.batches.differs_only_at(before.batches, id)
+    and after.batches.row(id)?.status == before.batches.row(id)?.status
 }

@@ -10,7 +10,7 @@ pub fn standing(state: State, key: Str) -> Standing? {
   row = try state.codes.get(key)
   if state.redemptions.has(key) { return :redeemed }
 
-  match (state.batches.get(row.batch_id) else panic("batches are never removed")).status {
+  match state.batch(row.batch_id).status {
     :filling | :staged => :staged
     :accepted => :active
     :recalled => :recalled

@@ -46,6 +46,11 @@ pub State is store.Tables
 
 pub const database = saved_state.Database<State>.new()
 
+// Returns the batch for an id that's stored in another row.
+pub fn State.batch(self, id: Str) -> Batch {
+  @batches.get(id) else panic("batches are never removed")
+}
+
 pub fn State.has_code_near(self, key: Str) -> Bool {
   slips.has_neighbor(key, other => @codes.has(other))
 }
@@ -71,7 +76,9 @@ pub State is saved_state.Stored {
 
     is_manager = before.roles.get(tx.user_id) is some(:manager)
     words_by_manager = words.by_key.all_changes(before.blocked.by_key, (_, _, _) => is_manager)
-    tx.guard_rule("only a manager changes the blocked words", words_by_manager)
+    kept_words_by_manager =
+      tx.keeps_rule("only a manager changes the blocked words", words_by_manager)
+    proved require kept_words_by_manager
 
     in_order = batches.all_changes(
       before.batches,
@@ -82,7 +89,8 @@ pub State is saved_state.Stored {
       },
     )
 
-    tx.guard_rule("a batch only moves forward, and is never removed", in_order)
+    kept_in_order = tx.keeps_rule("a batch only moves forward, and is never removed", in_order)
+    proved require kept_in_order
 
     decided_by_manager = batches.all_changes(before.batches, (_, old_row, new_row) => {
       is_decided =
@@ -90,13 +98,32 @@ pub State is saved_state.Stored {
       is_manager or not is_decided
     })
 
-    tx.guard_rule("only a manager decides about a batch", decided_by_manager)
+    kept_decided_by_manager =
+      tx.keeps_rule("only a manager decides about a batch", decided_by_manager)
+    proved require kept_decided_by_manager
 
-    is_exact = batches.all_changes(before.batches, (_, _, row) => {
-      if row is some(new) and is_whole(new.status) { new.remaining() == 0 } else { true }
+    request_stays = batches.all_changes(before.batches, (_, old_row, new_row) => {
+      old_row is not some(was)
+        or (new_row?.source == was.source and new_row?.requested == was.requested)
     })
 
-    tx.guard_rule("a finished batch has all that was asked for", is_exact)
+    kept_request_stays = tx.keeps_rule("what a batch asks for never changes", request_stays)
+    proved require kept_request_stays
+
+    is_exact = batches.all_changes(
+      before.batches,
+      (_, old_row, new_row) => match (old_row, new_row) {
+        (some(was), some(new)) if is_whole(new.status) => if is_whole(was.status) {
+          new.size == was.size
+        } else {
+          new.remaining() == 0
+        }
+        _ => true
+      },
+    )
+
+    kept_is_exact = tx.keeps_rule("a finished batch has all that was asked for", is_exact)
+    proved require kept_is_exact
 
     sizes_match = codes.totals_match(
       before.codes,
@@ -107,7 +134,8 @@ pub State is saved_state.Stored {
       total: row => row.size,
     )
 
-    tx.guard_rule("a batch's size is its number of codes", sizes_match)
+    kept_sizes_match = tx.keeps_rule("a batch's size is its number of codes", sizes_match)
+    proved require kept_sizes_match
 
     codes_stay = codes.all_changes(before.codes, (_, old_row, new_row) => match (old_row, new_row) {
       (none, some(new)) => before.batches.get(new.batch_id)?.status is some(:filling)
@@ -115,7 +143,9 @@ pub State is saved_state.Stored {
       _ => false
     })
 
-    tx.guard_rule("codes join only a filling batch, and leave only an abandoned one", codes_stay)
+    kept_codes_stay =
+      tx.keeps_rule("codes join only a filling batch, and leave only an abandoned one", codes_stay)
+    proved require kept_codes_stay
 
     kept_apart = codes.all_changes(before.codes, (key, _, row) => {
       row is none or not after.has_code_near(key)
@@ -129,9 +159,11 @@ pub State is saved_state.Stored {
           and before.batches.get(new.batch_id)?.status is some(:accepted))
     })
 
-    tx.guard_rule("only an accepted batch's codes are redeemed", only_issued)
+    kept_only_issued = tx.keeps_rule("only an accepted batch's codes are redeemed", only_issued)
+    proved require kept_only_issued
 
     history_stays = redemptions.all_old_rows(before.redemptions, _ => false)
-    tx.guard_rule("a redemption is never changed or removed", history_stays)
+    kept_history_stays = tx.keeps_rule("a redemption is never changed or removed", history_stays)
+    proved require kept_history_stays
   }
 }

@@ -82,6 +82,12 @@ test "a batch can't be staged with the wrong number of codes" {
     == "a batch's size is its number of codes"
 }
 
+test "a batch can't ask for a different number later" {
+  expect broken_rule(with_batch(:filling), "", state => {
+    _ = state.batches.update("a", row => { row.requested = 2 })
+  }) == "what a batch asks for never changes"
+}
+
 test "a batch's codes stay as they are unless it's abandoned" {
   expect broken_rule(with_batch(:failed(:too_crowded)), "", state => state.remove_code("ACDE"))
     == ""
