@@ -23,12 +23,22 @@ fn fold(character: u8) -> u8 {
   }
 }
 
+pub spec fn in_alphabet(key: [u8]) -> Bool {
+  every c in key { alphabet.bytes.has(c) }
+}
+
+pub spec fn folded(text: [u8]) -> [u8] { text.filter(c => not is_separator(c)).map(c => fold(c)) }
+
 // Returns none unless the text is a code: ASCII letters and digits, with any hyphens and spaces.
 pub fn key_of(text: Str) -> Text? {
+  claim if result is some(key) { key.bytes == folded(text.bytes) and in_alphabet(key.bytes) }
+
   if text.size > max_size { return none }
 
   var key = ""
-  for character in text.bytes {
+  for at, character in text.bytes {
+    invariant key.bytes == folded(text.bytes[..at]) and in_alphabet(key.bytes)
+
     if is_separator(character) { continue }
     if not (character.is_letter() or character.is_digit()) { return none }
     key.push(fold(character))

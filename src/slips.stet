@@ -1,5 +1,5 @@
 // Typing slips: one character changed, dropped or added, or two neighboring ones swapped.
-import ./code
+import ./code { folded, in_alphabet }
 
 // Whether `typed` is what comes of one slip in typing `meant`.
 pub spec fn one_slip_apart(meant: [u8], typed: [u8]) -> Bool {
@@ -18,10 +18,6 @@ spec fn slips_first(meant: [u8], typed: [u8]) -> Bool {
   is_added = typed.size >= 1 and meant == typed[1..]
   is_swapped = meant.size >= 2 and typed == [meant[1], meant[0]] + meant[2..]
   is_changed or is_dropped or is_added or is_swapped
-}
-
-pub spec fn in_alphabet(key: [u8]) -> Bool {
-  every c in key { code.alphabet.bytes.has(c) }
 }
 
 // Whether any key that's one slip away from this one is taken.
@@ -87,4 +83,73 @@ fn any_between(head: Str, tail: Str, test: pure fn(Str) -> Bool) -> Bool {
   }
 
   false
+}
+
+pub proof fn slips_go_both_ways(a: [u8], b: [u8]) {
+  claim one_slip_apart(a, b) == one_slip_apart(b, a)
+}
+
+// A slip in a code as it's printed is at most one slip in its key, even if it involves a hyphen.
+pub proof fn folding_adds_no_slip(meant: [u8], typed: [u8]) {
+  require one_slip_apart(meant, typed)
+  claim folded(meant) == folded(typed) or one_slip_apart(folded(meant), folded(typed))
+
+  prove every at in 0..=meant.size {
+    if slips_at(meant, typed, at) { within_a_slip(folded(meant), folded(typed)) }
+  } by {
+    folding_at(meant, typed, at)
+  }
+}
+
+spec fn within_a_slip(a: [u8], b: [u8]) -> Bool { a == b or one_slip_apart(a, b) }
+
+// Whether typing `typed` in place of the few characters `meant` is at most one slip.
+spec fn is_small_edit(meant: [u8], typed: [u8]) -> Bool {
+  (meant.size <= 1 and typed.size <= 1) or (meant.size == 2 and typed == [meant[1], meant[0]])
+}
+
+proof fn folding_at(meant: [u8], typed: [u8], at: Int) {
+  claim if slips_at(meant, typed, at) { within_a_slip(folded(meant), folded(typed)) }
+
+  if not slips_at(meant, typed, at) { return }
+  (head, a, b) = (meant[..at], meant[at..], typed[at..])
+  (removed, added) = if a.size >= 1 and b.size >= 1 and a[1..] == b[1..] {
+    (1, 1)
+  } else if a.size >= 1 and a[1..] == b {
+    (1, 0)
+  } else if b.size >= 1 and a == b[1..] {
+    (0, 1)
+  } else {
+    (2, 2)
+  }
+
+  (was, now, tail) = (a[..removed], b[..added], a[removed..])
+  prove meant == head + was + tail
+  prove typed == head + now + tail
+  folding_in_parts(head, was, tail)
+  folding_in_parts(head, now, tail)
+  folding_keeps_edits_small(was, now)
+  small_edit_is_a_slip(folded(head), folded(was), folded(now), folded(tail))
+}
+
+proof fn folding_in_parts(a: [u8], b: [u8], c: [u8]) {
+  claim folded(a + b + c) == folded(a) + folded(b) + folded(c)
+}
+
+proof fn folding_keeps_edits_small(meant: [u8], typed: [u8]) {
+  require is_small_edit(meant, typed)
+  claim is_small_edit(folded(meant), folded(typed))
+
+  if meant.size == 2 {
+    folding_in_parts([meant[0]], [meant[1]], [])
+    folding_in_parts([meant[1]], [meant[0]], [])
+    prove meant == [meant[0]] + [meant[1]] + []
+  }
+}
+
+proof fn small_edit_is_a_slip(head: [u8], meant: [u8], typed: [u8], tail: [u8]) {
+  require is_small_edit(meant, typed)
+  claim within_a_slip(head + meant + tail, head + typed + tail)
+
+  prove meant == typed or slips_at(head + meant + tail, head + typed + tail, head.size)
 }
