@@ -4,6 +4,7 @@ import server/saved_state { Tx }
 import ./batch { Batch, Event, Quantity, Refusal, Source, is_abandoned, max_quantity }
 import ./code
 import ./pattern { Pattern }
+import ./slips
 import ./state { Code, Rejection, State }
 import ./upload { Line }
 
@@ -54,6 +55,7 @@ fn draw_codes(edit state: State, id: Str, wanted: Pattern, now: Moment) {
   var added = 0
   for _ in 0..step_size {
     invariant only_gained_codes(old state, state, id)
+    invariant if (old state).keeps_codes_apart() { state.keeps_codes_apart() }
 
     if added == needed { break }
     if add_code(edit state, id, pattern.draw(wanted)) is none { added += 1 }
@@ -77,6 +79,7 @@ fn screen_lines(edit state: State, id: Str, now: Moment) {
   var refused = 0
   for line in lines {
     invariant only_gained_codes(old state, state, id)
+    invariant if (old state).keeps_codes_apart() { state.keeps_codes_apart() }
 
     reason = add_code(edit state, id, line.text) else continue
     state.rejections.insert((id, line.number), Rejection { text: line.text, reason })
@@ -93,10 +96,18 @@ fn screen_lines(edit state: State, id: Str, now: Moment) {
 
 // Adds a code to the batch, or returns why it can't. No code gets in by any other way.
 fn add_code(edit state: State, id: Str, printed: Str) -> Refusal? {
+  claim if (old state).keeps_codes_apart() { state.keeps_codes_apart() }
+
   key = code.key_of(printed) else return :malformed
   if state.blocked.any_in(key) { return :blocked_word }
   if state.codes.has(key) { return :duplicate }
-  if state.has_code_near(key) { return :too_close }
+  if slips.has_neighbor(key, other => state.codes.has(other)) { return :too_close }
+
+  prove every other: Text {
+    slips.one_slip_apart(other.bytes, key.bytes) == slips.one_slip_apart(key.bytes, other.bytes)
+  } by {
+    slips.slips_go_both_ways(other.bytes, key.bytes)
+  }
 
   var filling = state.batch(id)
   state.codes.insert(key, Code { printed, batch_id: id, position: filling.size })
@@ -109,6 +120,7 @@ fn free_codes(edit state: State, id: Str) {
   _ = state.uploads.remove_range(:under(id))
   for key in state.codes.all_by(it => it.place).under(id).limit(step_size).keys() {
     invariant only_lost_codes(old state, state, id)
+    invariant if (old state).keeps_codes_apart() { state.keeps_codes_apart() }
 
     if state.codes.get(key)?.batch_id != id { panic("the index has just the batch's own codes") }
 

@@ -3,8 +3,9 @@ import server/saved_state { Tx }
 import server/store
 import ./batch { Batch, Refusal, can_move, is_abandoned, is_decision, is_whole }
 import ./blocked
+import ./code { folded, in_alphabet }
 import ./queue { Queue }
-import ./slips
+import ./slips { one_slip_apart }
 import ./upload { Line }
 
 pub type Role = marketer | manager | checkout
@@ -51,8 +52,47 @@ pub fn State.batch(self, id: Str) -> Batch {
   @batches.get(id) else panic("batches are never removed")
 }
 
-pub fn State.has_code_near(self, key: Str) -> Bool {
-  slips.has_neighbor(key, other => @codes.has(other))
+// Every code is stored under its own key, and no two keys are one slip apart.
+pub spec fn State.keeps_codes_apart(self) -> Bool {
+  every key: Text {
+    if @codes.row(key) is some(row) {
+      key.bytes == folded(row.printed.bytes) and in_alphabet(key.bytes) and @has_none_near(key)
+    }
+  }
+}
+
+pub spec fn State.has_none_near(self, key: Text) -> Bool {
+  every other: Text {
+    if @codes.row(other) is not none { not one_slip_apart(key.bytes, other.bytes) }
+  }
+}
+
+pub proof fn a_new_store_keeps_codes_apart() { claim State {}.keeps_codes_apart() }
+
+// What that's for: if a customer slips in typing their code, and a code is found, it's their own.
+pub proof fn a_slip_finds_no_other_code(state: State, mine: Text, typed: Text, found: Text) {
+  require state.keeps_codes_apart()
+  require state.codes.row(mine) is some(row) and one_slip_apart(row.printed.bytes, typed.bytes)
+  claim if code.key_of(typed) == found and state.codes.row(found) is not none { found == mine }
+
+  if state.codes.row(mine) is some(row) {
+    slips.folding_adds_no_slip(row.printed.bytes, typed.bytes)
+  }
+}
+
+// The spec's own rule, about the codes as they're printed.
+pub proof fn no_printed_codes_are_a_slip_apart(state: State, a: Text, b: Text) {
+  require state.keeps_codes_apart(), a != b
+  claim if state.codes.row(a) is some(first) and state.codes.row(b) is some(second) {
+    first.printed != second.printed
+      and not one_slip_apart(first.printed.bytes, second.printed.bytes)
+  }
+
+  first = state.codes.row(a) else return
+  second = state.codes.row(b) else return
+  if one_slip_apart(first.printed.bytes, second.printed.bytes) {
+    slips.folding_adds_no_slip(first.printed.bytes, second.printed.bytes)
+  }
 }
 
 pub State is saved_state.Stored {
@@ -147,11 +187,10 @@ pub State is saved_state.Stored {
       tx.keeps_rule("codes join only a filling batch, and leave only an abandoned one", codes_stay)
     proved require kept_codes_stay
 
-    kept_apart = codes.all_changes(before.codes, (key, _, row) => {
-      row is none or not after.has_code_near(key)
-    })
-
-    tx.guard_rule("no two codes are one slip apart", kept_apart)
+    // This one is only proved. To test it here too would double the time that minting takes.
+    if not tx.skips_proof {
+      proved require if before.keeps_codes_apart() { after.keeps_codes_apart() }
+    }
 
     only_issued = redemptions.all_changes(before.redemptions, (key, _, row) => {
       row is not some(new)

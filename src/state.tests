@@ -95,12 +95,6 @@ test "a batch's codes stay as they are unless it's abandoned" {
     == "codes join only a filling batch, and leave only an abandoned one"
 }
 
-test "a code that's one slip from another can't be saved" {
-  expect broken_rule(with_batch(:filling), "", state => state.add_code("WXYY")) == ""
-  expect broken_rule(with_batch(:filling), "", state => state.add_code(each("ACDX", "ADCE", "ACD")))
-    == "no two codes are one slip apart"
-}
-
 fn State.redeem(edit self, key: Str, order: Str) {
   @redemptions.put(key, Redemption { batch_id: "a", order, by: "till", at: Moment.epoch() })
 }
