@@ -156,7 +156,8 @@ pub State is saved_state.Stored {
         (some(was), some(new)) if is_whole(new.status) => if is_whole(was.status) {
           new.size == was.size
         } else {
-          new.remaining() == 0
+          new.size == new.requested
+            or (new.source is :list and new.size + new.rejected == new.requested)
         }
         _ => true
       },
@@ -186,6 +187,22 @@ pub State is saved_state.Stored {
     kept_codes_stay =
       tx.keeps_rule("codes join only a filling batch, and leave only an abandoned one", codes_stay)
     proved require kept_codes_stay
+
+    // This says what must never happen without the tables in batch.stet, in case one is wrong.
+    none_freed = codes.all_old_rows(before.codes, row => {
+      before.batches.get(row.batch_id)?.status is not some(:accepted | :recalled)
+    })
+
+    none_reopened = batches.all_changes(before.batches, (_, was, new) => match was?.status {
+      some(:accepted) => new?.status is some(:accepted | :recalled)
+      some(:recalled) => new?.status is some(:recalled)
+      _ => true
+    })
+
+    issued_for_good = none_freed and none_reopened
+    kept_issued_for_good =
+      tx.keeps_rule("an issued code is never freed, nor a recall undone", issued_for_good)
+    proved require kept_issued_for_good
 
     // This one is only proved. To test it here too would double the time that minting takes.
     if not tx.skips_proof {
