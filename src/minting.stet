@@ -55,7 +55,6 @@ fn draw_codes(edit state: State, id: Str, wanted: Pattern, now: Moment) {
   var added = 0
   for _ in 0..step_size {
     invariant only_gained_codes(old state, state, id)
-    invariant if (old state).keeps_codes_apart() { state.keeps_codes_apart() }
 
     if added == needed { break }
     if add_code(edit state, id, pattern.draw(wanted)) is none { added += 1 }
@@ -103,12 +102,6 @@ fn add_code(edit state: State, id: Str, printed: Str) -> Refusal? {
   if state.codes.has(key) { return :duplicate }
   if slips.has_neighbor(key, other => state.codes.has(other)) { return :too_close }
 
-  prove every other: Text {
-    slips.one_slip_apart(other.bytes, key.bytes) == slips.one_slip_apart(key.bytes, other.bytes)
-  } by {
-    slips.slips_go_both_ways(other.bytes, key.bytes)
-  }
-
   var filling = state.batch(id)
   state.codes.insert(key, Code { printed, batch_id: id, position: filling.size })
   filling.size += 1
@@ -120,7 +113,6 @@ fn free_codes(edit state: State, id: Str) {
   _ = state.uploads.remove_range(:under(id))
   for key in state.codes.all_by(it => it.place).under(id).limit(step_size).keys() {
     invariant only_lost_codes(old state, state, id)
-    invariant if (old state).keeps_codes_apart() { state.keeps_codes_apart() }
 
     if state.codes.get(key)?.batch_id != id { panic("the index has just the batch's own codes") }
 

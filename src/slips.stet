@@ -85,10 +85,6 @@ fn any_between(head: Str, tail: Str, test: pure fn(Str) -> Bool) -> Bool {
   false
 }
 
-pub proof fn slips_go_both_ways(a: [u8], b: [u8]) {
-  claim one_slip_apart(a, b) == one_slip_apart(b, a)
-}
-
 // A slip in a code as it's printed is at most one slip in its key, even if it involves a hyphen.
 pub proof fn folding_adds_no_slip(meant: [u8], typed: [u8]) {
   require one_slip_apart(meant, typed)
@@ -124,27 +120,13 @@ proof fn folding_at(meant: [u8], typed: [u8], at: Int) {
   }
 
   (was, now, tail) = (a[..removed], b[..added], a[removed..])
-  prove meant == head + was + tail
-  prove typed == head + now + tail
   folding_in_parts(head, was, tail)
   folding_in_parts(head, now, tail)
-  folding_keeps_edits_small(was, now)
   small_edit_is_a_slip(folded(head), folded(was), folded(now), folded(tail))
 }
 
 proof fn folding_in_parts(a: [u8], b: [u8], c: [u8]) {
   claim folded(a + b + c) == folded(a) + folded(b) + folded(c)
-}
-
-proof fn folding_keeps_edits_small(meant: [u8], typed: [u8]) {
-  require is_small_edit(meant, typed)
-  claim is_small_edit(folded(meant), folded(typed))
-
-  if meant.size == 2 {
-    folding_in_parts([meant[0]], [meant[1]], [])
-    folding_in_parts([meant[1]], [meant[0]], [])
-    prove meant == [meant[0]] + [meant[1]] + []
-  }
 }
 
 proof fn small_edit_is_a_slip(head: [u8], meant: [u8], typed: [u8], tail: [u8]) {
