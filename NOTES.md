@@ -19,3 +19,21 @@
 5. A redemption is never lost or changed, even by a recall.
 6. No batch is accepted with a blocked word in one of its codes.
 7. Only a manager accepts or recalls a batch.
+
+## Other rules that a user would notice
+- The list of blocked words starts empty. A word is found anywhere in a code, even across a hyphen
+  or spelled with lookalikes, so blocking "slob" also keeps out X5-108.
+- A word that's blocked after a batch was filled stops it from being accepted (409 `blocked_word`).
+  Discard it and submit it again. Codes that are already issued go on working.
+- If a word is added while a batch is being accepted, the manager gets 409 `words_changed`, and can
+  try again.
+- Batches are filled one at a time, in the order they came. Of two codes that are too close, the
+  one in the earlier batch or on the earlier line is kept.
+- A pattern fails as `too_crowded` once a round of 500 random tries gives no usable code, even though
+  a few may be left.
+- A failed or discarded batch's codes can be used again. A recalled batch's keep their neighbors
+  out for good.
+- A recall covers all of a batch's unused codes, and the batch can't be exported afterward.
+- A list's codes are exported in its order and as they were written. Blank lines are skipped.
+- A rejected line doesn't say which code it's too close to.
+- Nobody can sign up. A removed user's name stays taken, and an admin can't be removed.

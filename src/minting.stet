@@ -8,8 +8,8 @@ import ./slips
 import ./state { Code, Rejection, State }
 import ./upload { Line }
 
-// How many codes one step tries or frees. A pattern that has this many tries in a step turned down,
-// and no others, is taken to be out of room.
+// How many codes one step tries or frees. A pattern is taken to be out of room if a step can use
+// none of its tries.
 const step_size = 500
 
 pub data Submission { id: Text, name: Text, by: Text, at: Moment }
