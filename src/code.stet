@@ -27,10 +27,31 @@ pub spec fn in_alphabet(key: [u8]) -> Bool {
   every c in key { alphabet.bytes.has(c) }
 }
 
-pub spec fn folded(text: [u8]) -> [u8] { text.filter(c => not is_separator(c)).map(c => fold(c)) }
+// These say what a code and its key are, for claims. They mustn't call `fold` or `is_separator`, or
+// a mistake there would change the claims too.
+pub spec fn is_code(text: [u8]) -> Bool {
+  text.size <= 40 and folded(text).size > 0 and in_alphabet(folded(text))
+}
+
+pub spec fn folded(text: [u8]) -> [u8] {
+  text.filter(c => c != '-' and c != ' ').map(c => read_as(c))
+}
+
+spec fn read_as(character: u8) -> u8 {
+  match character {
+    'O' | 'o' => '0'
+    'I' | 'i' | 'L' | 'l' => '1'
+    'Z' | 'z' => '2'
+    'S' | 's' => '5'
+    'B' | 'b' => '8'
+    'a'..='z' => character - 'a' + 'A'
+    else => character
+  }
+}
 
 // Returns none unless the text is a code: ASCII letters and digits, with any hyphens and spaces.
 pub fn key_of(text: Str) -> Text? {
+  claim (result is not none) == is_code(text.bytes)
   claim if result is some(key) { key.bytes == folded(text.bytes) and in_alphabet(key.bytes) }
 
   if text.size > max_size { return none }
