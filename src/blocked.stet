@@ -21,6 +21,8 @@ pub fn Words.remove(edit self, key: Str) { @by_key.remove(key) }
 
 // Whether some part of the key is a blocked word.
 pub fn Words.any_in(self, key: Str) -> Bool {
+  claim result == not @are_absent_from(key.bytes)
+
   for start in 0..key.size {
     for end in start + 1..=key.size {
       if @by_key.has(key[start..end]) { return true }
@@ -28,4 +30,16 @@ pub fn Words.any_in(self, key: Str) -> Bool {
   }
 
   false
+}
+
+pub spec fn Words.are_absent_from(self, key: [u8]) -> Bool {
+  every start in 0..key.size {
+    every end in start + 1..=key.size { @lack(key[start..end]) }
+  }
+}
+
+spec fn Words.lack(self, part: [u8]) -> Bool {
+  every word: Text {
+    if @by_key.row(word) is not none { word.bytes != part }
+  }
 }

@@ -2,9 +2,9 @@
 // so that checkout never waits long, and so that the work carries on after a crash.
 import server/saved_state { Tx }
 import ./batch { Batch, Event, Quantity, Refusal, Source, is_abandoned, max_quantity }
-import ./code
+import ./code { folded, is_code }
 import ./pattern { Pattern }
-import ./slips
+import ./slips { one_slip_apart }
 import ./state { Code, Rejection, State }
 import ./upload { Line }
 
@@ -97,6 +97,9 @@ fn screen_lines(edit state: State, id: Str, now: Moment) {
 fn add_code(edit state: State, id: Str, printed: Str) -> Refusal? {
   claim if (old state).keeps_codes_apart() { state.keeps_codes_apart() }
 
+  // A good code is never refused, and a bad one is refused for a fault that it has.
+  claim if result is some(reason) { has_fault(old state, printed.bytes, reason) }
+
   key = code.key_of(printed) else return :malformed
   if state.blocked.any_in(key) { return :blocked_word }
   if state.codes.has(key) { return :duplicate }
@@ -107,6 +110,18 @@ fn add_code(edit state: State, id: Str, printed: Str) -> Refusal? {
   filling.size += 1
   state.batches.put(id, filling)
   none
+}
+
+spec fn has_fault(state: State, printed: [u8], fault: Refusal) -> Bool {
+  key = folded(printed)
+  match fault {
+    :malformed => not is_code(printed)
+    :blocked_word => not state.blocked.are_absent_from(key)
+    :duplicate => any other: Text { state.codes.row(other) is not none and other.bytes == key }
+    :too_close => any other: Text {
+      state.codes.row(other) is not none and one_slip_apart(key, other.bytes)
+    }
+  }
 }
 
 fn free_codes(edit state: State, id: Str) {

@@ -32,6 +32,10 @@ pub fn has_neighbor(key: Str, is_taken: pure fn(Str) -> Bool) -> Bool {
     }
   }
 
+  claim if result {
+    any other: Text { one_slip_apart(key.bytes, other.bytes) and is_taken(other) }
+  }
+
   for at in 0..=key.size {
     if has_neighbor_at(key, at, is_taken) { return true }
   }
@@ -46,6 +50,12 @@ fn has_neighbor_at(key: Str, at: Size, is_taken: pure fn(Str) -> Bool) -> Bool {
         and slips_at(key.bytes, other.bytes, at)
         and is_taken(other) {
       result
+    }
+  }
+
+  claim if result {
+    any other: Text {
+      other != key and slips_at(key.bytes, other.bytes, at) and is_taken(other)
     }
   }
 
@@ -65,11 +75,12 @@ fn has_neighbor_at(key: Str, at: Size, is_taken: pure fn(Str) -> Bool) -> Bool {
 // Whether `test` is true of any text that has one character of the alphabet between these two.
 fn any_between(head: Str, tail: Str, test: pure fn(Str) -> Bool) -> Bool {
   claim every other: Text {
-    if other.size == head.size + 1 + tail.size
-        and other.bytes == head.bytes + [other[head.size]] + tail.bytes
-        and code.alphabet.bytes.has(other[head.size])
-        and test(other) {
-      result
+    if has_one_between(other.bytes, head.bytes, tail.bytes) and test(other) { result }
+  }
+
+  claim if result {
+    any other: Text {
+      has_one_between(other.bytes, head.bytes, tail.bytes) and test(other)
     }
   }
 
@@ -83,6 +94,12 @@ fn any_between(head: Str, tail: Str, test: pure fn(Str) -> Bool) -> Bool {
   }
 
   false
+}
+
+spec fn has_one_between(text: [u8], head: [u8], tail: [u8]) -> Bool {
+  text.size == head.size + 1 + tail.size
+    and text == head + [text[head.size]] + tail
+    and code.alphabet.bytes.has(text[head.size])
 }
 
 // A slip in a code as it's printed is at most one slip in its key, even if it involves a hyphen.
