@@ -4,7 +4,7 @@ import json { Json }
 import server/http { Created, Reply, Request, Response, SignedIn }
 import server/verbs { Verbs }
 import ./access
-import ./code
+import ./code { folded }
 import ./paging { Page, Wanted }
 import ./redeeming
 import ./state { State, database }
@@ -43,14 +43,25 @@ fn list(caller: SignedIn<Text>, request: Request, id: Str, wanted: Wanted) -> Pa
 fn show(caller: SignedIn<Text>, request: Request, typed: Str) -> CodeView {
   database.read(request, state => {
     access.permit(state, caller.id, :redeem)
-    error.found(view(state, error.found(code.key_of(typed))))
+    look_up(state, typed)
   })
+}
+
+fn look_up(state: State, typed: Str) -> CodeView {
+  // The only code that it shows is the one that was typed.
+  claim if succeeds and state.keeps_codes_apart() {
+    folded(result.code.bytes) == folded(typed.bytes)
+  }
+
+  error.found(view(state, error.found(code.key_of(typed))))
 }
 
 type Order = Text where 1 <= it.char_count() <= 200, "must be 1 to 200 characters"
 data NewRedemption is Json { code: Text, order: Order }
 
 fn redeem(caller: SignedIn<Text>, request: Request, new: NewRedemption) -> Response {
+  claim before redeeming.redeem(_, typed, order, _, _) { typed == new.code and order == new.order }
+
   database.write(request, caller, (state, tx) => {
     access.permit(state, tx.user_id, :redeem)
     key = redeeming.redeem(edit state, new.code, new.order, access.user_name(tx), tx.now)
