@@ -172,7 +172,7 @@ fn accept(caller: SignedIn<Text>, request: Request, id: Str) -> Response {
 
   database.write(request, caller, (state, tx) => {
     access.permit(state, tx.user_id, :decide)
-    decisions.accept(edit state, id, screening, access.user_name(tx), tx.now)
+    decisions.accept(edit state, screening, access.user_name(tx), tx.now)
     http.json_of(200, view(state, id))
   })
 }

@@ -4,7 +4,9 @@ import server/store
 
 pub type Words {
   pub readonly by_key: store.Table<Text, Text> = store.Table(),  // each as the manager wrote it
-  pub readonly edition: Int = 0,                                 // goes up whenever a word is added
+
+  // This is unused, but an earlier release won't start on data from which it has been removed.
+  pub readonly edition: Int = 0,
 }
 
 pub Words is store.Tables
@@ -12,9 +14,7 @@ pub Words is store.Tables
 pub fn Words.new() -> Words { Words {} }
 
 pub fn Words.add(edit self, key: Str, word: Str) {
-  if @by_key.has(key) { return }
-  @by_key.insert(key, word)
-  @edition += 1
+  if not @by_key.has(key) { @by_key.insert(key, word) }
 }
 
 pub fn Words.remove(edit self, key: Str) { @by_key.remove(key) }
@@ -24,6 +24,10 @@ pub fn Words.any_in(self, key: Str) -> Bool {
   claim result == not @are_absent_from(key.bytes)
 
   for start in 0..key.size {
+    invariant every earlier in 0..start {
+      every end in earlier + 1..=key.size { @lack(key.bytes[earlier..end]) }
+    }
+
     for end in start + 1..=key.size {
       if @by_key.has(key[start..end]) { return true }
     }
@@ -33,13 +37,19 @@ pub fn Words.any_in(self, key: Str) -> Bool {
 }
 
 pub spec fn Words.are_absent_from(self, key: [u8]) -> Bool {
-  every start in 0..key.size {
-    every end in start + 1..=key.size { @lack(key[start..end]) }
+  every word: Text {
+    if @by_key.row(word) is not none { not is_part_of(word.bytes, key) }
   }
 }
 
 spec fn Words.lack(self, part: [u8]) -> Bool {
   every word: Text {
     if @by_key.row(word) is not none { word.bytes != part }
+  }
+}
+
+pub spec fn is_part_of(part: [u8], whole: [u8]) -> Bool {
+  any start in 0..whole.size {
+    any end in start + 1..=whole.size { whole[start..end] == part }
   }
 }

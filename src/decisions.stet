@@ -1,25 +1,50 @@
 // What a manager decides about a batch.
 import error
 import ./batch { Batch, Status, can_move }
+import ./blocked { is_part_of }
 import ./state { State }
 
-// Whether a batch's codes were clear of one edition of the blocked words.
-pub type Screening { edition: Int, is_clear: Bool }
+// Whether a batch's codes were clear of the blocked words. It lists both, by their keys.
+pub type Screening { batch_id: Text, keys: List<Text>, words: Set<Text>, is_clear: Bool }
+  claim @is_clear == every key in @keys {
+    every word in @words { not is_part_of(word.bytes, key.bytes) }
+  }
 
-// Words may have been blocked since the batch was filled, so it's screened again to be accepted.
-// That's too long a job for a change, and is done just before it. Any code that the batch gains in
-// between is screened as it's added.
-pub fn screen(state: State, id: Str) -> Screening {
-  keys = state.codes.all_by(it => it.place).under(id).keys()
-  Screening {
-    edition: state.blocked.edition,
-    is_clear: not keys.any(key => state.blocked.any_in(key)),
+spec fn Screening.is_current(self, state: State) -> Bool {
+  @keys == state.keys_of(@batch_id) and every word: Text {
+    @words.has(word) == (state.blocked.by_key.row(word) is not none)
   }
 }
 
-pub fn accept(edit state: State, id: Str, screening: Screening, by: Str, now: Moment) {
+// Words may have been blocked since the batch was filled, so it's screened again to be accepted.
+// That's too long a job for a change, and is done just before it.
+pub fn screen(state: State, id: Str) -> Screening {
+  claim result.batch_id == id and result.is_current(state)
+
+  keys = state.keys_of(id)
+  is_clear = not keys.any(key => state.blocked.any_in(key))
+  Screening { batch_id: id, keys, words: Set.of(state.blocked.by_key.all().keys()), is_clear }
+}
+
+// Accepts the batch that was screened, unless a code or a word has been added since.
+pub fn accept(edit state: State, screening: Screening, by: Str, now: Moment) {
+  claim if succeeds {
+    state.batches.row(screening.batch_id)?.status is some(:accepted)
+  }
+
+  claim if screening.is_current(old state) {
+    succeeds
+      == ((old state).batches.row(screening.batch_id)?.status is some(:staged)
+        and (old state).is_clear_of_words(screening.batch_id))
+  }
+
+  id = screening.batch_id
   accepted = moved(state, id, :accepted, by, now)
-  if screening.edition != state.blocked.edition {
+  if state.keys_of(id) != screening.keys {
+    fail error.conflict("The batch was still filling. Try again.", code: "wrong_status")
+  }
+
+  if not state.blocked.by_key.all().keys().all(word => screening.words.has(word)) {
     fail error.conflict("A word was just blocked. Try again.", code: "words_changed")
   }
 

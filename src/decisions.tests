@@ -1,24 +1,54 @@
 import ./state { Code }
 
-test "a word that's blocked between the screening and the change stops the batch" {
-  var state = State {}
-  state.batches.put("a", Batch {
+fn add_batch(edit state: State, id: Str, status: Status, key: Str) {
+  state.batches.put(id, Batch {
     name: "A",
     source: :list,
     requested: 1,
     size: 1,
-    status: :staged,
+    status,
     history: [],
   })
 
-  state.codes.put("DARN1", Code { printed: "DARN1", batch_id: "a", position: 0 })
+  state.codes.put(key, Code { printed: key, batch_id: id, position: state.keys_of(id).size })
+}
 
-  screening = screen(state, "a")
-  state.blocked.add("DARN", "darn")
-  expect accept(edit state, "a", screening, "mona", Moment.epoch()) fails error.Error {
-    status: 409,
-    ..,
+// Returns the code of the 409, or "" if the batch is accepted.
+fn refusal(edit state: State, screening: Screening) -> Text {
+  accept(edit state, screening, "mona", Moment.epoch()) catch e {
+    expect e.status == 409
+    return "{e.code}"
   }
 
+  ""
+}
+
+test "a word that's blocked between the screening and the change stops the batch" {
+  var state = State {}
+  add_batch(edit state, "a", :staged, "DARN1")
+  state.blocked.add("HECK", "heck")
+  screening = screen(state, "a")
+  state.blocked.add("DARN", "darn")
+  if each(false, true) { state.blocked.remove("HECK") }
+  expect refusal(edit state, screening) == "words_changed"
   expect state.batches.get("a")?.status is some(:staged)
+}
+
+test "a batch that gained a code after its screening has to be screened again" {
+  var state = State {}
+  add_batch(edit state, "a", :filling, "ACDE")
+  screening = screen(state, "a")
+  add_batch(edit state, "a", :staged, "WXYY")
+  expect refusal(edit state, screening) == "wrong_status"
+  expect refusal(edit state, screen(state, "a")) == ""
+}
+
+test "one batch's screening doesn't let another through" {
+  var state = State {}
+  add_batch(edit state, "a", :staged, "ACDE")
+  add_batch(edit state, "b", :staged, "DARN1")
+  state.blocked.add("DARN", "darn")
+  expect refusal(edit state, screen(state, "a")) == ""
+  expect refusal(edit state, screen(state, "b")) == "blocked_word"
+  expect state.batches.get("b")?.status is some(:staged)
 }

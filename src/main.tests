@@ -307,6 +307,25 @@ test "a redemption that races a recall is either counted by it or refused" {
   })
 }
 
+test "a word that races an acceptance either stops it or comes after it" {
+  with_team(team => {
+    path = team.upload("BIG-5LOB")
+    (reply, status_once_blocked) = simulate(
+      only: [],
+      () => tasks.all(
+        () => team.manager.post("{path}/accept", ""),
+        () => {
+          team.block(["slob"])
+          team.status_of(path)
+        },
+      ),
+    )
+
+    expect reply.status() == if status_once_blocked == "accepted" { 200 } else { 409 }
+    expect team.status_of(path) == status_once_blocked
+  })
+}
+
 test "lists that are sent at once never both get a code, or codes a slip apart" {
   with_team(team => {
     lists = ["WELCOME\nAUTUMN", "WELCOME\nAUTUNM", "WELCONE\nAUTUMN"]

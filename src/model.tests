@@ -90,9 +90,8 @@ fn take_step(edit state: State, edit model: Model, step: Step) {
       model.words.push(word)
     }
     :accept(age) => {
-      id = "{newest - age}"
-      screening = decisions.screen(state, id)
-      expect succeeded(() => decisions.accept(edit state, id, screening, "mona", now))
+      screening = decisions.screen(state, "{newest - age}")
+      expect succeeded(() => decisions.accept(edit state, screening, "mona", now))
         == model.move(newest - age, "staged", "accepted")
     }
     :discard(age) => {

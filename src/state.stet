@@ -52,6 +52,19 @@ pub fn State.batch(self, id: Str) -> Batch {
   @batches.get(id) else panic("batches are never removed")
 }
 
+// The keys of a batch's codes, in the batch's order.
+pub fn State.keys_of(self, id: Str) -> List<Text> {
+  claim every key: Text { result.has(key) == (@codes.row(key)?.batch_id == id) }
+
+  @codes.all_by(it => it.place).under(id).keys()
+}
+
+pub spec fn State.is_clear_of_words(self, id: Text) -> Bool {
+  every key: Text {
+    if @codes.row(key)?.batch_id == id { @blocked.are_absent_from(key.bytes) }
+  }
+}
+
 // Every code is stored under its own key, and no two keys are one slip apart.
 pub spec fn State.keeps_codes_apart(self) -> Bool {
   every key: Text {
@@ -207,6 +220,16 @@ pub State is saved_state.Stored {
     // This one is only proved. To test it here too would double the time that minting takes.
     if not tx.skips_proof {
       proved require if before.keeps_codes_apart() { after.keeps_codes_apart() }
+    }
+
+    // So is this, which would take seconds to test on a large batch.
+    if not tx.skips_proof {
+      proved require every id: Text {
+        if batches.row(id)?.status is some(:accepted)
+            and before.batches.row(id)?.status is not some(:accepted) {
+          after.is_clear_of_words(id)
+        }
+      }
     }
 
     only_issued = redemptions.all_changes(before.redemptions, (key, _, row) => {
