@@ -14,6 +14,8 @@ pub Words is store.Tables
 pub fn Words.new() -> Words { Words {} }
 
 pub fn Words.add(edit self, key: Str, word: Str) {
+  claim @by_key.row(key) is not none and @by_key.differs_only_at(old @by_key, key)
+
   if not @by_key.has(key) { @by_key.insert(key, word) }
 }
 
@@ -52,4 +54,10 @@ pub spec fn is_part_of(part: [u8], whole: [u8]) -> Bool {
   any start in 0..whole.size {
     any end in start + 1..=whole.size { whole[start..end] == part }
   }
+}
+
+pub proof fn middle_is_a_part(head: [u8], middle: [u8], tail: [u8]) {
+  claim if middle.size > 0 { is_part_of(middle, head + middle + tail) }
+
+  prove (head + middle + tail)[head.size..head.size + middle.size] == middle
 }

@@ -99,6 +99,9 @@ fn add_code(edit state: State, id: Str, printed: Str) -> Refusal? {
 
   // A good code is never refused, and a bad one is refused for a fault that it has.
   claim if result is some(reason) { has_fault(old state, printed.bytes, reason) }
+  claim if result is none and (old state).keeps_codes_apart() {
+    every fault: Refusal { not has_fault(old state, printed.bytes, fault) }
+  }
 
   key = code.key_of(printed) else return :malformed
   if state.blocked.any_in(key) { return :blocked_word }

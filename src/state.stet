@@ -65,6 +65,27 @@ pub spec fn State.is_clear_of_words(self, id: Text) -> Bool {
   }
 }
 
+// What that's for: no blocked word is printed, whatever its case, hyphens and lookalikes.
+pub proof fn a_clear_batch_prints_no_word(
+  state: State,
+  id: Text,
+  key: Text,
+  word: Text,
+  head: [u8],
+  part: [u8],
+  tail: [u8],
+) {
+  require state.keeps_codes_apart(), state.is_clear_of_words(id)
+  require state.codes.row(key) is some(row)
+    and row.batch_id == id
+    and row.printed.bytes == head + part + tail
+  claim if code.key_of(word) is some(word_key) and state.blocked.by_key.row(word_key) is not none {
+    folded(part) != folded(word.bytes)
+  }
+
+  blocked.middle_is_a_part(folded(head), folded(part), folded(tail))
+}
+
 // Every code is stored under its own key, and no two keys are one slip apart.
 pub spec fn State.keeps_codes_apart(self) -> Bool {
   every key: Text {
@@ -132,6 +153,13 @@ pub State is saved_state.Stored {
     kept_words_by_manager =
       tx.keeps_rule("only a manager changes the blocked words", words_by_manager)
     proved require kept_words_by_manager
+
+    words_keyed = words.by_key.all_changes(before.blocked.by_key, (key, _, new_row) => {
+      new_row is not some(word) or code.key_of(word) == key
+    })
+
+    kept_words_keyed = tx.keeps_rule("a blocked word is stored under its own key", words_keyed)
+    proved require kept_words_keyed
 
     in_order = batches.all_changes(
       before.batches,

@@ -28,6 +28,12 @@ test "only a manager changes the blocked words" {
     == "only a manager changes the blocked words"
 }
 
+test "a blocked word is stored under its own key" {
+  expect broken_rule(with_staff(), "mona", state => state.blocked.add("5108", "slob")) == ""
+  expect broken_rule(with_staff(), "mona", state => state.blocked.add("SLOB", "slob"))
+    == "a blocked word is stored under its own key"
+}
+
 // Batch "a" asked for one code, and has it. That's ACDE.
 fn with_batch(status: batch.Status) -> State {
   var state = with_staff()
