@@ -7,6 +7,7 @@ import server/verbs { Verbs }
 import ./access
 import ./batch { Batch, Failure, Quantity, Status }
 import ./decisions
+import ./exporting
 import ./minting { Submission }
 import ./paging { Page, Wanted }
 import ./pattern { Pattern }
@@ -197,13 +198,7 @@ fn recall(caller: SignedIn<Text>, request: Request, id: Str) -> Response {
 fn export_codes(caller: SignedIn<Text>, request: Request, id: Str) -> Response {
   lines = database.read(request, state => {
     access.permit(state, caller.id, :see_batches)
-    if error.found(state.batches.get(id)).status is not :accepted {
-      fail error.conflict("Only an accepted batch can be exported.", code: "wrong_status")
-    }
-
-    var text = ""
-    for row in state.codes.all_by(it => it.place).under(id) { text.add("{row.value().printed}\n") }
-    text
+    exporting.text_of(state, id)
   })
 
   http.text(200, lines).as_attachment("batch-{id}.txt")
