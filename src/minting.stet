@@ -157,5 +157,8 @@ spec fn only_lost_codes(before: State, after: State, id: Text) -> Bool {
 
 spec fn only_resized(before: State, after: State, id: Text) -> Bool {
   after.batches.differs_only_at(before.batches, id)
-    and after.batches.row(id)?.status == before.batches.row(id)?.status
+    and match (before.batches.row(id), after.batches.row(id)) {
+      (some(was), some(new)) => new == Batch { ..was, size: new.size }
+      (was, new) => was == new
+    }
 }

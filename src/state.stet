@@ -1,7 +1,7 @@
 // The stored data, and the rules that every change to it has to pass.
 import server/saved_state { Tx }
 import server/store
-import ./batch { Batch, Refusal, can_move, is_abandoned, is_decision, is_whole }
+import ./batch { Batch, Event, Refusal, can_move, is_abandoned, is_decision, is_whole }
 import ./blocked
 import ./code { folded, in_alphabet }
 import ./queue { Queue }
@@ -191,6 +191,22 @@ pub State is saved_state.Stored {
     kept_request_stays = tx.keeps_rule("what a batch asks for never changes", request_stays)
     proved require kept_request_stays
 
+    user_name = tx.members.get(tx.user_id)?.name
+    is_recorded = batches.all_changes(before.batches, (_, old_row, new_row) => {
+      new = new_row else return true
+      var history: List<Event> = old_row?.history else []
+      if old_row?.status != new.status {
+        by = if new.status is :staged | :failed(_) { none } else { user_name }
+        history.push(Event { status: new.status, by, at: tx.now })
+      }
+
+      new.history == history
+    })
+
+    kept_is_recorded =
+      tx.keeps_rule("a batch's history has each move, with who made it and when", is_recorded)
+    proved require kept_is_recorded
+
     is_exact = batches.all_changes(
       before.batches,
       (_, old_row, new_row) => match (old_row, new_row) {
@@ -268,6 +284,13 @@ pub State is saved_state.Stored {
 
     kept_only_issued = tx.keeps_rule("only an accepted batch's codes are redeemed", only_issued)
     proved require kept_only_issued
+
+    is_signed = redemptions.all_changes(before.redemptions, (_, old_row, new_row) => {
+      old_row is not none or (new_row?.by == user_name and new_row?.at == tx.now)
+    })
+
+    kept_is_signed = tx.keeps_rule("a redemption says who made it and when", is_signed)
+    proved require kept_is_signed
 
     history_stays = redemptions.all_old_rows(before.redemptions, _ => false)
     kept_history_stays = tx.keeps_rule("a redemption is never changed or removed", history_stays)

@@ -1,9 +1,22 @@
 // These tests break each rule in `State.rules` on purpose. The routes never do, so nothing else
 // would notice if a rule were weakened.
+import server/members
 
-// Returns the name of the rule that `user_id` would break by this edit, or "" if there's none.
-fn broken_rule(before: State, user_id: Str, make_edit: fn(edit State)) -> Text {
-  var after = copy before, tx = saved_state.fake_tx(user_id, Moment.epoch())
+const now = Moment.epoch()
+
+// Returns the name of the rule that `user` would break by this edit, or "" if there's none. They
+// get an account, with the role that `start` has under their name. A job's `user` is "".
+fn broken_rule(start: State, user: Str, make_edit: fn(edit State)) -> Text {
+  var before = copy start, tx = saved_state.fake_tx("", now)
+  if start.roles.get(user) is some(role) {
+    id = members.add_account(edit tx, user, members.no_password(), database).id
+    accounts = copy tx.members
+    tx = saved_state.fake_tx(id, now)
+    tx.members = accounts
+    before.roles.put(id, role)
+  }
+
+  var after = copy before
   make_edit(edit after)
   saved_state.run_rules(before, after, edit tx)
   if tx.broken_rule is some(rule) { "{rule.text()}" } else { "" }
@@ -52,8 +65,11 @@ fn State.remove_code(edit self, key: Str) {
   _ = @batches.update("a", row => { row.size -= 1 })
 }
 
-fn State.set_status(edit self, status: batch.Status) {
-  _ = @batches.update("a", row => { row.status = status })
+fn State.set_status(edit self, status: batch.Status, by: Text? = "mona", at: Moment = now) {
+  _ = @batches.update("a", row => {
+    row.status = status
+    row.history.push(Event { status, by, at })
+  })
 }
 
 fn State.replace_code(edit self) {
@@ -63,7 +79,7 @@ fn State.replace_code(edit self) {
 
 test "a batch only moves forward" {
   rule = "a batch only moves forward, and is never removed"
-  expect broken_rule(with_batch(:filling), "", state => state.set_status(:staged)) == ""
+  expect broken_rule(with_batch(:filling), "", state => state.set_status(:staged, by: none)) == ""
   expect broken_rule(with_batch(:staged), "", state => state.set_status(:filling)) == rule
   expect broken_rule(with_batch(:staged), "", state => state.batches.remove("a")) == rule
 }
@@ -81,7 +97,7 @@ test "only a manager decides about a batch" {
 test "a batch can't be staged with the wrong number of codes" {
   expect broken_rule(with_batch(:filling), "", state => {
     state.add_code("WXYY")
-    state.set_status(:staged)
+    state.set_status(:staged, by: none)
   }) == "a finished batch has all that was asked for"
 
   expect broken_rule(with_batch(:filling), "", state => state.codes.remove("ACDE"))
@@ -101,8 +117,8 @@ test "a batch's codes stay as they are unless it's abandoned" {
     == "codes join only a filling batch, and leave only an abandoned one"
 }
 
-fn State.redeem(edit self, key: Str, order: Str) {
-  @redemptions.put(key, Redemption { batch_id: "a", order, by: "till", at: Moment.epoch() })
+fn State.redeem(edit self, key: Str, order: Str, at: Moment = now) {
+  @redemptions.put(key, Redemption { batch_id: "a", order, by: "till", at })
 }
 
 test "only an accepted batch's codes are redeemed" {
@@ -132,4 +148,41 @@ test "a recall is a manager's, and is final" {
 
   expect broken_rule(with_batch(:recalled), "mona", state => state.replace_code())
     == "codes join only a filling batch, and leave only an abandoned one"
+}
+
+const history_rule = "a batch's history has each move, with who made it and when"
+
+test "a move is recorded under its maker's name, at the time that it's made" {
+  staged = with_batch(:staged)
+  other: Text? = each(some("mark"), none)
+  expect broken_rule(staged, "mona", state => state.set_status(:accepted, by: other))
+    == history_rule
+  expect broken_rule(staged, "mona", state => state.set_status(:accepted, at: now - 1ms))
+    == history_rule
+  expect broken_rule(staged, "mona", state => {
+    _ = state.batches.update("a", row => { row.status = :accepted })
+  }) == history_rule
+
+  expect broken_rule(with_batch(:filling), "", state => state.set_status(:staged)) == history_rule
+}
+
+test "nobody rewrites who accepted a batch, even while recalling it" {
+  var accepted = with_batch(:staged)
+  accepted.set_status(:accepted, by: "admin")
+  expect broken_rule(accepted, "mona", state => {
+    _ = state.batches.update("a", row => match each(0..3) {
+      0 => row.history[0].by = "mona"
+      1 => row.history.clear()
+      else => row.history.push(Event { status: :accepted, by: "mona", at: now })
+    })
+
+    if each(false, true) { state.set_status(:recalled) }
+  }) == history_rule
+}
+
+test "a redemption says who made it and when" {
+  rule = "a redemption says who made it and when"
+  expect broken_rule(with_batch(:accepted), "mona", state => state.redeem("ACDE", "1")) == rule
+  expect broken_rule(with_batch(:accepted), "till", state => state.redeem("ACDE", "1", now - 1ms))
+    == rule
 }
