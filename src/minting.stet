@@ -15,17 +15,38 @@ const step_size = 500
 pub data Submission { id: Text, name: Text, by: Text, at: Moment }
 
 pub fn submit_pattern(edit state: State, new: Submission, wanted: Pattern, quantity: Quantity) {
+  claim state.batches.row(new.id) is some(saved)
+    and saved.source == :pattern(wanted)
+    and saved.requested == quantity
+
   submit(edit state, new, :pattern(wanted), quantity)
 }
 
 pub fn submit_list(edit state: State, new: Submission, lines: [Line]) {
   require 1 <= lines.size <= max_quantity
+  claim state.batches.row(new.id) is some(saved)
+    and saved.source is :list
+    and saved.requested == lines.size
+  claim every start in 0..lines.size by step_size { has_part(state, new.id, lines, start) }
 
   for start in 0..lines.size by step_size {
+    invariant every part: (Text, Int) {
+      state.uploads.row(part) == (old state).uploads.row(part)
+        or ((old state).uploads.row(part) is none and part.0 == new.id)
+    }
+
+    invariant every earlier in 0..start by step_size { has_part(state, new.id, lines, earlier) }
+
     state.uploads.insert((new.id, start), copy lines[start..].first_items(step_size))
   }
 
   submit(edit state, new, :list, lines.size)
+}
+
+spec fn has_part(state: State, id: Text, lines: [Line], start: Size) -> Bool {
+  start <= lines.size
+    and state.uploads.row((id, start)) is some(part)
+    and part == lines[start..min(start + step_size, lines.size)]
 }
 
 fn submit(edit state: State, new: Submission, source: Source, requested: Quantity) {
@@ -76,7 +97,13 @@ fn screen_lines(edit state: State, id: Str, now: Moment) {
   state.uploads.remove(part)
 
   var refused = 0
-  for line in lines {
+  for done, line in lines {
+    invariant every at in 0..done { state.accounts_for(id, lines[at]) }
+    invariant every other: Text {
+      state.rejections.count_in(:under(other))
+        == (old state).rejections.count_in(:under(other)) + if other == id { refused } else { 0 }
+    }
+
     invariant only_gained_codes(old state, state, id)
     invariant if (old state).keeps_codes_apart() { state.keeps_codes_apart() }
 

@@ -1,4 +1,6 @@
 // The stored data, and the rules that every change to it has to pass.
+part list_rules
+
 import server/saved_state { Tx }
 import server/store
 import ./batch { Batch, Event, Refusal, can_move, is_abandoned, is_decision, is_whole }
@@ -295,5 +297,7 @@ pub State is saved_state.Stored {
     history_stays = redemptions.all_old_rows(before.redemptions, _ => false)
     kept_history_stays = tx.keeps_rule("a redemption is never changed or removed", history_stays)
     proved require kept_history_stays
+
+    list_rules(before, after, edit tx)
   }
 }

@@ -186,3 +186,63 @@ test "a redemption says who made it and when" {
   expect broken_rule(with_batch(:accepted), "till", state => state.redeem("ACDE", "1", now - 1ms))
     == rule
 }
+
+// Batch "a" is a list of two lines, neither of which has been screened.
+fn with_list() -> State {
+  var state = with_staff()
+  state.batches.put("a", Batch { name: "A", source: :list, requested: 2, history: [] })
+  state.uploads.put(("a", 0), [Line { number: 1, text: "ACDE" }, Line { number: 2, text: "ACDF" }])
+  state
+}
+
+fn State.reject(edit self, number: Int, text: Str, counted: Size = 1) {
+  @rejections.put(("a", number), Rejection { text, reason: :too_close })
+  _ = @batches.update("a", row => { row.rejected += counted })
+}
+
+// Returns the rule that's broken by keeping the list's first line, and doing this with its second.
+fn broken_by_screening(second_line: fn(edit State)) -> Text {
+  broken_rule(with_list(), "", state => {
+    state.uploads.remove(("a", 0))
+    state.add_code("ACDE")
+    second_line(edit state)
+  })
+}
+
+test "each line of a list becomes a code or a rejection" {
+  rule = "each line of a list becomes a code or a rejection"
+  expect broken_by_screening(state => state.reject(2, "ACDF")) == ""
+  expect broken_by_screening(_ => {}) == rule
+  expect broken_by_screening(state => state.add_code("WXYY")) == rule
+  expect broken_rule(with_list(), "", state => state.uploads.put(("a", each(0, 2)), [])) == rule
+}
+
+test "a discarded list's lines needn't be screened" {
+  expect broken_rule(with_list(), "mona", state => {
+    state.set_status(:discarded)
+    state.uploads.remove(("a", 0))
+  }) == ""
+}
+
+test "a rejection has just the line that was sent" {
+  expect broken_rule(with_list(), "", state => state.reject(2, each("ACDE", "ACDF, near ACDE")))
+    == "a rejection has just the line that was sent"
+}
+
+test "a batch counts its rejections" {
+  rule = "each rejected line that's counted has a reason saved"
+  expect broken_by_screening(state => state.reject(2, "ACDF", counted: each(0, 2))) == rule
+  expect broken_rule(with_list(), "", state => {
+    _ = state.batches.update("a", row => { row.rejected = 1 })
+  }) == rule
+}
+
+test "a rejection is never changed or removed" {
+  rule = "a rejection is never changed or removed"
+  var screened = with_list()
+  screened.reject(2, "ACDF")
+  expect broken_rule(screened, "mona", state => state.rejections.remove(("a", 2))) == rule
+  expect broken_rule(screened, "mona", state => {
+    _ = state.rejections.update(("a", 2), row => { row.reason = :malformed })
+  }) == rule
+}
