@@ -110,3 +110,15 @@ test "a list that's discarded at any point frees its codes before it's sent agai
   expect state.batches.get("a")?.size == 0 and state.batches.get("b")?.size == 1_001
   expect state.uploads.size() == 0
 }
+
+test "discarding a batch from anywhere in the queue leaves the others their turns" {
+  var state = State {}
+  for id in 0..3 { submit_pattern(edit state, submission("{id}"), "******", 1) }
+
+  gone = each(0..3)
+  decisions.discard(edit state, "{gone}", "mona", now)
+  expect finish(edit state) == 3
+  for id in 0..3 {
+    expect state.batch("{id}").status == if id == gone { :discarded } else { :staged }
+  }
+}

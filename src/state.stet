@@ -131,6 +131,19 @@ pub proof fn no_printed_codes_are_a_slip_apart(state: State, a: Text, b: Text) {
   }
 }
 
+// A batch that has codes to gain or to free has a turn, and a finished one has none.
+spec fn State.gives_turns(self) -> Bool {
+  @queue.is_in_order() and every id: Text {
+    match @batches.row(id)?.status {
+      some(:filling) => @queue.has(id)
+      some(:discarded | :failed(_)) => @queue.has(id) or @batches.row(id)?.size == 0
+      some(:staged | :accepted | :recalled) | none => not @queue.has(id)
+    }
+  }
+}
+
+pub proof fn a_new_store_gives_turns() { claim State {}.gives_turns() }
+
 pub State is saved_state.Stored {
   keeps_members = true
 
@@ -297,6 +310,10 @@ pub State is saved_state.Stored {
     history_stays = redemptions.all_old_rows(before.redemptions, _ => false)
     kept_history_stays = tx.keeps_rule("a redemption is never changed or removed", history_stays)
     proved require kept_history_stays
+
+    if not tx.skips_proof {
+      proved require if before.gives_turns() { after.gives_turns() }
+    }
 
     list_rules(before, after, edit tx)
   }
