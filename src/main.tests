@@ -1,9 +1,13 @@
 // These tests run the real server on a simulated network, disk and clock.
 import json
+import sim
 import tasks
 import server/access_test { Customer }
 import server/request_search
-import server/scenarios { Reply, TestClient, anonymous, as_user, becomes_true, kill, start, wait }
+import server/scenarios {
+  Reply, TestClient, anonymous, as_user, becomes_true, kill, move_clock, set_disk_fault, start,
+  wait,
+}
 
 with scenarios
 
@@ -338,22 +342,67 @@ test "lists that are sent at once never both get a code, or codes a slip apart" 
   })
 }
 
+// A long simulation gets only some of its faults. So a test that calls this is run once for each of
+// a few groups of them, which are small enough to be tried in full.
+fn each_fault_group() -> List<sim.FaultKind> {
+  var groups: List<List<sim.FaultKind>> = [[:crash, :power_loss], [:error], [:slow], [:cancel]]
+  groups.push(sim.FaultKind.all.filter(kind => {
+    needs_a_peer = kind is :lost_request | :lost_reply | :late_request | :silence
+    not needs_a_peer and not groups.any(group => group.has(kind))
+  }))
+
+  groups[each(0..groups.size)]
+}
+
 // This runs many times, with a crash, a power loss, a full disk or a failed sync at each write in
-// turn. 501 codes take two steps.
-test "whatever fails, a batch ends up with exactly its quantity, and a retry doesn't make another" {
-  set_time_limit(120s)
+// turn.
+fn generate_with_faults(quantity: Int, faults: [sim.FaultKind]) {
   with_team(team => {
     marketer = team.marketer.with_header("idempotency-key", "spring")
-    first = simulate(() => {
-      reply = marketer.post("/batches", new_batch("*****", 501))
+    first = simulate(only: faults, () => {
+      reply = marketer.post("/batches", new_batch("*****", quantity))
       wait(1s)
       reply
     })
 
-    path = team.wait_for(marketer.post("/batches", new_batch("*****", 501)))
+    path = team.wait_for(marketer.post("/batches", new_batch("*****", quantity)))
     if first.end is :status(202) { expect path.ends_with(first.text_at("id")) }
-    expect Set.of(team.issue(path)).size == 501
+    expect Set.of(team.issue(path)).size == quantity
     expect team.marketer.get("/batches").int_at("items.size") == 1
+  })
+}
+
+test "whatever fails, a batch ends up with exactly its quantity, and a retry doesn't make another" {
+  set_time_limit(120s)
+  generate_with_faults(501, each_fault_group())  // That takes two steps.
+}
+
+test "whatever fails, even in several ways at once, a small batch gets its quantity" {
+  set_time_limit(120s)
+  generate_with_faults(2, sim.FaultKind.all)
+}
+
+test "whatever fails, a list that's discarded and sent again has each line accounted for" {
+  set_time_limit(120s)
+  faults = each_fault_group()
+  with_team(team => {
+    list = "WELCOME\nWELCONE\nAUTUMN"
+    discarded = team.upload(list)
+    manager = team.manager.with_header("idempotency-key", "discard")
+    marketer = team.marketer.with_header("idempotency-key", "again")
+    simulate(only: faults, () => {
+      if manager.post("{discarded}/discard", "").end is :status(200) {
+        _ = marketer.post("/imports?name=Partner", list, :text)
+      }
+
+      wait(1s)
+    })
+
+    expect manager.post("{discarded}/discard", "").status() == 200
+    path = team.wait_for(marketer.post("/imports?name=Partner", list, :text))
+    expect team.issue(path) == ["WELCOME", "AUTUMN"]
+    expect team.marketer.get("{path}/rejections").json_at("items")
+      == `[{"line":2,"text":"WELCONE","reason":"too_close"}]`
   })
 }
 
