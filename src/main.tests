@@ -406,6 +406,15 @@ test "whatever fails, a list that's discarded and sent again has each line accou
   })
 }
 
+test "a batch goes on filling if the clock is set back" {
+  with_team(team => {
+    set_disk_fault(:slow(100ms))  // so that its steps take time
+    submitted = team.marketer.post("/batches", new_batch("*****", 1_001))
+    move_clock(-1h)
+    expect team.marketer.get(team.wait_for(submitted)).int_at("codes") == 1_001
+  })
+}
+
 test "whatever fails, a redemption that was confirmed is kept, and a retry gets the same answer" {
   with_team(team => {
     _ = team.issue(team.upload("WELCOME"))

@@ -7,7 +7,12 @@ pub data Turn { batch_id: Text, due: Moment? }
 pub data TurnIndexes { due: store.Due }
 
 pub TurnIndexes is store.Indexes<Int, Turn> {
-  fn add_keys(edit self, _place: Int, turn: Turn) { @due.add(turn.due) }
+  // A turn is also listed a century early, so that the queue doesn't stop if the clock is set back.
+  // That alone would be slower, since the job takes up to a second to notice a time in the past.
+  fn add_keys(edit self, _place: Int, turn: Turn) {
+    @due.add(turn.due)
+    @due.add(turn.due.map(due => due - 24h * 365 * 100))
+  }
 }
 
 pub type Queue {
