@@ -5,9 +5,10 @@ import tasks
 import server/access_test { Customer }
 import server/request_search
 import server/scenarios {
-  Reply, TestClient, anonymous, as_user, becomes_true, kill, move_clock, set_disk_fault, start,
-  wait,
+  Reply, TestClient, anonymous, as_user, becomes_true, checkpoint, kill, move_clock, set_disk_fault,
+  start, wait,
 }
+import server/two_worlds
 
 with scenarios
 
@@ -32,16 +33,16 @@ fn add_user(admin: TestClient, name: Str, role: Str) -> TestClient {
 // One signed-in user for each role.
 data Team { manager: TestClient, marketer: TestClient, checkout: TestClient }
 
-fn with_team(scene: fn(Team)) {
-  with_server(() => {
-    admin = log_in("admin")
-    scene(Team {
-      manager: add_user(admin, "mona", "manager"),
-      marketer: add_user(admin, "mark", "marketer"),
-      checkout: add_user(admin, "till", "checkout"),
-    })
-  })
+fn new_team() -> Team {
+  admin = log_in("admin")
+  Team {
+    manager: add_user(admin, "mona", "manager"),
+    marketer: add_user(admin, "mark", "marketer"),
+    checkout: add_user(admin, "till", "checkout"),
+  }
 }
+
+fn with_team(scene: fn(Team)) { with_server(() => scene(new_team())) }
 
 fn Team.block(self, words: List<Text>) {
   expect @manager.post("/blocked-words", json.object().put("words", words).finish()).status() == 204
@@ -426,6 +427,81 @@ test "whatever fails, a redemption that was confirmed is kept, and a retry gets 
 
     expect till.post("/redemptions", redemption("WELCOME", "order-1")).status() == 201
     expect team.redeem("WELCOME", "order-2").status() == 409
+  })
+}
+
+// Takes the batch that has the secret code through some of its life, and then has a marketer and
+// checkout each send a code that's a slip from it.
+fn Team.nearly_guess(self, submitted: Reply, decisions: [Str]) {
+  path = @wait_for(submitted)
+  for decision in decisions {
+    expect @manager.post("{path}/{decision}", "").status() == 200
+  }
+
+  near = @upload("WELCOME M7\nAUTUMN\n?")
+  expect @marketer.get("{near}/rejections").text_at("items.0.reason") == "too_close"
+  expect @issue(near) == ["AUTUMN"]
+  expect @checkout.get("/codes/AUTUMN").status() == 200
+  expect @checkout.get("/codes/WELCOMEM7").status() == 404
+  expect @redeem("WELCOME M7").status() == 404
+
+  // two_worlds can't make these requests up.
+  @block(["darn"])
+  for outsider in [@marketer, @checkout, anonymous()] {
+    _ = outsider.delete("/users/mona")
+    _ = outsider.delete("/blocked-words/darn")
+  }
+}
+
+test "no reply tells a marketer a code that's staged or recalled" {
+  set_time_limit(5m)
+  decisions: List<Str> = each([], ["accept", "recall"])
+  two_worlds.run(with_server, worlds => {
+    team = new_team()
+    submitted = worlds.secretly_either(
+      owner: team.manager,
+      outsiders: [team.marketer, anonymous()],
+      () => team.manager.post("/imports?name=Secret", "WELCOME A7", :text),
+      () => team.manager.post("/imports?name=Secret", "WELCOME X7", :text),
+    )
+
+    team.nearly_guess(submitted, decisions)
+  })
+}
+
+// Outsiders try each word and JSON value that the owner has seen, and checkout may see a code that
+// it types. So the code is two words, and its owner is a marketer, who can't list it as JSON.
+test "no reply tells checkout a code that it hasn't typed" {
+  set_time_limit(5m)
+  decisions: List<Str> = each([], ["accept"])
+  two_worlds.run(with_server, worlds => {
+    team = new_team()
+    submitted = worlds.secretly_either(
+      owner: team.marketer,
+      outsiders: [team.checkout, anonymous()],
+      () => team.marketer.post("/imports?name=First", "WELCOME A7\nTHANKS", :text),
+      () => team.marketer.post("/imports?name=Other", "WELCOME X7\nTHANKS", :text),
+    )
+
+    team.nearly_guess(submitted, decisions)
+  })
+}
+
+test "no code reaches the log, even from a request that's refused" {
+  with_team(team => {
+    since = checkpoint()
+    path = team.upload("WELCOMEA7\nWELCOMEA7")
+    expect team.redeem("WELCOMEA7").status() == 409
+    _ = team.issue(path)
+    expect team.checkout.get("/codes/WELCOMEA7").status() == 200
+    expect team.marketer.get("/codes/WELCOMEA7").status() == 403
+    expect anonymous().get("/codes/WELCOMEA7").status() == 401
+    expect team.checkout.get("/codes/WELCOMEA7/").status() == 404
+    expect team.redeem("WELCOMEA7", order: "").status() == 400
+    expect team.redeem("WELCOMEA7").status() == 201
+    wait(1m)
+    expect since.was_logged("POST /redemptions")
+    expect since.places_reached(each("WELCOMEA7", "WE1C0MEA7")).is_empty()
   })
 }
 
