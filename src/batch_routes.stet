@@ -11,6 +11,7 @@ import ./exporting
 import ./minting { Submission }
 import ./paging { Page, Wanted }
 import ./pattern { Pattern }
+import ./replies { BatchView, RejectionView }
 import ./state { State, database }
 import ./upload
 
@@ -33,57 +34,6 @@ pub fn add_routes(edit router: http.Router<Text>) {
   router.with(export_limits, group => group.read("GET /batches/:id/export", export_codes))
 }
 
-data EventView is Json { status: Text, by: Text?, at: Moment }
-data FailureView is Json { reason: Text, message: Text }
-
-data BatchView is Json {
-  id: Text,
-  name: Text,
-  pattern: Text?,
-  status: Text,
-  failure: FailureView?,
-  requested: Int,
-  codes: Int,
-  rejected: Int,
-  redeemed: Int,
-  history: List<EventView>,
-}
-
-table status_name(status: Status) -> Str {
-  :filling   => "filling"
-  :staged    => "staged"
-  :accepted  => "accepted"
-  :recalled  => "recalled"
-  :discarded => "discarded"
-  :failed(_) => "failed"
-}
-
-table explain(failure: Failure) -> Str {
-  :too_crowded    => "The pattern ran out of codes that are clear of other codes and of blocked words."
-  :nothing_usable => "Every code in the list was rejected."
-}
-
-fn view(state: State, id: Str) -> BatchView {
-  found = error.found(state.batches.get(id))
-  BatchView {
-    id,
-    name: found.name,
-    pattern: if found.source is :pattern(text) { some(text) } else { none },
-    status: status_name(found.status),
-    failure: match found.status {
-      :failed(failure) => FailureView { reason: failure.name, message: explain(failure) }
-      else => none
-    },
-    requested: found.requested,
-    codes: found.size,
-    rejected: found.rejected,
-    redeemed: state.redemptions.count_by(it => it.batch, id),
-    history: found.history.map(event => {
-      EventView { status: status_name(event.status), by: event.by, at: event.at }
-    }),
-  }
-}
-
 type Name = Text where 1 <= it.char_count() <= 200, "must be 1 to 200 characters"
 data NewBatch is Json { name: Name, pattern: Pattern, quantity: Quantity }
 
@@ -104,7 +54,7 @@ fn generate(caller: SignedIn<Text>, request: Request, new: NewBatch) -> Response
 
     submission = new_submission(edit tx, new.name)
     minting.submit_pattern(edit state, submission, new.pattern, new.quantity)
-    Accepted(view(state, submission.id)).respond()
+    Accepted(replies.batch_view(state, submission.id)).respond()
   })
 }
 
@@ -122,7 +72,7 @@ fn import_list(
     access.permit(state, tx.user_id, :submit)
     submission = new_submission(edit tx, new.name)
     minting.submit_list(edit state, submission, lines)
-    Accepted(view(state, submission.id)).respond()
+    Accepted(replies.batch_view(state, submission.id)).respond()
   })
 }
 
@@ -130,23 +80,13 @@ fn new_submission(edit tx: Tx, name: Str) -> Submission {
   Submission { id: tx.new_id(), name, by: access.user_name(tx), at: tx.now }
 }
 
-// The newest comes first.
 fn list(caller: SignedIn<Text>, request: Request, wanted: Wanted) -> Page<BatchView> {
-  database.read(request, state => {
-    access.permit(state, caller.id, :see_batches)
-    page = state.batches.all().reversed().page(wanted.from, wanted.limit, (id, _) => copy id)
-    Page { items: page.items.map(id => view(state, id)), next: page.next }
-  })
+  database.read(request, state => replies.list_batches(state, caller.id, wanted))
 }
 
 fn show(caller: SignedIn<Text>, request: Request, id: Str) -> BatchView {
-  database.read(request, state => {
-    access.permit(state, caller.id, :see_batches)
-    view(state, id)
-  })
+  database.read(request, state => replies.show_batch(state, caller.id, id))
 }
-
-data RejectionView is Json { line: Int, text: Text, reason: Text }
 
 fn list_rejections(
   caller: SignedIn<Text>,
@@ -154,15 +94,7 @@ fn list_rejections(
   id: Str,
   wanted: Wanted,
 ) -> Page<RejectionView> {
-  database.read(request, state => {
-    access.permit(state, caller.id, :see_batches)
-    if not state.batches.has(id) { fail error.not_found() }
-    page = state.rejections.all().under(id).page(wanted.from, wanted.limit, ((_, line), row) => {
-      RejectionView { line, text: row.text, reason: row.reason.name }
-    })
-
-    Page { items: page.items, next: page.next }
-  })
+  database.read(request, state => replies.list_rejections(state, caller.id, id, wanted))
 }
 
 fn accept(caller: SignedIn<Text>, request: Request, id: Str) -> Response {
@@ -174,7 +106,7 @@ fn accept(caller: SignedIn<Text>, request: Request, id: Str) -> Response {
   database.write(request, caller, (state, tx) => {
     access.permit(state, tx.user_id, :decide)
     decisions.accept(edit state, screening, access.user_name(tx), tx.now)
-    http.json_of(200, view(state, id))
+    http.json_of(200, replies.batch_view(state, id))
   })
 }
 
@@ -182,7 +114,7 @@ fn discard(caller: SignedIn<Text>, request: Request, id: Str) -> Response {
   database.write(request, caller, (state, tx) => {
     access.permit(state, tx.user_id, :decide)
     decisions.discard(edit state, id, access.user_name(tx), tx.now)
-    http.json_of(200, view(state, id))
+    http.json_of(200, replies.batch_view(state, id))
   })
 }
 
@@ -190,16 +122,10 @@ fn recall(caller: SignedIn<Text>, request: Request, id: Str) -> Response {
   database.write(request, caller, (state, tx) => {
     access.permit(state, tx.user_id, :decide)
     decisions.recall(edit state, id, access.user_name(tx), tx.now)
-    http.json_of(200, view(state, id))
+    http.json_of(200, replies.batch_view(state, id))
   })
 }
 
-// The codes as they're to be printed, one on each line.
 fn export_codes(caller: SignedIn<Text>, request: Request, id: Str) -> Response {
-  lines = database.read(request, state => {
-    access.permit(state, caller.id, :see_batches)
-    exporting.text_of(state, id)
-  })
-
-  http.text(200, lines).as_attachment("batch-{id}.txt")
+  database.read(request, state => replies.export_codes(state, caller.id, id))
 }

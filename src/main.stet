@@ -14,6 +14,7 @@ import ./accounts
 import ./batch_routes
 import ./code_routes
 import ./minting
+import ./privacy
 import ./state { admin_rank, database }
 import ./word_routes
 

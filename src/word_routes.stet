@@ -7,6 +7,7 @@ import ./access
 import ./code
 import ./paging { Page, Wanted }
 import ./state { database }
+import ./replies
 
 pub fn add_routes(edit router: http.Router<Text>) {
   router.read("GET /blocked-words", list)
@@ -15,11 +16,7 @@ pub fn add_routes(edit router: http.Router<Text>) {
 }
 
 fn list(caller: SignedIn<Text>, request: Request, wanted: Wanted) -> Page<Text> {
-  database.read(request, state => {
-    access.permit(state, caller.id, :see_batches)
-    page = state.blocked.by_key.all().page(wanted.from, wanted.limit, (_, word) => word)
-    Page { items: page.items, next: page.next }
-  })
+  database.read(request, state => replies.list_words(state, caller.id, wanted))
 }
 
 data NewWords is Json { words: List<Text> }

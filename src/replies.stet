@@ -1,0 +1,135 @@
+// What the routes show, as functions of the stored data and the viewer's member id. privacy.stet
+// proves that none gives away a code, so keep a GET's logic here and out of its handler.
+import error
+import json { Json }
+import server/http
+import ./access
+import ./batch { Failure, Status }
+import ./code { folded }
+import ./exporting
+import ./paging { Page, Wanted }
+import ./redeeming
+import ./state { State }
+
+pub data EventView is Json { status: Text, by: Text?, at: Moment }
+pub data FailureView is Json { reason: Text, message: Text }
+
+pub data BatchView is Json {
+  id: Text,
+  name: Text,
+  pattern: Text?,
+  status: Text,
+  failure: FailureView?,
+  requested: Int,
+  codes: Int,
+  rejected: Int,
+  redeemed: Int,
+  history: List<EventView>,
+}
+
+table status_name(status: Status) -> Str {
+  :filling   => "filling"
+  :staged    => "staged"
+  :accepted  => "accepted"
+  :recalled  => "recalled"
+  :discarded => "discarded"
+  :failed(_) => "failed"
+}
+
+table explain(failure: Failure) -> Str {
+  :too_crowded    => "The pattern ran out of codes that are clear of other codes and of blocked words."
+  :nothing_usable => "Every code in the list was rejected."
+}
+
+pub fn batch_view(state: State, id: Str) -> BatchView {
+  found = error.found(state.batches.get(id))
+  BatchView {
+    id,
+    name: found.name,
+    pattern: if found.source is :pattern(text) { some(text) } else { none },
+    status: status_name(found.status),
+    failure: match found.status {
+      :failed(failure) => FailureView { reason: failure.name, message: explain(failure) }
+      else => none
+    },
+    requested: found.requested,
+    codes: found.size,
+    rejected: found.rejected,
+    redeemed: state.redemptions.count_by(it => it.batch, id),
+    history: found.history.map(event => {
+      EventView { status: status_name(event.status), by: event.by, at: event.at }
+    }),
+  }
+}
+
+// The newest comes first.
+pub fn list_batches(state: State, viewer: Str, wanted: Wanted) -> Page<BatchView> {
+  access.permit(state, viewer, :see_batches)
+  page = state.batches.all().reversed().page(wanted.from, wanted.limit, (id, _) => copy id)
+  Page { items: page.items.map(id => batch_view(state, id)), next: page.next }
+}
+
+pub fn show_batch(state: State, viewer: Str, id: Str) -> BatchView {
+  access.permit(state, viewer, :see_batches)
+  batch_view(state, id)
+}
+
+pub data RejectionView is Json { line: Int, text: Text, reason: Text }
+
+pub fn list_rejections(state: State, viewer: Str, id: Str, wanted: Wanted) -> Page<RejectionView> {
+  access.permit(state, viewer, :see_batches)
+  if not state.batches.has(id) { fail error.not_found() }
+  page = state.rejections.all().under(id).page(wanted.from, wanted.limit, ((_, line), row) => {
+    RejectionView { line, text: row.text, reason: row.reason.name }
+  })
+
+  Page { items: page.items, next: page.next }
+}
+
+pub fn export_codes(state: State, viewer: Str, id: Str) -> http.Response {
+  claim before http.text(_, body) {
+    any exporting.text_of(_, of) returned text { of == id and text == body }
+  }
+
+  access.permit(state, viewer, :see_batches)
+  http.text(200, exporting.text_of(state, id)).as_attachment("batch-{id}.txt")
+}
+
+pub data RedemptionView is Json { order: Text, by: Text, at: Moment }
+pub data CodeView is Json { code: Text, batch: Text, status: Text, redemption: RedemptionView? }
+
+pub fn code_view(state: State, key: Str) -> CodeView? {
+  row = try state.codes.get(key)
+  CodeView {
+    code: row.printed,
+    batch: row.batch_id,
+    status: (try redeeming.standing(state, key)).name,
+    redemption: state.redemptions.get(key).map(used => {
+      RedemptionView { order: used.order, by: used.by, at: used.at }
+    }),
+  }
+}
+
+pub fn list_codes(state: State, viewer: Str, id: Str, wanted: Wanted) -> Page<CodeView> {
+  access.permit(state, viewer, :review)
+  if not state.batches.has(id) { fail error.not_found() }
+  rows = state.codes.all_by(it => it.place).under(id)
+  page = rows.page(wanted.from, wanted.limit, (key, _) => copy key)
+  Page { items: page.items.filter_map(key => code_view(state, key)), next: page.next }
+}
+
+pub fn show_code(state: State, viewer: Str, typed: Str) -> CodeView {
+  // The only code that it shows is the one that was typed.
+  claim if succeeds and state.keeps_codes_apart() {
+    folded(result.code.bytes) == folded(typed.bytes)
+  }
+
+  access.permit(state, viewer, :redeem)
+  error.found(code_view(state, error.found(code.key_of(typed))))
+}
+
+pub fn list_words(state: State, viewer: Str, wanted: Wanted) -> Page<Text> {
+  access.permit(state, viewer, :see_batches)
+  page = state.blocked.by_key.all().page(wanted.from, wanted.limit, (_, word) => word)
+  Page { items: page.items, next: page.next }
+}
