@@ -163,7 +163,8 @@ pub State is saved_state.Stored {
     by_admin = roles.all_changes(before.roles, (_, _, _) => tx.role >= admin_rank)
     tx.guard_rule("only an admin gives or takes a role", by_admin)
 
-    is_manager = before.roles.get(tx.user_id) is some(:manager)
+    role = before.roles.get(tx.user_id)
+    is_manager = role is some(:manager)
     words_by_manager = words.by_key.all_changes(before.blocked.by_key, (_, _, _) => is_manager)
     kept_words_by_manager =
       tx.keeps_rule("only a manager changes the blocked words", words_by_manager)
@@ -197,6 +198,13 @@ pub State is saved_state.Stored {
     kept_decided_by_manager =
       tx.keeps_rule("only a manager decides about a batch", decided_by_manager)
     proved require kept_decided_by_manager
+
+    by_marketer = batches.all_changes(before.batches, (_, old_row, _) => {
+      old_row is not none or role is some(:marketer | :manager)
+    })
+
+    kept_by_marketer = tx.keeps_rule("only a marketer or a manager submits a batch", by_marketer)
+    proved require kept_by_marketer
 
     request_stays = batches.all_changes(before.batches, (_, old_row, new_row) => {
       old_row is not some(was)
@@ -299,6 +307,11 @@ pub State is saved_state.Stored {
 
     kept_only_issued = tx.keeps_rule("only an accepted batch's codes are redeemed", only_issued)
     proved require kept_only_issued
+
+    by_checkout =
+      redemptions.all_changes(before.redemptions, (_, _, _) => role is some(:checkout | :manager))
+    kept_by_checkout = tx.keeps_rule("only checkout or a manager redeems a code", by_checkout)
+    proved require kept_by_checkout
 
     is_signed = redemptions.all_changes(before.redemptions, (_, old_row, new_row) => {
       old_row is not none or (new_row?.by == user_name and new_row?.at == tx.now)

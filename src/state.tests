@@ -150,6 +150,19 @@ test "a recall is a manager's, and is final" {
     == "codes join only a filling batch, and leave only an abandoned one"
 }
 
+test "only a marketer or a manager submits a batch" {
+  user = each("mona", "mark", "till", "")
+  history: List<Event> = [Event { status: :filling, by: user, at: now }]
+  expect broken_rule(with_staff(), user, state => {
+    state.batches.put("a", Batch { name: "A", source: :pattern("****"), requested: 1, history })
+  }) == if user is "mona" | "mark" { "" } else { "only a marketer or a manager submits a batch" }
+}
+
+test "only checkout or a manager redeems a code" {
+  expect broken_rule(with_batch(:accepted), each("mark", ""), state => state.redeem("ACDE", "1"))
+    == "only checkout or a manager redeems a code"
+}
+
 const history_rule = "a batch's history has each move, with who made it and when"
 
 test "a move is recorded under its maker's name, at the time that it's made" {
