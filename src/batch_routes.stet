@@ -5,14 +5,13 @@ import server/http { Accepted, Reply, Request, Response, SignedIn }
 import server/saved_state { Tx }
 import server/verbs { Verbs }
 import ./access
-import ./batch { Batch, Failure, Quantity, Status }
+import ./batch { Quantity }
 import ./decisions
-import ./exporting
 import ./minting { Submission }
 import ./paging { Page, Wanted }
 import ./pattern { Pattern }
 import ./replies { BatchView, RejectionView }
-import ./state { State, database }
+import ./state { database }
 import ./upload
 
 // The longest list of the longest codes is a little over 4 MB.
@@ -38,6 +37,10 @@ type Name = Text where 1 <= it.char_count() <= 200, "must be 1 to 200 characters
 data NewBatch is Json { name: Name, pattern: Pattern, quantity: Quantity }
 
 fn generate(caller: SignedIn<Text>, request: Request, new: NewBatch) -> Response {
+  claim before minting.submit_pattern(_, _, wanted, quantity) {
+    wanted == new.pattern and quantity == new.quantity
+  }
+
   database.write(request, caller, (state, tx) => {
     access.permit(state, tx.user_id, :submit)
     if pattern.is_too_small(new.pattern, u32(new.quantity)) {
@@ -98,6 +101,8 @@ fn list_rejections(
 }
 
 fn accept(caller: SignedIn<Text>, request: Request, id: Str) -> Response {
+  claim before decisions.screen(_, named) { named == id }
+
   screening = database.read(request, state => {
     access.permit(state, caller.id, :decide)
     decisions.screen(state, id)
@@ -111,6 +116,8 @@ fn accept(caller: SignedIn<Text>, request: Request, id: Str) -> Response {
 }
 
 fn discard(caller: SignedIn<Text>, request: Request, id: Str) -> Response {
+  claim before decisions.discard(_, named, _, _) { named == id }
+
   database.write(request, caller, (state, tx) => {
     access.permit(state, tx.user_id, :decide)
     decisions.discard(edit state, id, access.user_name(tx), tx.now)
@@ -119,6 +126,8 @@ fn discard(caller: SignedIn<Text>, request: Request, id: Str) -> Response {
 }
 
 fn recall(caller: SignedIn<Text>, request: Request, id: Str) -> Response {
+  claim before decisions.recall(_, named, _, _) { named == id }
+
   database.write(request, caller, (state, tx) => {
     access.permit(state, tx.user_id, :decide)
     decisions.recall(edit state, id, access.user_name(tx), tx.now)

@@ -6,7 +6,7 @@ import ./access
 import ./paging { Page, Wanted }
 import ./redeeming
 import ./replies { CodeView }
-import ./state { State, database }
+import ./state { database }
 
 pub fn add_routes(edit router: http.Router<Text>) {
   router.read("GET /batches/:id/codes", list)

@@ -63,6 +63,10 @@ pub fn discard(edit state: State, id: Str, by: Str, now: Moment) {
 }
 
 pub fn recall(edit state: State, id: Str, by: Str, now: Moment) {
+  claim succeeds == ((old state).batches.row(id)?.status is some(:accepted))
+  claim if succeeds { state.batches.row(id)?.status is some(:recalled) }
+  claim state.batches.differs_only_at(old state.batches, id)
+
   state.batches.put(id, moved(state, id, :recalled, by, now))
 }
 
