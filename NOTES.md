@@ -9,6 +9,9 @@
 - **Which characters look alike?** O and 0; I, L and 1; Z and 2; S and 5; B and 8.
 - **How often can a code be redeemed?** Once.
 - **May a manager accept a batch that they submitted?** Yes.
+- **May a marketer learn that a guess is a code, or is close to one?** Yes. Every marketer can read
+  every list's rejections. A `duplicate` line is itself a stored code, perhaps a staged one, and a
+  `too_close` line is a slip from one. They could export that code anyway once it's worth money.
 
 ## Rules that must always hold
 1. One slip in typing my code never gives me someone else's, whether that is staged, issued or
@@ -19,6 +22,12 @@
 5. A redemption is never lost or changed, even by a recall.
 6. No batch is accepted with a blocked word in one of its codes.
 7. Only a manager accepts or recalls a batch.
+8. An export is just the codes of an accepted batch, each of them once.
+9. A batch's history says who made each move and when, and is never rewritten.
+10. Each line of a staged list is one of its codes, or has a saved reason why not.
+11. A batch that's filling always gets its turn.
+12. No reply gives away a code that its caller may not see. A manager may see them all, a marketer
+    those of accepted batches and the lines left out of lists, and checkout the one that it types.
 
 ## Other rules that a user would notice
 - The list of blocked words starts empty. A word is found anywhere in a code, even across a hyphen
@@ -26,7 +35,7 @@
 - A word that's blocked after a batch was filled stops it from being accepted (409 `blocked_word`).
   Discard it and submit it again. Codes that are already issued go on working.
 - If a word is added while a batch is being accepted, the manager gets 409 `words_changed`, and can
-  try again.
+  try again. A batch that gains its last codes meanwhile gets 409 `wrong_status`.
 - Batches are filled one at a time, in the order they came. Of two codes that are too close, the
   one in the earlier batch or on the earlier line is kept.
 - A pattern fails as `too_crowded` once a round of 500 random tries gives no usable code, even though

@@ -67,28 +67,70 @@ took a minute. Other writes waited 0.3 seconds at most. 600,000 codes took about
 
 ## What's proved
 
-These hold for every route and for the background work. The proofs trust the library's store, and
-its sign-in.
+The proofs trust the library's store and its sign-in, and say nothing of a request that panics.
+
+### For every route and the background work
 
 - No two stored codes are the same or one slip apart, whether they're staged, issued or recalled.
-  If a customer makes one slip in typing a code, it isn't read as any other stored code.
+- No batch is accepted while one of its codes has a blocked word in it, however that's spelled.
+- A batch that's filling, or has codes to free, has exactly one turn in the queue, and only the first
+  turn is scheduled. That a turn gets its work done is only tested.
+
+Nothing checks those three as the server runs. The rest are also checked on every change:
+
 - A generated batch is staged only with exactly the number asked for, and has that many when it's
   accepted or recalled.
+- Unless a list is discarded or fails, each line that's screened becomes a code or a saved
+  rejection, and the list is staged only when those add up to its number of lines. A rejection has
+  just its own line's text and a reason, and is never changed or removed. Splitting an upload into
+  lines is only tested.
 - An issued code is never changed or removed, and a recall is never undone. So a recalled code is
   never issued again.
 - A redemption is saved only for a code whose batch is accepted at that moment. A code has at most
-  one, which is never changed or removed.
-- Only a manager accepts, discards or recalls a batch, or changes the blocked words.
+  one, which says who made it and when, and is never changed or removed.
+- A batch's history gains one event for each change of status, with who made it and when, and never
+  changes otherwise.
+- Only a manager accepts, discards or recalls a batch, or changes the blocked words. Apart from a
+  manager, only a marketer submits a batch, and only checkout redeems a code.
 
-All but the first are also checked on every change, as is the rule that only the admin gives roles.
+### For today's routes
+
+These are about the functions that the routes call, so a new route could go round them. Reading a
+request and sending the reply are only tested.
+
+- **Reading a code.** Just the texts that are described above are codes, with just those lookalikes.
+- **Screening.** A code is kept out of a batch exactly when it's malformed, has a blocked word, or is
+  the same as a stored code or a slip from one. The reason that screening gives is true of it.
+- **Redeeming.** It succeeds exactly when the typed code is accepted and unused, and uses up that
+  code and no other. A customer who makes one slip never uses up someone else's. A lookup shows only
+  the code that was typed.
+- **Deciding.** A staged batch with no blocked word can be accepted, unless the words change or the
+  batch is still filling as the request is handled. An accepted batch can always be recalled.
+- **Exporting.** Only an accepted batch is exported. Its export has all of its codes and nothing
+  else, one on each line, as they were stored.
+- **Secrecy.** No GET's reply or refusal depends on a stored code or an unscreened line that its
+  caller may not see. A manager may see them all, a marketer may export an accepted batch, and
+  checkout may look up the code that it types. The proof covers the routes that src/privacy.stet
+  lists, and trusts each handler to pass the real caller. It leaves out timing and the replies to
+  writes. It also takes a batch's counts and rejections as they are, and those can confirm a
+  marketer's guess (NOTES.md).
+
+## What's only checked at run time
+
+- Only the admin gives or takes a role. That's checked on every change.
+- An export has each code once, in the batch's order, and as many as the batch says it has. That's
+  checked on every call, and the export fails if it isn't so.
 
 ## What's only tested
 
-- Which characters are lookalikes, and that the routes look up what was typed by those rules.
-- That no batch is accepted with a blocked word in it.
-- That a good code isn't refused, that generated codes fit their pattern, and that a batch finishes
-  filling, even after a crash.
-- Who may submit, see, export and redeem, and what the replies and exports hold.
+- That generated codes fit their pattern, that a pattern is refused as too small only if it is, and
+  that a batch finishes filling, even after a crash or a change of the clock.
+- That each role is let into its own routes, who may see batches and blocked words, and the rest of
+  what the replies hold.
+- That neither a reply to a write nor the log gives a code away. Two servers that differ in a secret
+  code have to give the same replies on every route, including any that's added later.
 
-The tests compare the service with a plain model, race requests against each other, and simulate
-crashes and disk faults. test/run.stet takes the largest batches through the built program.
+The tests compare the service with a plain model, and race requests against each other.
+`stet test --thorough` tries every single crash and disk fault that the simulator has, on a batch that
+fills in two steps and on a short list that's discarded and sent again. test/run.stet takes the
+largest batches through the built program.
