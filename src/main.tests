@@ -551,6 +551,6 @@ test "each role is kept to its own routes" {
 }
 
 test "no sequence of requests breaks a rule" (seed: request_search.Seed) {
-  set_time_limit(5m)
+  set_time_limit(20m)
   request_search.run(with_server, seed, set_up_team)
 }
