@@ -118,6 +118,15 @@ test "a removed user is signed out, and their name stays taken" {
   })
 }
 
+test "a user whose name is an email address is removed like any other" {
+  with_server(() => {
+    admin = log_in("admin")
+    ann = add_user(admin, "ann@shop.example", "manager")
+    expect admin.delete("/users/{each("ann@shop.example", "Ann%40Shop.Example")}").status() == 204
+    expect ann.get("/batches").status() == 401
+  })
+}
+
 test "a user can replace the password that the admin chose" {
   with_server(() => {
     mark = add_user(log_in("admin"), "mark", "marketer")
