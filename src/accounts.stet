@@ -68,7 +68,9 @@ fn add_user(admin: Staff<Text>, request: Request, new: NewUser) -> Response {
 // history of a batch or a code.
 fn remove_user(admin: Staff<Text>, request: Request, name: Str) -> Response {
   database.write(request, admin, (state, tx) => {
-    member = error.found(tx.members.by_name(name))
+    // `by_name` skips an unconfirmed email address, in case a stranger signed up with it. Here none
+    // is ever confirmed, and only the admin gives out names.
+    member = error.found(tx.members.any_by_name(name))
     if member.role >= admin_rank {
       fail error.conflict("An admin can't be removed.", code: "is_admin")
     }
