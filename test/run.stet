@@ -1,53 +1,15 @@
 // Runs the largest batches through the built server, with real sockets and files, and kills it
-// partway. It starts in an empty folder, with the program's path in PROGRAM, a free port in PORT,
-// and its address in URL.
+// partway.
 import exec
-import json { Json }
-import settings
-import tasks
+import json
 import web
-
-data Login is Json { name: Text, password: Text }
-data Session is Json { token: Text }
-data NewBatch is Json { name: Text, pattern: Text, quantity: Int }
-data Batch is Json { id: Text, status: Text, codes: Int, rejected: Int, redeemed: Int }
-data Redemption is Json { code: Text, order: Text }
+import ./built { Batch, NewBatch, Redemption, log_in, start, wait_for }
 
 const largest = 100_000
-const admin = Login { name: "admin", password: "a long password" }
-
-// Starts the server, and waits until it says that it's ready.
-fn start() -> exec.Child {
-  program = settings.program("PROGRAM") else panic("PROGRAM isn't set")
-  options = exec.Start {
-    output: :pipe,
-    error: :inherit,
-    overrides: exec.any_environment(),
-    settings: [
-      exec.EnvVar { name: "ADMIN_NAME", value: "admin" },
-      exec.EnvVar { name: "ADMIN_PASSWORD", value: "a long password" },
-    ],
-  }
-
-  :started(server) = exec.start(program, options) else panic("the server didn't start")
-  if Exec.stream(server, :output)?.next() is none { panic("the server didn't start") }
-  server
-}
-
-fn wait_for(api: web.Client, id: Str, is_ready: fn(Batch) -> Bool) -> Batch {
-  for _ in 0..3_000 {
-    batch = api.get_json<Batch>("/batches/{id}")
-    if is_ready(batch) { return batch }
-    _ = tasks.sleep(100ms)
-  }
-
-  panic("the batch is stuck")
-}
 
 fn main() {
-  url = settings.url("URL") else panic("URL isn't set")
-  var api = web.Client { site: web.site(url) }, server = start()
-  api.auth = web.bearer_from_secret(api.post_json<Session>("/login", json.encode(admin)).token, url)
+  var server = start()
+  api = log_in("admin")
 
   // Generating carries on after a kill.
   wanted = NewBatch { name: "Spring", pattern: "****-****", quantity: largest }
