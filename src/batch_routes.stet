@@ -120,6 +120,7 @@ fn discard(caller: SignedIn<Text>, request: Request, id: Str) -> Response {
 
   database.write(request, caller, (state, tx) => {
     access.permit(state, tx.user_id, :decide)
+    tx.allow_when_full()  // It's the only way to make room.
     decisions.discard(edit state, id, access.user_name(tx), tx.now)
     http.json_of(200, replies.batch_view(state, id))
   })
@@ -130,6 +131,7 @@ fn recall(caller: SignedIn<Text>, request: Request, id: Str) -> Response {
 
   database.write(request, caller, (state, tx) => {
     access.permit(state, tx.user_id, :decide)
+    tx.allow_when_full()  // Codes that have leaked can't wait for room.
     decisions.recall(edit state, id, access.user_name(tx), tx.now)
     http.json_of(200, replies.batch_view(state, id))
   })
