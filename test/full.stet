@@ -1,7 +1,9 @@
 // Gives the built server more than its memory can hold. The simulator has no memory limit, so a
 // scene can't do this.
+import codec
 import exec
 import json { Json }
+import tasks
 import web
 import ./built { Batch, NewBatch, Redemption, log_in, password, start, wait_for }
 
@@ -25,11 +27,36 @@ fn stage(api: web.Client, pattern: Str) -> Text {
   wait_for(api, id, batch => batch.status == "staged").id
 }
 
-// Every batch that the server takes has to finish.
+fn upload(api: web.Client, line: fn() -> Text) -> Text? {
+  list = List.filled_by(4_000, _ => line()).join("\n")
+  reply = try offer(api, "/imports?name=Partner", :bytes("text/plain", list.into_bytes()))
+  json.decode<Batch>(reply).id
+}
+
+// Sends each kind of batch at once, with its largest rows. Returns the ids of those that are taken.
+fn submit_each_kind(api: web.Client) -> List<Text> {
+  tasks
+    .map_index(4, kind => match kind {
+      0 => generate(api, "*".repeat(40), 4_000)
+      1 => upload(api, () => codec.hex(Random.bytes(20)))
+      else => upload(api, () => "?".repeat(100))
+    })
+    .filter_map(id => id)
+}
+
+// Submits batches until an idle server takes none. Every one that it takes has to finish.
 fn submit_too_much(api: web.Client) {
-  ids = List.filled_by(12, _ => generate(api, "*******", 60_000)).filter_map(id => id)
-  if ids.is_empty() { panic("no batch was taken") }
-  for id in ids { _ = wait_for(api, id, batch => batch.status == "staged") }
+  for round in 0..100 {
+    ids = List.filled_by(5, _ => submit_each_kind(api)).flat_map(taken => taken)
+    if ids.is_empty() and round == 0 { panic("no batch was taken") }
+    if ids.is_empty() { return }
+    for id in ids {
+      batch = wait_for(api, id, batch => batch.status != "filling")
+      if batch.codes + batch.rejected != 4_000 { panic("a batch wasn't finished") }
+    }
+  }
+
+  panic("the server takes more than it can hold")
 }
 
 // Adds blocked words until even one at a time is refused.
@@ -47,7 +74,6 @@ fn fill_up(api: web.Client) {
 }
 
 fn main() {
-  // That holds about 500,000 short codes.
   server = start([exec.EnvVar { name: "STET_MEMORY", value: "64M" }])
 
   // The library lets an admin's changes through anyway, so this is an ordinary manager.
