@@ -11,6 +11,7 @@ import ./minting { Submission }
 import ./paging { Page, Wanted }
 import ./pattern { Pattern }
 import ./replies { BatchView, RejectionView }
+import ./room
 import ./state { database }
 import ./upload
 
@@ -41,6 +42,7 @@ fn generate(caller: SignedIn<Text>, request: Request, new: NewBatch) -> Response
     wanted == new.pattern and quantity == new.quantity
   }
 
+  fitting = room.for_codes()
   database.write(request, caller, (state, tx) => {
     access.permit(state, tx.user_id, :submit)
     if pattern.is_too_small(new.pattern, u32(new.quantity)) {
@@ -55,6 +57,7 @@ fn generate(caller: SignedIn<Text>, request: Request, new: NewBatch) -> Response
       fail error.new(422, "The pattern has a blocked word in it.", code: "blocked_word")
     }
 
+    room.insist_on(state, new.quantity, fitting)
     submission = new_submission(edit tx, new.name)
     minting.submit_pattern(edit state, submission, new.pattern, new.quantity)
     Accepted(replies.batch_view(state, submission.id)).respond()
@@ -71,8 +74,10 @@ fn import_list(
 ) -> Response {
   access.permit(database.state(), caller.id, :submit)  // before the work of reading the list
   lines = upload.read_lines(body.bytes)
+  fitting = room.for_codes()
   database.write(request, caller, (state, tx) => {
     access.permit(state, tx.user_id, :submit)
+    room.insist_on(state, lines.size, fitting)
     submission = new_submission(edit tx, new.name)
     minting.submit_list(edit state, submission, lines)
     Accepted(replies.batch_view(state, submission.id)).respond()

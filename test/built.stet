@@ -7,7 +7,16 @@ import tasks
 import web
 
 pub data NewBatch is Json { name: Text, pattern: Text, quantity: Int }
-pub data Batch is Json { id: Text, status: Text, codes: Int, rejected: Int, redeemed: Int }
+
+pub data Batch is Json {
+  id: Text,
+  status: Text,
+  requested: Int,
+  codes: Int,
+  rejected: Int,
+  redeemed: Int,
+}
+
 pub data Redemption is Json { code: Text, order: Text }
 
 pub const password = "a long password"

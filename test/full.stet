@@ -27,8 +27,8 @@ fn stage(api: web.Client, pattern: Str) -> Text {
   wait_for(api, id, batch => batch.status == "staged").id
 }
 
-fn upload(api: web.Client, line: fn() -> Text) -> Text? {
-  list = List.filled_by(4_000, _ => line()).join("\n")
+fn upload(api: web.Client, count: Size, line: fn() -> Text) -> Text? {
+  list = List.filled_by(count, _ => line()).join("\n")
   reply = try offer(api, "/imports?name=Partner", :bytes("text/plain", list.into_bytes()))
   json.decode<Batch>(reply).id
 }
@@ -37,9 +37,9 @@ fn upload(api: web.Client, line: fn() -> Text) -> Text? {
 fn submit_each_kind(api: web.Client) -> List<Text> {
   tasks
     .map_index(4, kind => match kind {
-      0 => generate(api, "*".repeat(40), 4_000)
-      1 => upload(api, () => codec.hex(Random.bytes(20)))
-      else => upload(api, () => "?".repeat(100))
+      0 => generate(api, "*".repeat(40), 1_000)
+      1 => upload(api, 1_000, () => codec.hex(Random.bytes(20)))
+      else => upload(api, 4_000, () => "?".repeat(100))
     })
     .filter_map(id => id)
 }
@@ -52,7 +52,7 @@ fn submit_too_much(api: web.Client) {
     if ids.is_empty() { return }
     for id in ids {
       batch = wait_for(api, id, batch => batch.status != "filling")
-      if batch.codes + batch.rejected != 4_000 { panic("a batch wasn't finished") }
+      if batch.codes + batch.rejected != batch.requested { panic("a batch wasn't finished") }
     }
   }
 
