@@ -111,6 +111,16 @@ test "a list that's discarded at any point frees its codes before it's sent agai
   expect state.uploads.size() == 0
 }
 
+test "a discarded batch keeps no code from a list that was already waiting" {
+  var state = State {}
+  queue_list(edit state, "a", "WELCOME\nAUTUMN\nSPRNIG")
+  _ = finish(edit state)
+  queue_list(edit state, "b", "WELCOME\nAUTUMN\nSPRING")
+  decisions.discard(edit state, "a", "mona", now)
+  _ = finish(edit state)
+  expect refusals(state, "b") == [] and state.batch("b").size == 3
+}
+
 test "discarding a batch from anywhere in the queue leaves the others their turns" {
   var state = State {}
   for id in 0..3 { submit_pattern(edit state, submission("{id}"), "******", 1) }
