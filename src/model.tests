@@ -26,30 +26,28 @@ type Step =
   | redeem(Which, Which)
   | type_in(Spelling)
 
-data ModelBatch { status: Text, codes: List<Text> }
+data ModelBatch { lines: List<Text>, status: Text = "filling", codes: List<Text> = [] }
 data Model { batches: List<ModelBatch> = [], words: List<Text> = [], used: List<Text> = [] }
 
 fn plain(text: Str) -> Text { text.upper_ascii().replace("O", "0").replace("-", "") }
 
 fn Model.is_blocked(self, code: Str) -> Bool { @words.any(word => code.contains(word)) }
 
-fn Model.send(edit self, lines: [Text]) {
+fn Model.screen(edit self, id: Int) {
   var kept = List<Text>()
-  for line in lines {
+  for line in @batches[id].lines {
     code = plain(line)
     taken = @batches.flat_map(batch => copy batch.codes) + kept
     is_clear = taken.all(other => edit_distance(code, other) >= 2)
     if code != "" and is_clear and not @is_blocked(code) { kept.push(code) }
   }
 
-  @batches.push(ModelBatch {
-    status: if kept.is_empty() { "failed" } else { "staged" },
-    codes: kept,
-  })
+  @batches[id].status = if kept.is_empty() { "failed" } else { "staged" }
+  @batches[id].codes = kept
 }
 
-fn Model.move(edit self, id: Int, from: Str, to: Str) -> Bool {
-  if @batches.get(id)?.status != from { return false }
+fn Model.move(edit self, id: Int, from: [Str], to: Str) -> Bool {
+  if not from.any(status => @batches.get(id)?.status == status) { return false }
   if to == "accepted" and @batches[id].codes.any(code => @is_blocked(code)) { return false }
   @batches[id].status = to
   if to == "discarded" { @batches[id].codes.clear() }
@@ -82,7 +80,7 @@ fn take_step(edit state: State, edit model: Model, step: Step) {
         Submission { id: "{newest + 1}", name: "A", by: "mark", at: now },
         lines,
       )
-      model.send(texts)
+      model.batches.push(ModelBatch { lines: texts })
     }
     :block([first, second]) => {
       word = plain(spell([first, second, 2, 5]))
@@ -92,15 +90,15 @@ fn take_step(edit state: State, edit model: Model, step: Step) {
     :accept(age) => {
       screening = decisions.screen(state, "{newest - age}")
       expect succeeded(() => decisions.accept(edit state, screening, "mona", now))
-        == model.move(newest - age, "staged", "accepted")
+        == model.move(newest - age, ["staged"], "accepted")
     }
     :discard(age) => {
       expect succeeded(() => decisions.discard(edit state, "{newest - age}", "mona", now))
-        == model.move(newest - age, "staged", "discarded")
+        == model.move(newest - age, ["filling", "staged"], "discarded")
     }
     :recall(age) => {
       expect succeeded(() => decisions.recall(edit state, "{newest - age}", "mona", now))
-        == model.move(newest - age, "accepted", "recalled")
+        == model.move(newest - age, ["accepted"], "recalled")
     }
     :redeem(age, at) => {
       typed = copy (model.batches.get(newest - age)?.codes.get(at) else return)
@@ -112,24 +110,35 @@ fn take_step(edit state: State, edit model: Model, step: Step) {
   }
 }
 
+fn work(edit state: State, edit model: Model) {
+  var tx = saved_state.fake_tx("", now)
+  while state.queue.turns.all().keys().first() is some(place) {
+    minting.take_turn(edit state, edit tx, place)
+  }
+
+  for id in 0..model.batches.size {
+    if model.batches[id].status == "filling" { model.screen(id) }
+    expect state.codes.all_by(it => it.place).under("{id}").keys() == model.batches[id].codes
+  }
+}
+
 fn redeems(edit state: State, typed: Str) -> Bool {
   succeeded(() => {
     _ = redeeming.redeem(edit state, typed, "order", "till", now)
   })
 }
 
-test "the service agrees with the model" (steps: [Step; 30]) {
-  var state = State {}, model = Model {}, tx = saved_state.fake_tx("", now)
-  for step in steps {
-    take_step(edit state, edit model, step)
-    while state.queue.turns.all().keys().first() is some(place) {
-      minting.take_turn(edit state, edit tx, place)
-    }
+// While the service is busy, as with a large batch, the work of its queue has to wait.
+data Timed { step: Step, is_busy: Bool }
 
-    for id, batch in model.batches {
-      expect state.codes.all_by(it => it.place).under("{id}").keys() == batch.codes
-    }
-
+test "the service agrees with the model" (steps: [Timed; 30]) {
+  var state = State {}, model = Model {}
+  is_ever_busy = each(false, true)
+  for timed in steps {
+    take_step(edit state, edit model, timed.step)
+    if not (is_ever_busy and timed.is_busy) { work(edit state, edit model) }
     expect state.redemptions.all().keys() == model.used.sorted()
   }
+
+  work(edit state, edit model)
 }
