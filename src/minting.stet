@@ -55,9 +55,11 @@ fn submit(edit state: State, new: Submission, source: Source, requested: Quantit
   state.queue.join(new.id, new.at)
 }
 
-// Takes one step for the batch at this place in the queue.
+// Takes one step for the batch at this place in the queue. But an abandoned batch's codes are freed
+// first, wherever its own turn is, or they would keep good codes out.
 pub fn take_turn(edit state: State, edit tx: Tx, place: Int) {
-  id = (state.queue.turns.get(place) else panic("a turn that's due is there")).batch_id
+  first = (state.queue.turns.get(place) else panic("a turn that's due is there")).batch_id
+  id = state.next_to_free() else first
   current = state.batch(id)
   match (current.status, current.source) {
     (:filling, :pattern(wanted)) => draw_codes(edit state, id, wanted, tx.now)
@@ -67,7 +69,7 @@ pub fn take_turn(edit state: State, edit tx: Tx, place: Int) {
   }
 
   Batch { status, size, .. } = state.batch(id)
-  has_more = status is :filling or (is_abandoned(status) and size > 0)
+  has_more = id != first or status is :filling or (is_abandoned(status) and size > 0)
   if has_more { state.queue.stay(place) } else { state.queue.leave(place, tx.now) }
 }
 

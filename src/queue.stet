@@ -1,6 +1,5 @@
 // The batches that have background work to do. They're served strictly in order, so when two want
-// the same code the earlier one gets it, and an abandoned batch has freed its codes before a batch
-// that's submitted afterward is screened.
+// the same code the earlier one gets it.
 import server/store
 
 pub data Turn { batch_id: Text, due: Moment? }

@@ -15,6 +15,15 @@ pub type Role = marketer | manager | checkout
 // The server library's own rank for whoever manages accounts. Everyone else has rank 0.
 pub const admin_rank = 1
 
+// `to_free` has the abandoned batches that still have codes, by their ids.
+pub data BatchIndexes { to_free: store.Index<Text> }
+
+pub BatchIndexes is store.Indexes<Text, Batch> {
+  fn add_keys(edit self, id: Text, row: Batch) {
+    if is_abandoned(row.status) and row.size > 0 { @to_free.add(id) }
+  }
+}
+
 // `position` is its place in its batch, counting from 0.
 pub data Code { printed: Text, batch_id: Text, position: Size }
 pub data CodeIndexes { place: store.Index<(Text, Int)> }
@@ -35,7 +44,7 @@ pub RedemptionIndexes is store.Indexes<Text, Redemption> {
 pub type State {
   pub roles: store.Table<Text, Role> = store.Table(),  // by member id
   pub blocked: blocked.Words = blocked.Words(),
-  pub batches: store.Table<Text, Batch> = store.Table(),
+  pub batches: store.Table<Text, Batch, store.InMemory, BatchIndexes> = store.Table(),
   pub codes: store.Table<Text, Code, store.InMemory, CodeIndexes> = store.Table(),  // by key
   pub redemptions: store.Table<Text, Redemption, store.InMemory, RedemptionIndexes> = store.Table(),
   pub queue: Queue = Queue(),
@@ -52,6 +61,15 @@ pub const database = saved_state.Database<State>.new()
 // Returns the batch for an id that's stored in another row.
 pub fn State.batch(self, id: Str) -> Batch {
   @batches.get(id) else panic("batches are never removed")
+}
+
+// Returns the id of an abandoned batch that still has codes, if there is one.
+pub fn State.next_to_free(self) -> Text? {
+  claim if result is some(id) {
+    @batches.row(id) is some(found) and is_abandoned(found.status)
+  }
+
+  @batches.all_by(it => it.to_free).limit(1).keys().first()
 }
 
 // The keys of a batch's codes, in the batch's order.
