@@ -214,6 +214,26 @@ test "a partner's list is staged without its bad lines, which are reported" {
   })
 }
 
+// A list's file, as a form sends it.
+fn as_form(list: Str, boundary: Str) -> Text {
+  headers = `Content-Disposition: form-data; name="list"; filename="codes.txt"`
+  "--{boundary}\r\n{headers}\r\n\r\n{list}\r\n--{boundary}--\r\n"
+}
+
+fn Team.send_list(self, content_type: Str, body: Str) -> Reply {
+  @marketer.with_header("content-type", content_type)
+    .call_with_bytes("POST", "/imports?name=Partner", body)
+}
+
+test "a list that a browser sends as a form is refused" {
+  with_team(team => {
+    boundary = "----WebKitFormBoundary7MA4YWxkTrZu0gW"
+    form = as_form("WELCOME", boundary)
+    expect team.send_list("multipart/form-data; boundary={boundary}", form).status() == 415
+    expect team.marketer.get("/batches").int_at("items.size") == 0
+  })
+}
+
 test "a batch is exported once a manager has accepted it, as it was written and in order" {
   with_team(team => {
     path = team.upload("Welcome-10\nautumn sale\n")
