@@ -234,6 +234,26 @@ test "a list that a browser sends as a form is refused" {
   })
 }
 
+test "however a list is sent, it gives just its own codes or is refused" {
+  list = "WELCOME\r\nAUTUMN"
+  boundary =
+    each("x", "3f1c9a0e5b7d4e2f8a6c1b9d0e7f5a3c", "-".repeat(24) + "GxL2u9Qw7Kd1Vb4Nc8Tz3R")
+  (content_type, body) = each(
+    ("text/plain; charset=utf-8", list),
+    ("text/csv", list),
+    ("application/octet-stream", list),
+    ("application/x-www-form-urlencoded", list),  // which is what curl calls any file
+    ("multipart/form-data; boundary={boundary}", as_form(list, boundary)),
+    ("Multipart/Mixed; boundary=\"{boundary}\"", as_form(list, boundary)),
+  )
+
+  with_team(team => {
+    reply = team.send_list(content_type, body)
+    if body != list and reply.status() == 415 { return }
+    expect team.issue(team.wait_for(reply)) == ["WELCOME", "AUTUMN"]
+  })
+}
+
 test "a batch is exported once a manager has accepted it, as it was written and in order" {
   with_team(team => {
     path = team.upload("Welcome-10\nautumn sale\n")
