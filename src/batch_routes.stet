@@ -73,6 +73,12 @@ fn import_list(
   body: http.Body,
 ) -> Response {
   access.permit(database.state(), caller.id, :submit)  // before the work of reading the list
+
+  // A form's boundary line would be read as a code.
+  if request.media_type() is some(kind) and kind.starts_with("multipart/") {
+    fail error.new(415, "Send the list itself as the body, and not a form.", code: "not_a_list")
+  }
+
   lines = upload.read_lines(body.bytes)
   fitting = room.for_codes()
   database.write(request, caller, (state, tx) => {
