@@ -9,9 +9,17 @@
 - **Which characters look alike?** O and 0; I, L and 1; Z and 2; S and 5; B and 8.
 - **How often can a code be redeemed?** Once.
 - **May a manager accept a batch that they submitted?** Yes.
-- **May a marketer learn that a guess is a code, or is close to one?** Yes. Every marketer can read
-  every list's rejections. A `duplicate` line is itself a stored code, perhaps a staged one, and a
-  `too_close` line is a slip from one. They could export that code anyway once it's worth money.
+- **May a marketer learn a code that's only staged?** Yes, in two ways. Every marketer can read
+  every list's rejections, where a `duplicate` line is itself a stored code and a `too_close` line is
+  a slip from one. And they see every batch's pattern, which is its code if it has no placeholder.
+  They could export that code anyway once it's worth money. The alternative is to show both only to
+  managers and to the batch's submitter.
+- **May one marketer use up all the room for batches?** Yes, there's no quota. Rejected lines take
+  room too, and are kept for good, even if their list fails or is discarded. The alternative is a
+  quota for each user, or to remove such a list's rejections after a while.
+- **Does a pattern have to give all the codes that it could?** No. Codes are drawn at random, so
+  GO-##### gives about 6,000, though it's refused at once only above 10,000. In between, it fails as
+  `too_crowded`. A check digit would fit more, but would make codes easier to guess.
 
 ## Rules that must always hold
 1. One slip in typing my code never gives me someone else's, whether that is staged, issued or
@@ -27,7 +35,10 @@
 10. Each line of a staged list is one of its codes, or has a saved reason why not.
 11. A batch that's filling always gets its turn.
 12. No reply gives away a code that its caller may not see. A manager may see them all, a marketer
-    those of accepted batches and the lines left out of lists, and checkout the one that it types.
+    those of accepted batches, any pattern and the lines left out of lists, and checkout the one that
+    it types.
+13. A user whom the admin removes can do nothing more.
+14. A batch is taken only if it fits in half of memory, and a full memory doesn't stop a recall.
 
 ## Other rules that a user would notice
 - The list of blocked words starts empty. A word is found anywhere in a code, even across a hyphen
@@ -40,8 +51,8 @@
   one in the earlier batch or on the earlier line is kept.
 - A pattern fails as `too_crowded` once a round of 500 random tries gives no usable code, even though
   a few may be left.
-- A failed or discarded batch's codes can be used again. A recalled batch's keep their neighbors
-  out for good.
+- A failed or discarded batch's codes can be used again, even by a batch that was already waiting.
+  A recalled batch's keep their neighbors out for good.
 - A recall covers all of a batch's unused codes, and the batch can't be exported afterward.
 - A list's codes are exported in its order and as they were written. Blank lines are skipped.
 - A rejected line doesn't say which code it's too close to.

@@ -46,7 +46,7 @@ A manager can use every route but the admin's.
 | Route | Role | What it does |
 |-|-|-|
 | `POST /batches` | marketer | Generates a batch from `{name, pattern, quantity}`. 422 `pattern_too_small` or `blocked_word` if the pattern can't work |
-| `POST /imports?name=` | marketer | Imports the list in the body |
+| `POST /imports?name=` | marketer | Imports the list that is the body. 415 `not_a_list` for a multipart form |
 | `GET /batches`, `GET /batches/:id` | marketer | Status, counts and history |
 | `GET /batches/:id/rejections` | marketer | The lines left out of a list: `malformed`, `blocked_word`, `duplicate` or `too_close` |
 | `GET /batches/:id/export` | marketer | An accepted batch's codes, one on each line |
@@ -65,9 +65,14 @@ An error is `{error, message}`. A list is `{items, next}`, and takes `?limit=` (
 On a four-core machine, 100,000 codes of 12 characters took 12 to 25 seconds to mint, and those of 40
 took a minute. Other writes waited 0.3 seconds at most. 600,000 codes took about 130 MB of memory.
 
+All data is kept in memory, up to `STET_MEMORY` (such as `2G`) or else the machine's. A batch or a list
+gets 507 `no_room` unless it fits in half of that, at 300 bytes a code. At three quarters, other
+writes get 507 too, including redemptions, but a manager can still recall and discard.
+
 ## What's proved
 
-The proofs trust the library's store and its sign-in, and say nothing of a request that panics.
+The proofs trust the library's store and its sign-in. They say nothing of a request that panics, or
+that the store has no room to save.
 
 ### For every route and the background work
 
@@ -101,6 +106,7 @@ request and sending the reply are only tested.
 - **Reading a code.** Just the texts that are described above are codes, with just those lookalikes.
 - **Screening.** A code is kept out of a batch exactly when it's malformed, has a blocked word, or is
   the same as a stored code or a slip from one. The reason that screening gives is true of it.
+  That a failed or discarded batch's codes are no longer stored by then is only tested.
 - **Redeeming.** It succeeds exactly when the typed code is accepted and unused, and uses up that
   code and no other. A customer who makes one slip never uses up someone else's. A lookup shows only
   the code that was typed.
@@ -112,8 +118,8 @@ request and sending the reply are only tested.
   caller may not see. A manager may see them all, a marketer may export an accepted batch, and
   checkout may look up the code that it types. The proof covers the routes that src/privacy.stet
   lists, and trusts each handler to pass the real caller. It leaves out timing and the replies to
-  writes. It also takes a batch's counts and rejections as they are, and those can confirm a
-  marketer's guess (NOTES.md).
+  writes. It also takes a batch's pattern, counts and rejections as they are, and those can show a
+  marketer a staged code, or confirm a guess (NOTES.md).
 
 ## What's only checked at run time
 
@@ -125,12 +131,14 @@ request and sending the reply are only tested.
 
 - That generated codes fit their pattern, that a pattern is refused as too small only if it is, and
   that a batch finishes filling, even after a crash or a change of the clock.
-- That each role is let into its own routes, who may see batches and blocked words, and the rest of
-  what the replies hold.
+- That a batch is taken only if memory has room for it, and that a recall and a discard are saved
+  when memory is full.
+- That a removed user is shut out, that each role is let into its own routes, who may see batches
+  and blocked words, and the rest of what the replies hold.
 - That neither a reply to a write nor the log gives a code away. Two servers that differ in a secret
   code have to give the same replies on every route, including any that's added later.
 
 The tests compare the service with a plain model, and race requests against each other.
 `stet test --thorough` tries every single crash and disk fault that the simulator has, on a batch that
 fills in two steps and on a short list that's discarded and sent again. test/run.stet takes the
-largest batches through the built program.
+largest batches through the built program, and test/full.stet fills its memory.
