@@ -1,26 +1,5 @@
 # Notes
 
-## Open questions
-- **Is a dropped or an extra character a typing slip?** The spec's rule names a changed character
-  and a swap, but its aim is that one slip never produces someone else's code. So these count too,
-  and SAVE10 and SAVE100 can't both exist.
-- **Does one bad line refuse a partner's whole list?** No. The other lines are staged, and the
-  manager can read why each bad one was left out before accepting the batch.
-- **Which characters look alike?** O and 0; I, L and 1; Z and 2; S and 5; B and 8.
-- **How often can a code be redeemed?** Once.
-- **May a manager accept a batch that they submitted?** Yes.
-- **May a marketer learn a code that's only staged?** Yes, in two ways. Every marketer can read
-  every list's rejections, where a `duplicate` line is itself a stored code and a `too_close` line is
-  a slip from one. And they see every batch's pattern, which is its code if it has no placeholder.
-  They could export that code anyway once it's worth money. The alternative is to show both only to
-  managers and to the batch's submitter.
-- **May one marketer use up all the room for batches?** Yes, there's no quota. Rejected lines take
-  room too, and are kept for good, even if their list fails or is discarded. The alternative is a
-  quota for each user, or to remove such a list's rejections after a while.
-- **Does a pattern have to give all the codes that it could?** No. Codes are drawn at random, so
-  GO-##### gives about 6,000, though it's refused at once only above 10,000. In between, it fails as
-  `too_crowded`. A check digit would fit more, but would make codes easier to guess.
-
 ## Rules that must always hold
 1. One slip in typing my code never gives me someone else's, whether that is staged, issued or
    recalled.
@@ -35,12 +14,25 @@
 10. Each line of a staged list is one of its codes, or has a saved reason why not.
 11. A batch that's filling always gets its turn.
 12. No reply gives away a code that its caller may not see. A manager may see them all, a marketer
-    those of accepted batches, any pattern and the lines left out of lists, and checkout the one that
-    it types.
+    those of accepted batches, and checkout the one that it types.
 13. A user whom the admin removes can do nothing more.
 14. A batch is taken only if it fits in half of memory, and a full memory doesn't stop a recall.
+15. Only a manager or the batch's submitter is shown its pattern or its rejected lines, whatever its
+    status.
+16. Checkout is never refused a good code because of how many it has redeemed, so long as there's
+    room to save it. No count of a user's earlier idempotency keys refuses their write.
 
 ## Other rules that a user would notice
+- A dropped or an extra character is a slip too, so SAVE10 and SAVE100 can't both exist.
+- The characters that look alike are O and 0; I, L and 1; Z and 2; S and 5; B and 8.
+- One bad line doesn't refuse a partner's whole list. The other lines are staged, and the manager can
+  read why each bad one was left out before accepting the batch.
+- A manager may accept a batch that they submitted.
+- A marketer may learn from their own submissions that a guess is a code, or is close to one.
+- There's no quota, so one marketer may use up all the room for batches. Rejected lines take room
+  too, and are kept for good, even if their list fails or is discarded.
+- Codes are drawn at random, and a pattern needn't give all that it could. GO-##### gives about
+  6,000, though it's refused at once only above 10,000. In between, it fails as `too_crowded`.
 - The list of blocked words starts empty. A word is found anywhere in a code, even across a hyphen
   or spelled with lookalikes, so blocking "slob" also keeps out X5-108.
 - A word that's blocked after a batch was filled stops it from being accepted (409 `blocked_word`).
