@@ -479,6 +479,29 @@ test "whatever fails, a redemption that was confirmed is kept, and a retry gets 
   })
 }
 
+test "for a day, a retry gets its first reply, even after a restart" {
+  with_team(team => {
+    path = team.upload("WELCOME")
+    _ = team.issue(path)
+    body = redemption("WELCOME", "order-1")
+    till = team.checkout.with_header("idempotency-key", "k1")
+    first = till.post("/redemptions", body)
+    expect first.status() == 201
+
+    kill()
+    start([])
+    move_clock(24h - 1m)
+    retry = till.post("/redemptions", body)
+    expect retry.status() == 201 and retry.body == first.body
+    other = team.checkout.with_header("idempotency-key", "k2").post("/redemptions", body)
+    expect other.status() == 409 and other.text_at("error") == "already_redeemed"
+
+    move_clock(2m)
+    expect till.post("/redemptions", body).text_at("error") == "already_redeemed"
+    expect team.marketer.get(path).int_at("redeemed") == 1
+  })
+}
+
 // Takes the batch that has the secret code through some of its life, and then has a marketer and
 // checkout each send a code that's a slip from it.
 fn Team.nearly_guess(self, submitted: Reply, decisions: [Str]) {

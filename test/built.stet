@@ -50,6 +50,13 @@ pub fn log_in(name: Str) -> web.Client {
   api
 }
 
+data NewUser is Json { name: Text, password: Text, role: Text }
+
+pub fn add_user(admin: web.Client, name: Str, role: Str) -> web.Client {
+  _ = admin.post("/users", :json(json.encode(NewUser { name, password, role })))
+  log_in(name)
+}
+
 pub fn wait_for(api: web.Client, id: Str, is_ready: fn(Batch) -> Bool) -> Batch {
   for _ in 0..3_000 {
     batch = api.get_json<Batch>("/batches/{id}")
@@ -58,4 +65,29 @@ pub fn wait_for(api: web.Client, id: Str, is_ready: fn(Batch) -> Bool) -> Batch 
   }
 
   panic("the batch is stuck")
+}
+
+// Generates a batch and accepts it. Returns its id and its codes.
+pub fn issue(manager: web.Client, quantity: Int) -> (Text, List<Text>) {
+  wanted = NewBatch { name: "Spring", pattern: "****-****", quantity }
+  id = manager.post_json<Batch>("/batches", json.encode(wanted)).id
+  _ = wait_for(manager, id, batch => batch.status != "filling")
+  _ = manager.post("/batches/{id}/accept", :empty)
+  exported = manager.get("/batches/{id}/export").body.utf8_lossy()
+  (id, exported.lines().map(line => copy line))
+}
+
+pub data Answer { status: Int, body: Text }
+
+pub fn post_with_key(api: web.Client, key: Str, path: Url, body: Str) -> Answer {
+  headers = [("idempotency-key", key)]
+  request = web.Request { method: "POST", headers, body: :bytes("application/json", body.bytes) }
+  :response(response) = api.send(path, request) else panic("the server didn't answer")
+  Answer { status: response.status, body: response.body.utf8_lossy() }
+}
+
+// Each code has an idempotency key of its own, so a second call is a retry.
+pub fn redeem(till: web.Client, code: Str) -> Answer {
+  order = "order-{code}"
+  post_with_key(till, order, "/redemptions", json.encode(Redemption { code, order }))
 }

@@ -2,12 +2,10 @@
 // scene can't do this.
 import codec
 import exec
-import json { Json }
+import json
 import tasks
 import web
-import ./built { Batch, NewBatch, Redemption, log_in, password, start, wait_for }
-
-data NewUser is Json { name: Text, password: Text, role: Text }
+import ./built { Batch, NewBatch, Redemption, add_user, log_in, start, wait_for }
 
 // Returns the reply's body, or none if the server has no room for the request.
 fn offer(api: web.Client, path: Url, body: web.Body) -> List<u8>? {
@@ -77,9 +75,7 @@ fn main() {
   server = start([exec.EnvVar { name: "STET_MEMORY", value: "64M" }])
 
   // The library lets an admin's changes through anyway, so this is an ordinary manager.
-  mona = NewUser { name: "mona", password, role: "manager" }
-  _ = log_in("admin").post("/users", :json(json.encode(mona)))
-  api = log_in("mona")
+  api = add_user(log_in("admin"), "mona", "manager")
   (issued, staged) = (stage(api, "WELCOME"), stage(api, "AUTUMN"))
   _ = api.post("/batches/{issued}/accept", :json(`{}`))
 
