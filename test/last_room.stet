@@ -1,0 +1,67 @@
+// One checkout account fills the built server's memory with redemptions and their keys. It may be
+// refused only once an account that has redeemed nothing is refused too.
+import exec
+import tasks
+import web
+import ./built { add_user, issue, log_in, post_with_key, redeem, start }
+
+fn has_room(till: web.Client, code: Str) -> Bool {
+  match redeem(till, code).status {
+    201 => true
+    507 => false
+    else => panic("a good code was refused, and not for want of room")
+  }
+}
+
+// The memory in use wavers, so room can turn up between two requests, but not time after time.
+fn use_last_room(busy: web.Client, idle: web.Client, codes: [Text]) {
+  var refusals_in_a_row = 0
+  for code in codes {
+    if has_room(busy, code) {
+      refusals_in_a_row = 0
+      continue
+    }
+
+    if not has_room(idle, code) { return }
+    refusals_in_a_row += 1
+    if refusals_in_a_row == 10 { panic("there's room, but not for the busy account") }
+  }
+
+  panic("a full memory didn't stop redemptions")
+}
+
+fn main() {
+  server = start([exec.EnvVar { name: "STET_MEMORY", value: "64M" }])
+  admin = log_in("admin")
+  (busy, idle) = (add_user(admin, "busy", "checkout"), add_user(admin, "idle", "checkout"))
+  (id, codes) = issue(admin, 100_000)
+
+  manager = add_user(admin, "mona", "manager")
+  for n in 0..1_000 {
+    blocked = post_with_key(manager, "word-{n}", "/blocked-words", `{"words":["darn"]}`)
+    if blocked.status != 204 { panic("a word wasn't blocked") }
+  }
+
+  // Each of these is sent twice at once, and once more later.
+  var done = 0
+  for round in codes.chunks(16) {
+    twins = tasks.map_index(round.size * 2, at => redeem(busy, round[at / 2]))
+    if twins.any(answer => answer.status == 507) { break }
+    retries = tasks.map(round, code => redeem(busy, code))
+    for at, answer in twins {
+      if answer.status != 201 { panic("a good code got {answer.status}") }
+      if answer != retries[at / 2] { panic("a retry didn't get its first reply") }
+    }
+
+    done += round.size
+  }
+
+  if done < 10_000 { panic("memory filled up too soon") }
+  use_last_room(busy, idle, codes[done..])
+
+  // Nor do a manager's earlier keys stop a recall.
+  recalls = List.filled_by(2, _ => post_with_key(manager, "recall", "/batches/{id}/recall", `{}`))
+  if recalls[0].status != 200 or recalls[1] != recalls[0] { panic("the recall went wrong") }
+
+  if exec.stop(server, :term, 10s) is not :exited(0) { panic("the server didn't stop cleanly") }
+}
