@@ -33,6 +33,11 @@ fn sign_in(request: http.SignInRequest) -> auth.SignIn<Text> {
   members.identify_caller(request, database.members())
 }
 
+const store_options = saved_state.Options {
+  idempotency_key_ttl: 24h,
+  max_idempotency_keys_per_caller: system.no_limit,
+}
+
 fn main() {
   system.private_file_modes()  // so that this machine's other users can't read the codes
   host = settings.host("HOST") else "127.0.0.1"
@@ -41,7 +46,7 @@ fn main() {
 
   // Check the settings first, since opening the data may upgrade it, and that can't be undone.
   http_config.validate(host)
-  with saved_state.Store = database.open() {
+  with saved_state.Store = database.open(store_options) {
     accounts.add_admin()
     cores.each(config.core_count(port), _ => {
       http.serve(
