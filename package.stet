@@ -7,3 +7,5 @@ limits src/main.stet
   // `including` lets an operator link a subfolder to another disk, which they name in MORE_DATA.
   may edit ($DATA or data) including $MORE_DATA
   nobody may use saved_state.Tx.skip_proof
+  // Routes save through src/saving, apart from the admin's, whose keys the library never limits.
+  only src/saving, src/accounts may use saved_state.Database.write

@@ -12,6 +12,7 @@ import ./paging { Page, Wanted }
 import ./pattern { Pattern }
 import ./replies { BatchView, RejectionView }
 import ./room
+import ./saving
 import ./state { database }
 import ./upload
 
@@ -43,7 +44,7 @@ fn generate(caller: SignedIn<Text>, request: Request, new: NewBatch) -> Response
   }
 
   fitting = room.for_codes()
-  database.write(request, caller, (state, tx) => {
+  saving.write(request, caller, (state, tx) => {
     access.permit(state, tx.user_id, :submit)
     if pattern.is_too_small(new.pattern, u32(new.quantity)) {
       fail error.new(
@@ -81,7 +82,7 @@ fn import_list(
 
   lines = upload.read_lines(body.bytes)
   fitting = room.for_codes()
-  database.write(request, caller, (state, tx) => {
+  saving.write(request, caller, (state, tx) => {
     access.permit(state, tx.user_id, :submit)
     room.insist_on(state, lines.size, fitting)
     submission = new_submission(edit tx, new.name)
@@ -119,7 +120,7 @@ fn accept(caller: SignedIn<Text>, request: Request, id: Str) -> Response {
     decisions.screen(state, id)
   })
 
-  database.write(request, caller, (state, tx) => {
+  saving.write(request, caller, (state, tx) => {
     access.permit(state, tx.user_id, :decide)
     decisions.accept(edit state, screening, access.user_name(tx), tx.now)
     http.json_of(200, replies.batch_view(state, id))
@@ -129,7 +130,7 @@ fn accept(caller: SignedIn<Text>, request: Request, id: Str) -> Response {
 fn discard(caller: SignedIn<Text>, request: Request, id: Str) -> Response {
   claim before decisions.discard(_, named, _, _) { named == id }
 
-  database.write(request, caller, (state, tx) => {
+  saving.write(request, caller, (state, tx) => {
     access.permit(state, tx.user_id, :decide)
     tx.allow_when_full()  // It's the only way to make room.
     decisions.discard(edit state, id, access.user_name(tx), tx.now)
@@ -140,7 +141,7 @@ fn discard(caller: SignedIn<Text>, request: Request, id: Str) -> Response {
 fn recall(caller: SignedIn<Text>, request: Request, id: Str) -> Response {
   claim before decisions.recall(_, named, _, _) { named == id }
 
-  database.write(request, caller, (state, tx) => {
+  saving.write(request, caller, (state, tx) => {
     access.permit(state, tx.user_id, :decide)
     tx.allow_when_full()  // Codes that have leaked can't wait for room.
     decisions.recall(edit state, id, access.user_name(tx), tx.now)

@@ -6,6 +6,7 @@ import ./access
 import ./paging { Page, Wanted }
 import ./redeeming
 import ./replies { CodeView }
+import ./saving
 import ./state { database }
 
 pub fn add_routes(edit router: http.Router<Text>) {
@@ -28,7 +29,7 @@ data NewRedemption is Json { code: Text, order: Order }
 fn redeem(caller: SignedIn<Text>, request: Request, new: NewRedemption) -> Response {
   claim before redeeming.redeem(_, typed, order, _, _) { typed == new.code and order == new.order }
 
-  database.write(request, caller, (state, tx) => {
+  saving.write(request, caller, (state, tx) => {
     access.permit(state, tx.user_id, :redeem)
     key = redeeming.redeem(edit state, new.code, new.order, access.user_name(tx), tx.now)
     Created(replies.code_view(state, key) else panic("a redeemed code is there")).respond()

@@ -10,11 +10,13 @@ import server/http
 import server/jobs
 import server/members
 import server/saved_state
+import server/slots
 import ./accounts
 import ./batch_routes
 import ./code_routes
 import ./minting
 import ./privacy
+import ./saving
 import ./state { admin_rank, database }
 import ./word_routes
 
@@ -27,6 +29,10 @@ fn add_routes(edit router: http.Router<Text>) {
   router.background(() => {
     jobs.when_due(database, state => state.queue.turns.times(it => it.due), minting.take_turn)
   })
+
+  router.background(() => {
+    jobs.when_due(database, state => state.spare_keys.times(it => it.expires), saving.forget_key)
+  })
 }
 
 fn sign_in(request: http.SignInRequest) -> auth.SignIn<Text> {
@@ -34,7 +40,7 @@ fn sign_in(request: http.SignInRequest) -> auth.SignIn<Text> {
 }
 
 const store_options = saved_state.Options {
-  idempotency_key_ttl: 24h,
+  idempotency_key_ttl: saving.key_lifetime,
   max_idempotency_keys_per_caller: system.no_limit,
 }
 
@@ -46,7 +52,7 @@ fn main() {
 
   // Check the settings first, since opening the data may upgrade it, and that can't be undone.
   http_config.validate(host)
-  with saved_state.Store = database.open(store_options) {
+  with saved_state.Store = database.open(store_options), slots.Slots = slots.SlotTable.new() {
     accounts.add_admin()
     cores.each(config.core_count(port), _ => {
       http.serve(

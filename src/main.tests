@@ -1,12 +1,13 @@
 // These tests run the real server on a simulated network, disk and clock.
 import json
+import runtime
 import sim
 import tasks
 import server/access_test { Customer }
 import server/request_search
 import server/scenarios {
-  Reply, TestClient, anonymous, as_user, becomes_true, checkpoint, kill, move_clock, set_disk_fault,
-  start, wait,
+  Reply, TestClient, anonymous, as_user, becomes_true, checkpoint, kill, move_clock, power_loss,
+  set_disk_fault, start, wait,
 }
 import server/two_worlds
 
@@ -499,6 +500,74 @@ test "for a day, a retry gets its first reply, even after a restart" {
     move_clock(2m)
     expect till.post("/redemptions", body).text_at("error") == "already_redeemed"
     expect team.marketer.get(path).int_at("redeemed") == 1
+  })
+}
+
+fn with_key(user: TestClient, key: Str) -> TestClient { user.with_header("idempotency-key", key) }
+
+fn Team.use_keys(self, count: Int) {
+  for n in 0..count {
+    reply = with_key(@manager, "old-{n}").post("/blocked-words", `{"words":["darn"]}`)
+    expect reply.status() == 204
+  }
+}
+
+test "with memory full, a write and its retry get the same answer however many keys came before" {
+  set_time_limit(120s)
+  earlier_keys = each(1, 1_000)
+  with_team(team => {
+    (issued, staged) = (team.upload("WELCOME"), team.upload("AUTUMN"))
+    _ = team.issue(issued)
+    team.use_keys(earlier_keys)
+    runtime.simulate_memory_shortage(true)
+
+    writes: List<(Text, Text, Text, Int)> = [
+      ("POST", "/batches", new_batch("****", 1), 507),
+      ("POST", "/imports?name=Partner", "THANKS", 507),
+      ("POST", "/redemptions", redemption("WELCOME", "order-1"), 507),
+      ("POST", "/blocked-words", `{"words":["heck"]}`, 507),
+      ("DELETE", "/blocked-words/darn", "", 204),
+      ("POST", "{staged}/accept", "", 507),
+    ]
+
+    for n, (method, path, body, status) in writes {
+      manager = with_key(team.manager, "new-{n}").with_header("content-type", "application/json")
+      first = manager.call_with_bytes(method, path, body)
+      retry = manager.call_with_bytes(method, path, body)
+      expect (path, first.status(), retry.status()) == (path, status, status)
+      expect retry.body == first.body
+    }
+  })
+}
+
+// A scene's memory is either empty or so full that only a removal is saved. After 1,000 keys, that
+// removal's key is a spare one.
+test "a key is its user's, for one request and for a day, however many came before" {
+  set_time_limit(120s)
+  earlier_keys = each(1, 1_000)
+  with_team(team => {
+    team.use_keys(earlier_keys)
+    manager = with_key(team.manager, "unblock")
+    runtime.simulate_memory_shortage(true)
+    expect tasks.map_index(2, _ => manager.delete("/blocked-words/darn").status()) == [204, 204]
+    runtime.simulate_memory_shortage(false)
+
+    power_loss()
+    start([])
+    expect with_key(log_in("admin"), "unblock").delete("/blocked-words/darn").status() == 404
+    team.block(["darn"])
+    move_clock(24h - 1m)
+    wait(5s)
+    expect manager.delete("/blocked-words/darn").status() == 204
+    expect manager.get("/blocked-words").json_at("items") == `["darn"]`
+    reused = manager.delete("/blocked-words/heck")
+    expect reused.status() == 409 and reused.text_at("error") == "key_reused"
+    expect reused.header("x-key-conflict") == "key_reused"
+
+    move_clock(2m)
+    wait(5s)
+    expect manager.delete("/blocked-words/darn").status() == 204
+    expect manager.get("/blocked-words").json_at("items") == `[]`
   })
 }
 

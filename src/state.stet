@@ -41,6 +41,14 @@ pub RedemptionIndexes is store.Indexes<Text, Redemption> {
   fn add_keys(edit self, _key: Text, row: Redemption) { @batch.add(row.batch_id) }
 }
 
+// An idempotency key that the library wouldn't keep (saving.stet).
+pub data SpareKey { request_hash: [u8; 32], reply: Text, expires: Moment }
+pub data SpareKeyIndexes { expires: store.Due }
+
+pub SpareKeyIndexes is store.Indexes<(Text, Text), SpareKey> {
+  fn add_keys(edit self, _id: (Text, Text), row: SpareKey) { @expires.add(row.expires) }
+}
+
 pub type State {
   pub roles: store.Table<Text, Role> = store.Table(),  // by member id
   pub blocked: blocked.Words = blocked.Words(),
@@ -52,6 +60,10 @@ pub type State {
   // The parts of lists that are still to be screened, by batch and the number of codes before them.
   pub uploads: store.Table<(Text, Int), List<Line>> = store.Table(),
   pub rejections: store.Table<(Text, Int), Rejection> = store.Table(),  // by batch and line number
+
+  // By member id and key.
+  pub spare_keys: store.Table<(Text, Text), SpareKey, store.InMemory, SpareKeyIndexes> =
+    store.Table(),
 }
 
 pub State is store.Tables
@@ -176,6 +188,7 @@ pub State is saved_state.Stored {
       queue: _,
       uploads: _,
       rejections: _,
+      spare_keys: _,
     } = after
 
     by_admin = roles.all_changes(before.roles, (_, _, _) => tx.role >= admin_rank)

@@ -6,6 +6,7 @@ import server/verbs { Verbs }
 import ./access
 import ./code
 import ./paging { Page, Wanted }
+import ./saving
 import ./state { database }
 import ./replies
 
@@ -22,7 +23,7 @@ fn list(caller: SignedIn<Text>, request: Request, wanted: Wanted) -> Page<Text> 
 data NewWords is Json { words: List<Text> }
 
 fn add(caller: SignedIn<Text>, request: Request, new: NewWords) -> Response {
-  database.write(request, caller, (state, tx) => {
+  saving.write(request, caller, (state, tx) => {
     access.permit(state, tx.user_id, :block_words)
     for at, word in new.words {
       key = error.check_field("words[{at}]", code.key_of(word), "isn't text that a code can have")
@@ -34,7 +35,7 @@ fn add(caller: SignedIn<Text>, request: Request, new: NewWords) -> Response {
 }
 
 fn remove(caller: SignedIn<Text>, request: Request, word: Str) -> Response {
-  database.write(request, caller, (state, tx) => {
+  saving.write(request, caller, (state, tx) => {
     access.permit(state, tx.user_id, :block_words)
     key = error.found(code.key_of(word))
     if not state.blocked.by_key.has(key) { fail error.not_found() }

@@ -1,0 +1,79 @@
+// Saves a route's change, however many idempotency keys its caller has used.
+//
+// From 70% of memory, the library takes no more keys from a user who has 1,000, though the store
+// has room until 75%. Neither a setting nor `allow_when_full` lifts that. So a write that it
+// refuses is tried again with its key in `State.spare_keys`, which only a full store refuses.
+import error
+import json
+import sha256
+import server/http { Request, Response, SignedIn }
+import server/repeats { SavedResponse }
+import server/saved_state { Edit, Tx }
+import server/slots
+import ./state { SpareKey, State, database }
+
+pub const key_lifetime = 24h
+
+// Use this in place of `database.write`.
+pub inline fn write(
+  request: Request,
+  caller: SignedIn<Text>,
+  change: Edit<State, Response>,
+) -> Response {
+  key = request.header("idempotency-key") else return database.write(request, caller, change)
+
+  // A second try can't see the library's keys, so no twin of the request may come between the two.
+  slots.run_when_free("{caller.id} {key}", () => 1, forever, () => {
+    write_once(request, caller, key, change)
+  }) else fail error.new(504, "An earlier request with that key is still running.")
+}
+
+inline fn write_once(
+  request: Request,
+  caller: SignedIn<Text>,
+  key: Str,
+  change: Edit<State, Response>,
+) -> Response {
+  request_hash =
+    sha256.sha256(concat(["{request.method} {request.target()}\n", request.any_sent().body()]))
+
+  database.write(request, caller, (state, tx) => {
+    if first_reply(state, tx.user_id, key, request_hash) is some(reply) {
+      tx.rollback()  // or the library would keep the key for another day
+      return reply
+    }
+
+    change(edit state, edit tx)
+  }) catch refusal {
+    if refusal.cause is not :no_memory or not refusal.had_no_effect() { fail refusal }
+
+    database.change(caller, (state, tx) => {
+      reply = change(edit state, edit tx)
+      if reply.status >= 400 { tx.rollback() }  // as `database.write` does
+      state.spare_keys.insert((tx.user_id, key), SpareKey {
+        request_hash,
+        reply: json.encode(SavedResponse.of(reply)),
+        expires: tx.now + key_lifetime,
+      })
+
+      reply
+    })
+  }
+}
+
+// Returns none unless the user has such a spare key. Fails with 409 if another request used it.
+fn first_reply(state: State, user_id: Str, key: Str, request_hash: [u8; 32]) -> Response? {
+  kept = try state.spare_keys.get((user_id, key))
+  if kept.request_hash != request_hash {
+    fail error.new_with_cause(
+      409,
+      "this key was already used for a different request",
+      :key_conflict,
+      code: "key_reused",
+    )
+  }
+
+  (json.try_decode<SavedResponse>(kept.reply) else panic("a saved reply reads back")).replay()
+}
+
+pub fn forget_key(edit state: State, edit _tx: Tx, id: (Text, Text)) { state.spare_keys.remove(id) }
