@@ -138,6 +138,22 @@ test "a user can replace the password that the admin chose" {
   })
 }
 
+test "checkout's servers share an account, and each stays signed in until it's signed out" {
+  with_team(team => {
+    _ = team.issue(team.upload("WELCOME"))
+    tills = List.filled_by(25, _ => log_in("till"))
+    for till in tills { expect till.get("/codes/WELCOME").status() == 200 }
+
+    expect tills[2].post("/logout", "").status() == 204
+    for at, till in tills {
+      expect till.get("/codes/WELCOME").status() == if at == 2 { 401 } else { 200 }
+    }
+
+    expect log_in("admin").delete("/users/till").status() == 204
+    for till in tills { expect till.get("/codes/WELCOME").status() == 401 }
+  })
+}
+
 test "a manager keeps the list of blocked words" {
   with_team(team => {
     team.block(["darn", "slob", "5108"])
