@@ -154,6 +154,38 @@ test "checkout's servers share an account, and each stays signed in until it's s
   })
 }
 
+fn count_signed_in(tills: [TestClient]) -> Int {
+  statuses = tills.map(till => till.get("/codes/WELCOME").status())
+  expect statuses.all(status => status is 200 | 401)
+  statuses.count(status => status == 200)
+}
+
+test "an account holds 1,000 sign-ins, and one more pushes out an old one" {
+  set_time_limit(120s)
+  with_team(team => {
+    _ = team.issue(team.upload("WELCOME"))
+    tills = [team.checkout] + List.filled_by(999, _ => log_in("till"))
+    kill()
+    start([])
+    expect count_signed_in(tills) == 1_000
+
+    newest = log_in("till")
+    expect count_signed_in(tills) == 999 and count_signed_in([newest]) == 1
+
+    expect log_in("admin").delete("/users/till").status() == 204
+    expect count_signed_in(tills + [newest]) == 0
+  })
+}
+
+test "a sign-in lasts 30 days, even if it's in use" {
+  with_team(team => {
+    move_clock(24h * 30 - 1m)
+    expect team.marketer.get("/batches").status() == 200
+    move_clock(2m)
+    expect team.marketer.get("/batches").status() == 401
+  })
+}
+
 test "a manager keeps the list of blocked words" {
   with_team(team => {
     team.block(["darn", "slob", "5108"])
