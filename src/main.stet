@@ -40,6 +40,7 @@ fn sign_in(request: http.SignInRequest) -> auth.SignIn<Text> {
 }
 
 const store_options = saved_state.Options {
+  members: members.Options { max_sessions_per_member: 1_000 },  // for checkout's shared account
   idempotency_key_ttl: saving.key_lifetime,
   max_idempotency_keys_per_caller: system.no_limit,
 }
