@@ -9,3 +9,5 @@ limits src/main.stet
   nobody may use saved_state.Tx.skip_proof
   // Routes save through src/saving, apart from the admin's, whose keys the library never limits.
   only src/saving, src/accounts may use saved_state.Database.write
+  // A batch knows its submitter by name, so a name has to stay with its user.
+  nobody may use members.set_name, members.change_name, members.remove_account, members.delete_account

@@ -1,6 +1,8 @@
-// Who may do what. Everyone works for one retailer, so roles decide that, and no row has an owner.
+// Who may do what. Everyone works for one retailer, so roles decide nearly all of that.
 import error
+import server/members { Member, Members }
 import server/saved_state { Tx }
+import ./batch { Batch }
 import ./state { Role, State }
 
 pub type Action = submit | see_batches | review | decide | block_words | redeem
@@ -12,15 +14,25 @@ table may(role: Role, action: Action) -> Bool {
   _         | _                       => false
 }
 
+fn is_allowed(state: State, member_id: Str, action: Action) -> Bool {
+  state.roles.get(member_id) is some(role) and may(role, action)
+}
+
 // Fails with 403 unless the member's role allows the action. In a change, pass `tx.user_id`.
 pub fn permit(state: State, member_id: Str, action: Action) {
-  is_allowed = state.roles.get(member_id) is some(role) and may(role, action)
-  if not is_allowed {
+  if not is_allowed(state, member_id, action) {
     fail error.forbidden("Your role doesn't allow that.", code: "not_allowed")
   }
 }
 
-// The name that a signed-in user's change is recorded under.
-pub fn user_name(tx: Tx) -> Text {
-  (tx.members.get(tx.user_id) else panic("the change is made for a member")).name
+// Whether the viewer may see the batch's pattern and rejected lines, either of which can be a code.
+pub fn may_see_submission(state: State, viewer: Member, submitted: Batch) -> Bool {
+  is_allowed(state, viewer.id, :review) or submitted.submitter() == viewer.name
 }
+
+pub fn signed_in(accounts: Members, member_id: Str) -> Member {
+  accounts.get(member_id) else panic("a caller is a member, and members are never deleted")
+}
+
+// The name that a signed-in user's change is recorded under.
+pub fn user_name(tx: Tx) -> Text { signed_in(tx.members, tx.user_id).name }

@@ -66,6 +66,9 @@ pub fn Batch.remaining(self) -> Int {
   }
 }
 
+// The name of the user who submitted it. A name never changes, or passes to anyone else.
+pub fn Batch.submitter(self) -> Text? { @history.first()?.by }
+
 pub fn Batch.move_to(edit self, status: Status, by: Text?, at: Moment) {
   require can_move(@status, status)
 

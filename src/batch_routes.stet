@@ -13,7 +13,7 @@ import ./pattern { Pattern }
 import ./replies { BatchView, RejectionView }
 import ./room
 import ./saving
-import ./state { database }
+import ./state { State, database }
 import ./upload
 
 // The longest list of the longest codes is a little over 4 MB.
@@ -61,7 +61,7 @@ fn generate(caller: SignedIn<Text>, request: Request, new: NewBatch) -> Response
     room.insist_on(state, new.quantity, fitting)
     submission = new_submission(edit tx, new.name)
     minting.submit_pattern(edit state, submission, new.pattern, new.quantity)
-    Accepted(replies.batch_view(state, submission.id)).respond()
+    Accepted(writers_view(state, tx, submission.id)).respond()
   })
 }
 
@@ -87,7 +87,7 @@ fn import_list(
     room.insist_on(state, lines.size, fitting)
     submission = new_submission(edit tx, new.name)
     minting.submit_list(edit state, submission, lines)
-    Accepted(replies.batch_view(state, submission.id)).respond()
+    Accepted(writers_view(state, tx, submission.id)).respond()
   })
 }
 
@@ -95,12 +95,19 @@ fn new_submission(edit tx: Tx, name: Str) -> Submission {
   Submission { id: tx.new_id(), name, by: access.user_name(tx), at: tx.now }
 }
 
+// The batch, as the user who is making this change sees it.
+fn writers_view(state: State, tx: Tx, id: Str) -> BatchView {
+  replies.batch_view(state, access.signed_in(tx.members, tx.user_id), id)
+}
+
 fn list(caller: SignedIn<Text>, request: Request, wanted: Wanted) -> Page<BatchView> {
-  database.read(request, state => replies.list_batches(state, caller.id, wanted))
+  viewer = access.signed_in(database.members(), caller.id)
+  database.read(request, state => replies.list_batches(state, viewer, wanted))
 }
 
 fn show(caller: SignedIn<Text>, request: Request, id: Str) -> BatchView {
-  database.read(request, state => replies.show_batch(state, caller.id, id))
+  viewer = access.signed_in(database.members(), caller.id)
+  database.read(request, state => replies.show_batch(state, viewer, id))
 }
 
 fn list_rejections(
@@ -109,7 +116,8 @@ fn list_rejections(
   id: Str,
   wanted: Wanted,
 ) -> Page<RejectionView> {
-  database.read(request, state => replies.list_rejections(state, caller.id, id, wanted))
+  viewer = access.signed_in(database.members(), caller.id)
+  database.read(request, state => replies.list_rejections(state, viewer, id, wanted))
 }
 
 fn accept(caller: SignedIn<Text>, request: Request, id: Str) -> Response {
@@ -123,7 +131,7 @@ fn accept(caller: SignedIn<Text>, request: Request, id: Str) -> Response {
   saving.write(request, caller, (state, tx) => {
     access.permit(state, tx.user_id, :decide)
     decisions.accept(edit state, screening, access.user_name(tx), tx.now)
-    http.json_of(200, replies.batch_view(state, id))
+    http.json_of(200, writers_view(state, tx, id))
   })
 }
 
@@ -134,7 +142,7 @@ fn discard(caller: SignedIn<Text>, request: Request, id: Str) -> Response {
     access.permit(state, tx.user_id, :decide)
     tx.allow_when_full()  // It's the only way to make room.
     decisions.discard(edit state, id, access.user_name(tx), tx.now)
-    http.json_of(200, replies.batch_view(state, id))
+    http.json_of(200, writers_view(state, tx, id))
   })
 }
 
@@ -145,7 +153,7 @@ fn recall(caller: SignedIn<Text>, request: Request, id: Str) -> Response {
     access.permit(state, tx.user_id, :decide)
     tx.allow_when_full()  // Codes that have leaked can't wait for room.
     decisions.recall(edit state, id, access.user_name(tx), tx.now)
-    http.json_of(200, replies.batch_view(state, id))
+    http.json_of(200, writers_view(state, tx, id))
   })
 }
 

@@ -619,6 +619,77 @@ test "a key is its user's, for one request and for a day, however many came befo
   })
 }
 
+fn add_marketer(name: Str) -> TestClient { add_user(log_in("admin"), name, "marketer") }
+
+test "only a manager or its submitter sees a batch's pattern, whatever its status" {
+  decisions: List<Str> = each([], ["accept"], ["accept", "recall"], ["discard"])
+  with_team(team => {
+    bob = add_marketer("bob")
+    path = team.generate("VIP-GOLD", 1)
+    failed = team.generate("VIP-GOLD", 1)
+    expect bob.get(failed).text_at("failure.reason") == "too_crowded"
+    for decision in decisions {
+      expect team.manager.post("{path}/{decision}", "").text_at("pattern") == "VIP-GOLD"
+    }
+
+    expect bob.post("/batches", new_batch("BOB-###", 1)).text_at("pattern") == "BOB-###"
+    wait(5s)
+
+    for (batch_path, item) in [(failed, "items.1"), (path, "items.2")] {
+      whole = team.manager.get(batch_path)
+      expect whole.text_at("pattern") == "VIP-GOLD"
+      without_pattern = whole.body.replace(`"pattern":"VIP-GOLD",`, "")
+      for (viewer, view) in [
+        (team.manager, whole.body),
+        (team.marketer, whole.body),
+        (bob, without_pattern),
+      ] {
+        expect viewer.get(batch_path).body == view
+        expect viewer.get("/batches").json_at(item) == view
+      }
+    }
+
+    expect bob.get("/batches").text_at("items.0.pattern") == "BOB-###"
+    if decisions == ["accept"] { expect bob.get("{path}/export").body == "VIP-GOLD\n" }
+  })
+}
+
+test "only a manager or its submitter sees a list's rejections" {
+  with_team(team => {
+    (ann, bob) = (team.marketer, add_marketer("bob"))
+    anns = team.upload("KXT-4471\nKXT-4471\nQWE-9983")
+    for viewer in [ann, team.manager] {
+      expect viewer.get("{anns}/rejections").json_at("items")
+        == `[{"line":2,"text":"KXT-4471","reason":"duplicate"}]`
+    }
+
+    seen = bob.get(anns)
+    expect (seen.int_at("requested"), seen.int_at("codes"), seen.int_at("rejected")) == (3, 2, 1)
+    expect bob.get("/batches/none/rejections").status() == 404
+
+    bobs = team.wait_for(bob.post("/imports?name=Guess", "KXT-4471", :text))
+    expect bob.get(bobs).text_at("failure.reason") == "nothing_usable"
+    expect bob.get("{bobs}/rejections").json_at("items")
+      == `[{"line":1,"text":"KXT-4471","reason":"duplicate"}]`
+
+    for refusal in [bob.get("{anns}/rejections"), ann.get("{bobs}/rejections")] {
+      expect refusal.status() == 403 and refusal.text_at("error") == "not_allowed"
+    }
+  })
+}
+
+test "a page's cursor doesn't lead into someone else's rejections" {
+  with_team(team => {
+    bob = add_marketer("bob")
+    earlier = team.upload("WELCOME\nWELCOME\nWELCOME")
+    bobs = team.wait_for(bob.post("/imports?name=Mine", "?", :text))
+    for path in [earlier, team.upload("WELCOME\nWELCOME")] {
+      cursor = team.marketer.get("{path}/rejections?limit=1").text_at("next")
+      expect not bob.get("{bobs}/rejections?from={cursor}").contains("WELCOME")
+    }
+  })
+}
+
 // Takes the batch that has the secret code through some of its life, and then has a marketer and
 // checkout each send a code that's a slip from it.
 fn Team.nearly_guess(self, submitted: Reply, decisions: [Str]) {
@@ -652,6 +723,33 @@ test "no reply tells a marketer a code that's staged or recalled" {
       outsiders: [team.marketer, anonymous()],
       () => team.manager.post("/imports?name=Secret", "WELCOME A7", :text),
       () => team.manager.post("/imports?name=Secret", "WELCOME X7", :text),
+    )
+
+    team.nearly_guess(submitted, decisions)
+  })
+}
+
+// Submits a batch whose rejected line, or else whose pattern, is its code.
+fn submit_in_full(marketer: TestClient, code: Str, is_list: Bool) -> Reply {
+  if is_list {
+    return marketer.post("/imports?name=Secret", "{code}\n{code}", :text)
+  }
+
+  marketer.post("/batches", new_batch(code, 1))
+}
+
+test "no reply tells a marketer another's pattern or rejected line" {
+  set_time_limit(5m)
+  decisions: List<Str> = each([], ["accept", "recall"])
+  is_list = each(false, true)
+  two_worlds.run(with_server, worlds => {
+    team = new_team()
+    ann = add_marketer("ann")
+    submitted = worlds.secretly_either(
+      owner: ann,
+      outsiders: [team.marketer],
+      () => submit_in_full(ann, "WELCOME A7", is_list),
+      () => submit_in_full(ann, "WELCOME X7", is_list),
     )
 
     team.nearly_guess(submitted, decisions)

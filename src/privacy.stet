@@ -1,8 +1,11 @@
-// Proves that no GET gives away a code to someone who may not see it. Nothing calls this code.
+// Proves that no GET gives away a code, a pattern or a rejected line to someone who may not see it.
+// Nothing calls this code.
 import error
 import server/http
+import server/members { Member }
 import ./code { folded }
 import ./paging { Page, Wanted }
+import ./pattern { Pattern }
 import ./replies { BatchView, CodeView, RejectionView }
 import ./state { Code, State }
 
@@ -26,35 +29,35 @@ type Outcome =
   | words(Page<Text>)
   | refused(error.Error)
 
-fn outcome_of(state: State, viewer: Str, get: Get) -> Outcome {
+fn outcome_of(state: State, viewer: Member, get: Get) -> Outcome {
   reply_to(state, viewer, get) catch refusal { :refused(refusal) }
 }
 
-fn reply_to(state: State, viewer: Str, get: Get) -> Outcome {
+fn reply_to(state: State, viewer: Member, get: Get) -> Outcome {
   match get {
     :batches(wanted) => :batches(replies.list_batches(state, viewer, wanted))
     :batch(id) => :batch(replies.show_batch(state, viewer, id))
     :rejections(id, wanted) => :rejections(replies.list_rejections(state, viewer, id, wanted))
-    :exported(id) => :exported(replies.export_codes(state, viewer, id))
-    :codes(id, wanted) => :codes(replies.list_codes(state, viewer, id, wanted))
-    :code(typed) => :code(replies.show_code(state, viewer, typed))
-    :words(wanted) => :words(replies.list_words(state, viewer, wanted))
+    :exported(id) => :exported(replies.export_codes(state, viewer.id, id))
+    :codes(id, wanted) => :codes(replies.list_codes(state, viewer.id, id, wanted))
+    :code(typed) => :code(replies.show_code(state, viewer.id, typed))
+    :words(wanted) => :words(replies.list_words(state, viewer.id, wanted))
   }
 }
 
 // A manager may see every code, and a marketer may export an accepted batch, which exporting.stet
 // proves to have no other's codes. This doesn't use access.stet, or a mistake there would change it
 // too.
-spec fn may_list_codes(state: State, viewer: Text, get: Get) -> Bool {
-  match (state.roles.row(viewer), get) {
+spec fn may_list_codes(state: State, viewer: Member, get: Get) -> Bool {
+  match (state.roles.row(viewer.id), get) {
     (some(:manager), _) => true
     (some(:marketer), :exported(id)) => state.batches.row(id)?.status is some(:accepted)
     _ => false
   }
 }
 
-spec fn may_look_up(state: State, viewer: Text, get: Get, key: Text) -> Bool {
-  state.roles.row(viewer) is some(:checkout)
+spec fn may_look_up(state: State, viewer: Member, get: Get, key: Text) -> Bool {
+  state.roles.row(viewer.id) is some(:checkout)
     and get is :code(typed)
     and key.bytes == folded(typed.bytes)
 }
@@ -64,7 +67,7 @@ spec fn may_look_up(state: State, viewer: Text, get: Get, key: Text) -> Bool {
 pub fn hidden_codes_change_no_reply(
   edit state: State,
   other: State,
-  viewer: Text,
+  viewer: Member,
   get: Get,
 ) -> ProofOnly<Bool> fails nothing {
   claim result
@@ -78,4 +81,74 @@ pub fn hidden_codes_change_no_reply(
   state.uploads = copy other.uploads
   after = outcome_of(state, viewer, get)
   proof_only(may_differ or identical(before, after))
+}
+
+spec fn is_manager_or_submitter(state: State, viewer: Member, id: Text) -> Bool {
+  state.roles.row(viewer.id) is some(:manager)
+    or (state.batches.row(id) is some(found)
+      and found.history.size > 0
+      and found.history[0].by == viewer.name)
+}
+
+// No rejected line makes a difference to a reply or a refusal, unless a batch's rejections are
+// asked for by a manager or by its submitter.
+pub fn hidden_rejections_change_no_reply(
+  edit state: State,
+  other: State,
+  viewer: Member,
+  get: Get,
+) -> ProofOnly<Bool> fails nothing {
+  claim result
+
+  spec may_differ = get is :rejections(id, _) and is_manager_or_submitter(state, viewer, id)
+
+  before = outcome_of(state, viewer, get)
+  state.rejections = copy other.rejections
+  after = outcome_of(state, viewer, get)
+  proof_only(may_differ or identical(before, after))
+}
+
+// To anyone else, every batch looks the same whatever this one's pattern is.
+pub fn a_hidden_pattern_changes_no_view(
+  edit state: State,
+  viewer: Member,
+  id: Text,
+  other: Pattern,
+  shown_id: Text,
+) -> ProofOnly<Bool> fails nothing {
+  claim result
+
+  spec may_differ = is_manager_or_submitter(state, viewer, id)
+
+  var changed = state.batches.get(id) else return proof_only(true)
+  before = outcome_of(state, viewer, :batch(shown_id))
+  changed.source = :pattern(other)
+  state.batches.put(id, changed)
+  after = outcome_of(state, viewer, :batch(shown_id))
+  proof_only(may_differ or identical(before, after))
+}
+
+// The pattern that a batch should be shown with.
+spec fn pattern_for(state: State, viewer: Member, id: Text) -> Text? {
+  match state.batches.row(id)?.source {
+    some(:pattern(text)) if is_manager_or_submitter(state, viewer, id) => some(text)
+    _ => none
+  }
+}
+
+// Alone or in the list, a batch has its pattern for just those who may see it.
+pub fn only_its_readers_get_a_pattern(state: State, viewer: Member, get: Get) -> ProofOnly<Bool>
+    fails nothing {
+  claim result
+
+  outcome = outcome_of(state, viewer, get)
+  proof_only(
+    match outcome {
+      :batch(view) => view.pattern == pattern_for(state, viewer, view.id)
+      :batches(page) => every view in page.items {
+        view.pattern == pattern_for(state, viewer, view.id)
+      }
+      _ => true
+    }
+  )
 }

@@ -1,8 +1,9 @@
-// What the routes show, as functions of the stored data and the viewer's member id. privacy.stet
-// proves that none gives away a code, so keep a GET's logic here and out of its handler.
+// What the routes show, as functions of the stored data and the viewer. privacy.stet proves that
+// none gives away a code, so keep a GET's logic here and out of its handler.
 import error
 import json { Json }
 import server/http
+import server/members { Member }
 import ./access
 import ./batch { Failure, Status }
 import ./code { folded }
@@ -41,12 +42,13 @@ table explain(failure: Failure) -> Str {
   :nothing_usable => "Every code in the list was rejected."
 }
 
-pub fn batch_view(state: State, id: Str) -> BatchView {
+pub fn batch_view(state: State, viewer: Member, id: Str) -> BatchView {
   found = error.found(state.batches.get(id))
+  sees_pattern = access.may_see_submission(state, viewer, found)
   BatchView {
     id,
     name: found.name,
-    pattern: if found.source is :pattern(text) { some(text) } else { none },
+    pattern: if sees_pattern and found.source is :pattern(text) { some(text) } else { none },
     status: status_name(found.status),
     failure: match found.status {
       :failed(failure) => FailureView { reason: failure.name, message: explain(failure) }
@@ -63,22 +65,33 @@ pub fn batch_view(state: State, id: Str) -> BatchView {
 }
 
 // The newest comes first.
-pub fn list_batches(state: State, viewer: Str, wanted: Wanted) -> Page<BatchView> {
-  access.permit(state, viewer, :see_batches)
+pub fn list_batches(state: State, viewer: Member, wanted: Wanted) -> Page<BatchView> {
+  access.permit(state, viewer.id, :see_batches)
   page = state.batches.all().reversed().page(wanted.from, wanted.limit, (id, _) => copy id)
-  Page { items: page.items.map(id => batch_view(state, id)), next: page.next }
+  Page { items: page.items.map(id => batch_view(state, viewer, id)), next: page.next }
 }
 
-pub fn show_batch(state: State, viewer: Str, id: Str) -> BatchView {
-  access.permit(state, viewer, :see_batches)
-  batch_view(state, id)
+pub fn show_batch(state: State, viewer: Member, id: Str) -> BatchView {
+  access.permit(state, viewer.id, :see_batches)
+  batch_view(state, viewer, id)
 }
 
 pub data RejectionView is Json { line: Int, text: Text, reason: Text }
 
-pub fn list_rejections(state: State, viewer: Str, id: Str, wanted: Wanted) -> Page<RejectionView> {
-  access.permit(state, viewer, :see_batches)
-  if not state.batches.has(id) { fail error.not_found() }
+pub fn list_rejections(
+  state: State,
+  viewer: Member,
+  id: Str,
+  wanted: Wanted,
+) -> Page<RejectionView> {
+  access.permit(state, viewer.id, :see_batches)
+  if not access.may_see_submission(state, viewer, error.found(state.batches.get(id))) {
+    fail error.forbidden(
+      "Only a manager or the batch's submitter may see that.",
+      code: "not_allowed",
+    )
+  }
+
   page = state.rejections.all().under(id).page(wanted.from, wanted.limit, ((_, line), row) => {
     RejectionView { line, text: row.text, reason: row.reason.name }
   })
