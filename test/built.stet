@@ -87,7 +87,6 @@ pub fn post_with_key(api: web.Client, key: Str, path: Url, body: Str) -> Answer 
 }
 
 // Each code has an idempotency key of its own, so a second call is a retry.
-pub fn redeem(till: web.Client, code: Str) -> Answer {
-  order = "order-{code}"
-  post_with_key(till, order, "/redemptions", json.encode(Redemption { code, order }))
+pub fn redeem(till: web.Client, code: Str, order: Str = "1001") -> Answer {
+  post_with_key(till, "key-{code}", "/redemptions", json.encode(Redemption { code, order }))
 }

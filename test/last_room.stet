@@ -5,8 +5,11 @@ import tasks
 import web
 import ./built { add_user, issue, log_in, post_with_key, redeem, start }
 
+// The longest orders fill memory soonest.
+const order = "€".repeat(200)
+
 fn has_room(till: web.Client, code: Str) -> Bool {
-  match redeem(till, code).status {
+  match redeem(till, code, order).status {
     201 => true
     507 => false
     else => panic("a good code was refused, and not for want of room")
@@ -31,10 +34,11 @@ fn use_last_room(busy: web.Client, idle: web.Client, codes: [Text]) {
 }
 
 fn main() {
-  server = start([exec.EnvVar { name: "STET_MEMORY", value: "64M" }])
+  // This is the smallest limit that README.md allows.
+  server = start([exec.EnvVar { name: "STET_MEMORY", value: "112M" }])
   admin = log_in("admin")
   (busy, idle) = (add_user(admin, "busy", "checkout"), add_user(admin, "idle", "checkout"))
-  (id, codes) = issue(admin, 100_000)
+  (id, codes) = issue(admin, 60_000)
 
   manager = add_user(admin, "mona", "manager")
   for n in 0..1_000 {
@@ -45,9 +49,9 @@ fn main() {
   // Each of these is sent twice at once, and once more later.
   var done = 0
   for round in codes.chunks(16) {
-    twins = tasks.map_index(round.size * 2, at => redeem(busy, round[at / 2]))
+    twins = tasks.map_index(round.size * 2, at => redeem(busy, round[at / 2], order))
     if twins.any(answer => answer.status == 507) { break }
-    retries = tasks.map(round, code => redeem(busy, code))
+    retries = tasks.map(round, code => redeem(busy, code, order))
     for at, answer in twins {
       if answer.status != 201 { panic("a good code got {answer.status}") }
       if answer != retries[at / 2] { panic("a retry didn't get its first reply") }
