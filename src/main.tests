@@ -553,6 +553,16 @@ test "for a day, a retry gets its first reply, even after a restart" {
 
 fn with_key(user: TestClient, key: Str) -> TestClient { user.with_header("idempotency-key", key) }
 
+test "a key that's empty or sent twice is refused" {
+  headers = each("idempotency-key: ", "idempotency-key: a\r\nidempotency-key: b")
+  with_server(() => {
+    token = anonymous().post("/login", "name=admin&password=admin+password", :form).text_at("token")
+    head = "POST /batches/none/recall HTTP/1.1\r\nhost: 127.0.0.1\r\nauthorization: Bearer {token}"
+    replies = scenarios.write("admin", "{head}\r\ncontent-length: 0\r\n{headers}\r\n\r\n", 2s)
+    expect replies[0].status() == 400 and replies[0].text_at("error") == "odd_key"
+  })
+}
+
 fn Team.use_keys(self, count: Int) {
   for n in 0..count {
     reply = with_key(@manager, "old-{n}").post("/blocked-words", `{"words":["darn"]}`)

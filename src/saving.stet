@@ -20,7 +20,8 @@ pub inline fn write(
   caller: SignedIn<Text>,
   change: Edit<State, Response>,
 ) -> Response {
-  key = request.header("idempotency-key") else return database.write(request, caller, change)
+  sent = request.header("idempotency-key") catch _ { none }  // The library refuses a malformed one.
+  key = sent else return database.write(request, caller, change)
 
   // A second try can't see the library's keys, so no twin of the request may come between the two.
   slots.run_when_free("{caller.id} {key}", () => 1, forever, () => {
