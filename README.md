@@ -47,8 +47,8 @@ A manager can use every route but the admin's.
 |-|-|-|
 | `POST /batches` | marketer | Generates a batch from `{name, pattern, quantity}`. 422 `pattern_too_small` or `blocked_word` if the pattern can't work |
 | `POST /imports?name=` | marketer | Imports the list that is the body. 415 `not_a_list` for a multipart form |
-| `GET /batches`, `GET /batches/:id` | marketer | Status, counts and history |
-| `GET /batches/:id/rejections` | marketer | The lines left out of a list: `malformed`, `blocked_word`, `duplicate` or `too_close` |
+| `GET /batches`, `GET /batches/:id` | marketer | Name, status, failure, counts and history. Only its submitter and managers get a batch's `pattern` |
+| `GET /batches/:id/rejections` | its submitter | The lines left out of a list: `malformed`, `blocked_word`, `duplicate` or `too_close`. 403 `not_allowed` for another marketer |
 | `GET /batches/:id/export` | marketer | An accepted batch's codes, one on each line |
 | `GET /batches/:id/codes` | manager | Each code, with its status and any redemption |
 | `POST /batches/:id/accept`, `/discard`, `/recall` | manager | 409 `wrong_status` if the batch's status doesn't allow it |
@@ -60,14 +60,27 @@ A manager can use every route but the admin's.
 | `POST /login`, `POST /logout`, `PUT /password` | anyone | Take `{name, password}`, nothing, and `{old_password, password}` |
 
 An error is `{error, message}`. A list is `{items, next}`, and takes `?limit=` (up to 1,000) and
-`?from=` (the last page's `next`). To retry a write safely, send an `Idempotency-Key` header.
+`?from=` (the last page's `next`).
+
+To retry a write safely, send an `Idempotency-Key` header. A key is kept for 24 hours, even across a
+restart, and until then a retry gets the first reply and changes nothing. A write that was refused
+keeps no key, so its retry runs again. A user may have any number of keys.
+
+A sign-in lasts 30 days, even if it's in use. An account may hold 1,000 at once, and past that a new
+one pushes out the least recently used. Removing the user or changing the password ends them all.
+
+## Speed and memory
 
 On a four-core machine, 100,000 codes of 12 characters took 12 to 25 seconds to mint, and those of 40
 took a minute. Other writes waited 0.3 seconds at most. 600,000 codes took about 130 MB of memory.
+A redemption with a key and a short order takes about 600 bytes, so 100,000 take 60 MB. Some 450 of
+those bytes are freed when the key expires.
 
 All data is kept in memory, up to `STET_MEMORY` (such as `2G`) or else the machine's. A batch or a list
 gets 507 `no_room` unless it fits in half of that, at 300 bytes a code. At three quarters, other
 writes get 507 too, including redemptions, but a manager can still recall and discard.
+
+Run with a limit of at least 112 MB. Below that, sign-ins get 503 once the store is full.
 
 ## What's proved
 
@@ -116,10 +129,16 @@ request and sending the reply are only tested.
   else, one on each line, as they were stored.
 - **Secrecy.** No GET's reply or refusal depends on a stored code or an unscreened line that its
   caller may not see. A manager may see them all, a marketer may export an accepted batch, and
-  checkout may look up the code that it types. The proof covers the routes that src/privacy.stet
-  lists, and trusts each handler to pass the real caller. It leaves out timing and the replies to
-  writes. It also takes a batch's pattern, counts and rejections as they are, and those can show a
-  marketer a staged code, or confirm a guess (NOTES.md).
+  checkout may look up the code that it types.
+- **Patterns.** Alone or in the list, a batch has its `pattern` for just managers and its submitter,
+  who is the user named first in its history. For anyone else, nothing in `GET /batches/:id` depends
+  on the stored pattern. That the list's other fields don't either is only tested.
+- **Rejections.** No GET's reply or refusal depends on a rejected line, unless a manager or a batch's
+  submitter asks for its rejections. That they then get just that batch's is only tested.
+
+The last three cover the routes that src/privacy.stet lists, and trust each handler to pass the real
+caller. They leave out timing and the replies to writes. They also take a batch's name, status and
+counts as they are, and a marketer's own submission can confirm a guess (NOTES.md).
 
 ## What's only checked at run time
 
@@ -133,12 +152,17 @@ request and sending the reply are only tested.
   that a batch finishes filling, even after a crash or a change of the clock.
 - That a batch is taken only if memory has room for it, and that a recall and a discard are saved
   when memory is full.
+- That no count of earlier keys refuses a write, that a retry gets its first reply for a day, and how
+  many sign-ins an account holds and how long they last.
 - That a removed user is shut out, that each role is let into its own routes, who may see batches
   and blocked words, and the rest of what the replies hold.
 - That neither a reply to a write nor the log gives a code away. Two servers that differ in a secret
-  code have to give the same replies on every route, including any that's added later.
+  code, pattern or rejected line have to give the same replies on every route, including any that's
+  added later.
 
 The tests compare the service with a plain model, and race requests against each other.
 `stet test --thorough` tries every single crash and disk fault that the simulator has, on a batch that
 fills in two steps and on a short list that's discarded and sent again. test/run.stet takes the
-largest batches through the built program, and test/full.stet fills its memory.
+largest batches through the built program, and test/full.stet fills its memory. test/busy_day.stet
+redeems 100,001 codes from one account, and test/last_room.stet redeems until memory is full.
+test/upgrade.stet starts it on an earlier build's data.
