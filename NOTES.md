@@ -1,5 +1,9 @@
 # Notes
 
+## Open questions
+- Should a partial recall's malformed body get 400 even if another refusal applies too? It does, and
+  so does a replacement's bad `name` or `pattern`, as on the other routes. Only 403 comes first.
+
 ## Rules that must always hold
 1. One slip in typing my code never gives me someone else's, whether that is staged, issued or
    recalled.
@@ -8,19 +12,26 @@
 4. A code can be redeemed only once, and only after its batch is accepted and before it's recalled.
 5. A redemption is never lost or changed, even by a recall.
 6. No batch is accepted with a blocked word in one of its codes.
-7. Only a manager accepts or recalls a batch.
-8. An export is just the codes of an accepted batch, each of them once.
+7. Only a manager accepts a batch, recalls all or part of it, or replaces a part.
+8. An export is just the codes of an accepted batch that aren't stopped, each of them once.
 9. A batch's history says who made each move and when, and is never rewritten.
 10. Each line of a staged list is one of its codes, or has a saved reason why not.
 11. A batch that's filling always gets its turn.
 12. No reply gives away a code that its caller may not see. A manager may see them all, a marketer
     those of accepted batches, and checkout the one that it types.
 13. A user whom the admin removes can do nothing more.
-14. A batch is taken only if it fits in half of memory, and a full memory doesn't stop a recall.
+14. A batch is taken only if it fits in half of memory, and a full memory doesn't stop a recall,
+    whole or partial.
 15. Only a manager or the batch's submitter is shown its pattern or its rejected lines, whatever its
     status.
 16. Checkout is never refused a good code because of how many it has redeemed, so long as there's
     room to save it. No count of a user's earlier idempotency keys refuses their write.
+17. A partial recall stops exactly the unused codes that it names, and changes no other code and no
+    redemption. Its counts never change.
+18. A stopped code is never again redeemed, exported or issued.
+19. At most one replacement is ever issued for a partial recall, with exactly as many codes as it
+    stopped.
+20. A partial recall doesn't hold checkout up for a second, even if it spans the largest batch.
 
 ## Other rules that a user would notice
 - A dropped or an extra character is a slip too, so SAVE10 and SAVE100 can't both exist.
@@ -44,8 +55,12 @@
 - A pattern fails as `too_crowded` once a round of 500 random tries gives no usable code, even though
   a few may be left.
 - A failed or discarded batch's codes can be used again, even by a batch that was already waiting.
-  A recalled batch's keep their neighbors out for good.
-- A recall covers all of a batch's unused codes, and the batch can't be exported afterward.
+  Recalled codes, stopped ones too, keep their neighbors out for good.
+- A whole recall covers all of a batch's unused codes, and the batch can't be exported afterward.
+  Codes that were stopped before it go on showing their `partial_recall`.
+- A partial recall's limit of 1,000 codes counts each text that's sent, even a repeated one.
+- If neither end of a run is in the batch, `not_in_batch` quotes `first`.
+- A replacement may be refused for want of room, like any other batch.
 - A list's codes are exported in its order and as they were written. Blank lines are skipped.
 - A rejected line doesn't say which code it's too close to.
 - Nobody can sign up. A removed user's name stays taken, and an admin can't be removed.
