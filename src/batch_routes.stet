@@ -146,11 +146,25 @@ fn discard(caller: SignedIn<Text>, request: Request, id: Str) -> Response {
   })
 }
 
-fn recall(caller: SignedIn<Text>, request: Request, id: Str) -> Response {
+data NoFields is Json {}
+
+fn is_empty(body: [u8]) -> Bool {
+  if body.is_empty() { return true }
+  _ = json.decode_strict<NoFields>(body) catch _ { return false }
+  true
+}
+
+fn recall(caller: SignedIn<Text>, request: Request, id: Str, body: http.Body) -> Response {
   claim before decisions.recall(_, named, _, _) { named == id }
 
   saving.write(request, caller, (state, tx) => {
     access.permit(state, tx.user_id, :decide)
+
+    // Whoever sends a body may mean to recall only some of the codes.
+    if not is_empty(body.bytes) {
+      fail error.bad_request("This recalls the whole batch, and takes no body.")
+    }
+
     tx.allow_when_full()  // Codes that have leaked can't wait for room.
     decisions.recall(edit state, id, access.user_name(tx), tx.now)
     http.json_of(200, writers_view(state, tx, id))

@@ -387,6 +387,21 @@ test "a recall stops the unused codes, and the redeemed ones keep their history"
   })
 }
 
+test "a whole recall refuses any body but an empty one or an empty object" {
+  with_team(team => {
+    path = team.upload("AAA-111\nCCC-333")
+    _ = team.issue(path)
+    for body in [`{"codes":["AAA-111"]}`, `{"codes":null}`, "[]", "null", `""`, "AAA-111", `{}{}`] {
+      expect (body, team.manager.post("{path}/recall", body).status()) == (body, 400)
+      expect team.marketer.post("{path}/recall", body).status() == 403
+    }
+
+    expect team.manager.post("{path}/recall", "codes=AAA-111", :form).status() == 400
+    expect team.status_of(path) == "accepted"
+    expect team.manager.post("{path}/recall", each("", `{}`, "\{ }\n")).status() == 200
+  })
+}
+
 test "a recalled code is never issued again, and nor is one that's a slip from it" {
   with_team(team => {
     path = team.upload("VIP-7")
@@ -720,6 +735,7 @@ fn Team.nearly_guess(self, submitted: Reply, decisions: [Str]) {
   for outsider in [@marketer, @checkout, anonymous()] {
     _ = outsider.delete("/users/mona")
     _ = outsider.delete("/blocked-words/darn")
+    _ = outsider.post("{path}/recall", "")
   }
 }
 
