@@ -2,15 +2,19 @@
 import error
 import ./state { State }
 
-// Returns an accepted batch's codes, one on each line. Fails with 404 or 409 for any other batch.
+// Returns an accepted batch's codes, one on each line, apart from those that are stopped. Fails
+// with 404 or 409 for any other batch.
 pub fn text_of(state: State, id: Str) -> Text {
   claim succeeds == (state.batches.row(id)?.status is some(:accepted))
-  claim if succeeds { result.bytes == listing(state, state.keys_of(id)) }
+  claim if succeeds {
+    result.bytes == listing(state, not_stopped(state, state.keys_of(id)))
+  }
+
   claim if succeeds { state.keys_of(id).size == state.batches.row(id)?.size }
 
   // Whoever splits it into lines gets one code on each, and never the same one twice.
   claim if succeeds and state.keeps_codes_apart() {
-    codes = state.keys_of(id).map(key => printed(state, key))
+    codes = not_stopped(state, state.keys_of(id)).map(key => printed(state, key))
     result.bytes.parts('\n') == codes + [[]] and every at in 0..codes.size {
       every earlier in 0..at { codes[earlier] != codes[at] }
     }
@@ -26,22 +30,27 @@ pub fn text_of(state: State, id: Str) -> Text {
 
   var text = ""
   for position, key in keys {
-    invariant text.bytes == listing(state, keys[..position])
+    invariant text.bytes == listing(state, not_stopped(state, keys[..position]))
     invariant every at in 0..position { state.codes.row(keys[at])?.position == at }
 
     // The store doesn't claim that an index gives a row only once, so this makes sure of it.
     row = state.codes.get(key) else panic("a batch's code is there")
     if row.position != position { panic("a batch has one code at each position") }
-    text.add("{row.printed}\n")
+    if state.stopped_by(key) is none { text.add("{row.printed}\n") }
   }
 
+  spec kept = not_stopped(state, keys)
   prove if state.keeps_codes_apart() {
-    listing(state, keys).parts('\n') == keys.map(key => printed(state, key)) + [[]]
+    listing(state, kept).parts('\n') == kept.map(key => printed(state, key)) + [[]]
   } by {
-    lines_are_codes(state, keys)
+    lines_are_codes(state, kept)
   }
 
   text
+}
+
+spec fn not_stopped(state: State, keys: [Text]) -> [Text] {
+  keys.filter(key => state.stopped_by(key) is none)
 }
 
 spec fn listing(state: State, keys: [Text]) -> [u8] {

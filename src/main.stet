@@ -16,6 +16,7 @@ import ./batch_routes
 import ./code_routes
 import ./minting
 import ./privacy
+import ./recall_routes
 import ./saving
 import ./state { admin_rank, database }
 import ./word_routes
@@ -24,6 +25,7 @@ fn add_routes(edit router: http.Router<Text>) {
   accounts.add_routes(edit router)
   batch_routes.add_routes(edit router)
   code_routes.add_routes(edit router)
+  recall_routes.add_routes(edit router)
   word_routes.add_routes(edit router)
   router.health("/healthz", () => true)
   router.background(() => {

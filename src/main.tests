@@ -456,6 +456,62 @@ test "lists that are sent at once never both get a code, or codes a slip apart" 
   })
 }
 
+// Issues six codes, of which DDD-444 is then redeemed. Returns their batch's path.
+fn Team.issue_six(self) -> Text {
+  path = @upload("AAA-111\nCCC-333\nDDD-444\nEEE-666\nFFF-777\nGGG-999")
+  _ = @issue(path)
+  expect @redeem("DDD-444", "1001").status() == 201
+  path
+}
+
+fn of_codes(codes: List<Text>) -> Text {
+  json.object().put("reason", "Leaked").put("codes", codes).finish()
+}
+
+fn Team.recall_part(self, path: Str, body: Str) -> Reply {
+  @manager.post("{path}/partial-recalls", body)
+}
+
+fn counts(reply: Reply) -> (Int, Int, Int) {
+  expect reply.status() == 201
+  (reply.int_at("recalled"), reply.int_at("redeemed"), reply.int_at("already_recalled"))
+}
+
+fn is_refusal(reply: Reply, status: Int, code: Str) -> Bool {
+  reply.status() == status and reply.text_at("error") == code
+}
+
+test "a partial recall stops just the unused codes in its list" {
+  with_team(team => {
+    path = team.issue_six()
+    history = team.marketer.get(path).json_at("history")
+    made = team.recall_part(path, of_codes(["aaa iLl", "AAA-111", "DDD-444"]))
+    expect counts(made) == (1, 1, 0)
+    expect made.text_at("reason") == "Leaked" and made.text_at("by") == "mona"
+    expect team.manager.get("{path}/partial-recalls").json_at("items") == "[{made.body}]"
+
+    stopped = team.checkout.get("/codes/AAA-111")
+    expect stopped.text_at("status") == "recalled"
+    expect stopped.text_at("partial_recall") == made.text_at("id")
+    expect team.manager.get("{path}/codes").json_at("items.0") == stopped.body
+    expect is_refusal(team.redeem("AAA-111"), 409, "recalled")
+    used = team.checkout.get("/codes/DDD-444")
+    expect used.text_at("redemption.order") == "1001" and not used.contains("partial_recall")
+
+    shown = team.marketer.get(path)
+    expect shown.text_at("status") == "accepted"
+    expect (shown.int_at("codes"), shown.int_at("redeemed"), shown.int_at("recalled")) == (6, 1, 1)
+    expect shown.int_at("history.size") == 3 and shown.json_at("history") == history
+    expect team.marketer.get("{path}/export").body
+      == "CCC-333\nDDD-444\nEEE-666\nFFF-777\nGGG-999\n"
+    expect team.redeem("CCC-333").status() == 201
+
+    again = team.marketer.get("{team.upload("AAA-111\nAAA-112")}/rejections")
+    expect again.text_at("items.0.reason") == "duplicate"
+    expect again.text_at("items.1.reason") == "too_close"
+  })
+}
+
 // A long simulation gets only some of its faults. So a test that calls this is run once for each of
 // a few groups of them, which are small enough to be tried in full.
 fn each_fault_group() -> List<sim.FaultKind> {
@@ -736,6 +792,7 @@ fn Team.nearly_guess(self, submitted: Reply, decisions: [Str]) {
     _ = outsider.delete("/users/mona")
     _ = outsider.delete("/blocked-words/darn")
     _ = outsider.post("{path}/recall", "")
+    _ = outsider.post("{path}/partial-recalls", of_codes(["WELCOME A7"]))
   }
 }
 
@@ -811,7 +868,9 @@ test "no code reaches the log, even from a request that's refused" {
     expect anonymous().get("/codes/WELCOMEA7").status() == 401
     expect team.checkout.get("/codes/WELCOMEA7/").status() == 404
     expect team.redeem("WELCOMEA7", order: "").status() == 400
+    expect team.recall_part(path, of_codes(["WELCOMEA7?"])).status() == 422
     expect team.redeem("WELCOMEA7").status() == 201
+    expect team.recall_part(path, of_codes(["WELCOMEA7"])).status() == 409
     wait(1m)
     expect since.was_logged("POST /redemptions")
     expect since.places_reached(each("WELCOMEA7", "WE1C0MEA7")).is_empty()
@@ -845,6 +904,7 @@ fn set_up_team(name: Str) -> Customer {
   listed = team.manager.get("{issued}/codes")
   expect team.redeem(listed.text_at("items.0.code"), "{name} order").status() == 201
   expect team.checkout.get("/codes/{listed.text_at("items.1.code")}").status() == 200
+  expect team.recall_part(issued, of_codes([listed.text_at("items.2.code")])).status() == 201
 
   Customer {
     people: [admin, team.manager, team.marketer, team.checkout],
@@ -853,6 +913,7 @@ fn set_up_team(name: Str) -> Customer {
       (team.marketer, "POST PUT DELETE /* except /batches /imports /login /logout /password"),
       (team.marketer, "GET /codes/*"),
       (team.marketer, "GET /batches/:id/codes"),
+      (team.marketer, "GET /batches/:id/partial-recalls"),
       (team.checkout, "/* except /codes/* /redemptions /login /logout /password /healthz"),
     ],
   }

@@ -6,7 +6,7 @@ import server/members { Member }
 import ./code { folded }
 import ./paging { Page, Wanted }
 import ./pattern { Pattern }
-import ./replies { BatchView, CodeView, RejectionView }
+import ./replies { BatchView, CodeView, PartialRecallView, RejectionView }
 import ./state { Code, State }
 
 // Every GET route that reads the stored data, with its inputs. Add a case for each new one.
@@ -15,6 +15,7 @@ pub type Get =
   | batch(id: Text)
   | rejections(id: Text, wanted: Wanted)
   | exported(id: Text)
+  | partial_recalls(id: Text, wanted: Wanted)
   | codes(id: Text, wanted: Wanted)
   | code(typed: Text)
   | words(Wanted)
@@ -24,6 +25,7 @@ type Outcome =
   | batch(BatchView)
   | rejections(Page<RejectionView>)
   | exported(http.Response)
+  | partial_recalls(Page<PartialRecallView>)
   | codes(Page<CodeView>)
   | code(CodeView)
   | words(Page<Text>)
@@ -39,6 +41,9 @@ fn reply_to(state: State, viewer: Member, get: Get) -> Outcome {
     :batch(id) => :batch(replies.show_batch(state, viewer, id))
     :rejections(id, wanted) => :rejections(replies.list_rejections(state, viewer, id, wanted))
     :exported(id) => :exported(replies.export_codes(state, viewer.id, id))
+    :partial_recalls(id, wanted) => {
+      :partial_recalls(replies.list_partial_recalls(state, viewer.id, id, wanted))
+    }
     :codes(id, wanted) => :codes(replies.list_codes(state, viewer.id, id, wanted))
     :code(typed) => :code(replies.show_code(state, viewer.id, typed))
     :words(wanted) => :words(replies.list_words(state, viewer.id, wanted))
@@ -73,11 +78,14 @@ pub fn hidden_codes_change_no_reply(
   claim result
 
   spec may_differ = may_list_codes(state, viewer, get) or any key: Text {
-    may_look_up(state, viewer, get, key) and state.codes.row(key) != other.codes.row(key)
+    may_look_up(state, viewer, get, key)
+      and (state.codes.row(key) != other.codes.row(key)
+        or state.stopped_codes.row(key) != other.stopped_codes.row(key))
   }
 
   before = outcome_of(state, viewer, get)
   state.codes = copy other.codes
+  state.stopped_codes = copy other.stopped_codes
   state.uploads = copy other.uploads
   after = outcome_of(state, viewer, get)
   proof_only(may_differ or identical(before, after))

@@ -13,7 +13,7 @@ pub fn standing(state: State, key: Str) -> Standing? {
 
   match state.batch(row.batch_id).status {
     :filling | :staged => :staged
-    :accepted => :active
+    :accepted => if state.stopped_by(key) is none { :active } else { :recalled }
     :recalled => :recalled
     :discarded | :failed(_) => none
   }
@@ -73,4 +73,5 @@ spec fn is_usable(state: State, key: Text) -> Bool {
   state.codes.row(key) is some(row)
     and state.batches.row(row.batch_id)?.status is some(:accepted)
     and state.redemptions.row(key) is none
+    and state.stopped_by(key) is none
 }

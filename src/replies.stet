@@ -10,7 +10,7 @@ import ./code { folded }
 import ./exporting
 import ./paging { Page, Wanted }
 import ./redeeming
-import ./state { State }
+import ./state { PartialRecall, State }
 
 pub data EventView is Json { status: Text, by: Text?, at: Moment }
 pub data FailureView is Json { reason: Text, message: Text }
@@ -25,6 +25,7 @@ pub data BatchView is Json {
   codes: Int,
   rejected: Int,
   redeemed: Int,
+  recalled: Int,
   history: List<EventView>,
 }
 
@@ -45,6 +46,7 @@ table explain(failure: Failure) -> Str {
 pub fn batch_view(state: State, viewer: Member, id: Str) -> BatchView {
   found = error.found(state.batches.get(id))
   sees_pattern = access.may_see_submission(state, viewer, found)
+  redeemed = state.redemptions.count_by(it => it.batch, id)
   BatchView {
     id,
     name: found.name,
@@ -57,7 +59,11 @@ pub fn batch_view(state: State, viewer: Member, id: Str) -> BatchView {
     requested: found.requested,
     codes: found.size,
     rejected: found.rejected,
-    redeemed: state.redemptions.count_by(it => it.batch, id),
+    redeemed,
+    recalled: match found.status {
+      :recalled => found.size - redeemed
+      else => state.partial_recalls.sum_by(it => it.stopped, id)
+    },
     history: found.history.map(event => {
       EventView { status: status_name(event.status), by: event.by, at: event.at }
     }),
@@ -108,8 +114,45 @@ pub fn export_codes(state: State, viewer: Str, id: Str) -> http.Response {
   http.text(200, exporting.text_of(state, id)).as_attachment("batch-{id}.txt")
 }
 
+pub data PartialRecallView is Json {
+  id: Text,
+  reason: Text,
+  by: Text,
+  at: Moment,
+  recalled: Int,
+  redeemed: Int,
+  already_recalled: Int,
+}
+
+pub fn partial_recall_view(state: State, batch_id: Str, id: Str) -> PartialRecallView {
+  PartialRecall { reason, by, at, recalled, redeemed, already_recalled } =
+    error.found(state.partial_recalls.get((batch_id, id)))
+  PartialRecallView { id, reason, by, at, recalled, redeemed, already_recalled }
+}
+
+// The oldest comes first.
+pub fn list_partial_recalls(
+  state: State,
+  viewer: Str,
+  id: Str,
+  wanted: Wanted,
+) -> Page<PartialRecallView> {
+  access.permit(state, viewer, :review)
+  if not state.batches.has(id) { fail error.not_found() }
+  rows = state.partial_recalls.all().under(id)
+  page = rows.page(wanted.from, wanted.limit, ((_, recall_id), _) => copy recall_id)
+  Page { items: page.items.map(item => partial_recall_view(state, id, item)), next: page.next }
+}
+
 pub data RedemptionView is Json { order: Text, by: Text, at: Moment }
-pub data CodeView is Json { code: Text, batch: Text, status: Text, redemption: RedemptionView? }
+
+pub data CodeView is Json {
+  code: Text,
+  batch: Text,
+  status: Text,
+  redemption: RedemptionView?,
+  partial_recall: Text?,
+}
 
 pub fn code_view(state: State, key: Str) -> CodeView? {
   row = try state.codes.get(key)
@@ -120,6 +163,7 @@ pub fn code_view(state: State, key: Str) -> CodeView? {
     redemption: state.redemptions.get(key).map(used => {
       RedemptionView { order: used.order, by: used.by, at: used.at }
     }),
+    partial_recall: state.stopped_by(key),
   }
 }
 

@@ -3,7 +3,7 @@ part list_rules
 
 import server/saved_state { Tx }
 import server/store
-import ./batch { Batch, Event, Refusal, can_move, is_abandoned, is_decision, is_whole }
+import ./batch { Batch, Event, Quantity, Refusal, can_move, is_abandoned, is_decision, is_whole }
 import ./blocked
 import ./code { folded, in_alphabet }
 import ./queue { Queue }
@@ -41,6 +41,25 @@ pub RedemptionIndexes is store.Indexes<Text, Redemption> {
   fn add_keys(edit self, _key: Text, row: Redemption) { @batch.add(row.batch_id) }
 }
 
+// The counts are of the codes that it named: those it stopped, found used and found stopped.
+pub data PartialRecall {
+  reason: Text,
+  by: Text,
+  at: Moment,
+  recalled: Quantity,
+  redeemed: Size,
+  already_recalled: Size,
+}
+
+// `stopped` adds up the codes that each batch's partial recalls have stopped.
+pub data PartialRecallIndexes { stopped: store.Index<Text> }
+
+pub PartialRecallIndexes is store.Indexes<(Text, Text), PartialRecall> {
+  fn add_keys(edit self, id: (Text, Text), row: PartialRecall) {
+    @stopped.add_amount(id.0, row.recalled)
+  }
+}
+
 // An idempotency key that the library wouldn't keep (saving.stet).
 pub data SpareKey { request_hash: [u8; 32], reply: Text, expires: Moment }
 pub data SpareKeyIndexes { expires: store.Due }
@@ -60,6 +79,15 @@ pub type State {
   // The parts of lists that are still to be screened, by batch and the number of codes before them.
   pub uploads: store.Table<(Text, Int), List<Line>> = store.Table(),
   pub rejections: store.Table<(Text, Int), Rejection> = store.Table(),  // by batch and line number
+
+  // By batch and id.
+  pub partial_recalls: store.Table<(
+    Text,
+    Text,
+  ), PartialRecall, store.InMemory, PartialRecallIndexes> = store.Table(),
+
+  // The id of the partial recall that stopped a code, by the code's key.
+  pub stopped_codes: store.Table<Text, Text> = store.Table(),
 
   // By member id and key.
   pub spare_keys: store.Table<(Text, Text), SpareKey, store.InMemory, SpareKeyIndexes> =
@@ -90,6 +118,9 @@ pub fn State.keys_of(self, id: Str) -> List<Text> {
 
   @codes.all_by(it => it.place).under(id).keys()
 }
+
+// Returns the id of the partial recall that stopped the code, if one did.
+pub fn State.stopped_by(self, key: Str) -> Text? { @stopped_codes.get(key) }
 
 pub spec fn State.is_clear_of_words(self, id: Text) -> Bool {
   every key: Text {
@@ -188,6 +219,8 @@ pub State is saved_state.Stored {
       queue: _,
       uploads: _,
       rejections: _,
+      partial_recalls: _,
+      stopped_codes: _,
       spare_keys: _,
     } = after
 

@@ -1,0 +1,52 @@
+// The routes that recall part of a batch.
+import json { Json }
+import server/http { Created, Later, Reply, Request, Response, SignedIn }
+import server/verbs { Verbs }
+import ./access
+import ./paging { Page, Wanted }
+import ./replies { PartialRecallView }
+import ./saving
+import ./state { database }
+import ./stopping { NewRecall, NotInBatch }
+
+// The longest list fits, even if JSON escapes each of its characters.
+const recall_limits = http.Options { max_body: 256 << 10 }
+
+pub fn add_routes(edit router: http.Router<Text>) {
+  router.with(recall_limits, group => group.write("POST /batches/:id/partial-recalls", recall))
+  router.read("GET /batches/:id/partial-recalls", list)
+}
+
+type Reason = Text where 1 <= it.char_count() <= 200, "must be 1 to 200 characters"
+type Codes = List<Text> where 1 <= it.size <= 1_000, "must have 1 to 1,000 codes"
+data RecallBody is Json { reason: Reason, codes: Codes }
+
+fn recall(caller: SignedIn<Text>, request: Request, id: Str, body: Later<RecallBody>) -> Response {
+  access.permit(database.state(), caller.id, :decide)  // whatever the body is
+  sent = body.read()
+  saving.write(request, caller, (state, tx) => {
+    access.permit(state, tx.user_id, :decide)
+    tx.allow_when_full()  // Codes that have leaked can't wait for room.
+    by = access.user_name(tx)
+    new = NewRecall { id: tx.new_id(), batch_id: id, reason: sent.reason, by, at: tx.now }
+    stopping.recall(edit state, new, sent.codes) catch NotInBatch(stray) {
+      return not_in_batch(stray.typed)
+    }
+
+    Created(replies.partial_recall_view(state, id, new.id)).respond()
+  })
+}
+
+fn not_in_batch(typed: Str) -> Response {
+  message = "\"{typed}\" isn't one of this batch's codes."
+  http.json(422, json.object().put("error", "not_in_batch").put("message", message).finish())
+}
+
+fn list(
+  caller: SignedIn<Text>,
+  request: Request,
+  id: Str,
+  wanted: Wanted,
+) -> Page<PartialRecallView> {
+  database.read(request, state => replies.list_partial_recalls(state, caller.id, id, wanted))
+}
