@@ -1,4 +1,5 @@
 // The routes that recall part of a batch.
+import error
 import json { Json }
 import server/http { Created, Later, Reply, Request, Response, SignedIn }
 import server/verbs { Verbs }
@@ -7,7 +8,7 @@ import ./paging { Page, Wanted }
 import ./replies { PartialRecallView }
 import ./saving
 import ./state { database }
-import ./stopping { NewRecall, NotInBatch }
+import ./stopping { Named, NewRecall, NotInBatch }
 
 // The longest list fits, even if JSON escapes each of its characters.
 const recall_limits = http.Options { max_body: 256 << 10 }
@@ -19,17 +20,26 @@ pub fn add_routes(edit router: http.Router<Text>) {
 
 type Reason = Text where 1 <= it.char_count() <= 200, "must be 1 to 200 characters"
 type Codes = List<Text> where 1 <= it.size <= 1_000, "must have 1 to 1,000 codes"
-data RecallBody is Json { reason: Reason, codes: Codes }
+data RecallBody is Json { reason: Reason, codes: Codes?, first: Text?, last: Text? }
+
+fn RecallBody.named(self) -> Named {
+  match (@codes, @first, @last) {
+    (some(codes), none, none) => :codes(codes)
+    (none, some(first), some(last)) => :run(first, last)
+    _ => fail error.bad_request("Send either `codes`, or `first` and `last`.")
+  }
+}
 
 fn recall(caller: SignedIn<Text>, request: Request, id: Str, body: Later<RecallBody>) -> Response {
   access.permit(database.state(), caller.id, :decide)  // whatever the body is
   sent = body.read()
+  named = sent.named()
   saving.write(request, caller, (state, tx) => {
     access.permit(state, tx.user_id, :decide)
     tx.allow_when_full()  // Codes that have leaked can't wait for room.
     by = access.user_name(tx)
     new = NewRecall { id: tx.new_id(), batch_id: id, reason: sent.reason, by, at: tx.now }
-    stopping.recall(edit state, new, sent.codes) catch NotInBatch(stray) {
+    stopping.recall(edit state, new, named) catch NotInBatch(stray) {
       return not_in_batch(stray.typed)
     }
 

@@ -60,6 +60,9 @@ pub PartialRecallIndexes is store.Indexes<(Text, Text), PartialRecall> {
   }
 }
 
+// How many of a batch's positions make a block. Stored keys depend on it, so it can't be changed.
+pub const block_size = 100
+
 // An idempotency key that the library wouldn't keep (saving.stet).
 pub data SpareKey { request_hash: [u8; 32], reply: Text, expires: Moment }
 pub data SpareKeyIndexes { expires: store.Due }
@@ -86,8 +89,11 @@ pub type State {
     Text,
   ), PartialRecall, store.InMemory, PartialRecallIndexes> = store.Table(),
 
-  // The id of the partial recall that stopped a code, by the code's key.
+  // These have the id of the partial recall that stopped a code, by the code's key, or that stopped
+  // all that was left of a block, by its batch and number. With blocks, the longest run takes about
+  // 1,000 rows, and so can be saved at once even if memory is full.
   pub stopped_codes: store.Table<Text, Text> = store.Table(),
+  pub stopped_blocks: store.Table<(Text, Int), Text> = store.Table(),
 
   // By member id and key.
   pub spare_keys: store.Table<(Text, Text), SpareKey, store.InMemory, SpareKeyIndexes> =
@@ -119,8 +125,18 @@ pub fn State.keys_of(self, id: Str) -> List<Text> {
   @codes.all_by(it => it.place).under(id).keys()
 }
 
+// The keys of a batch's codes from one position through another.
+pub fn State.keys_between(self, id: Str, first: Int, last: Int) -> List<Text> {
+  @codes.all_by(it => it.place).from((id, first)).through((id, last)).keys()
+}
+
 // Returns the id of the partial recall that stopped the code, if one did.
-pub fn State.stopped_by(self, key: Str) -> Text? { @stopped_codes.get(key) }
+pub fn State.stopped_by(self, key: Str) -> Text? {
+  row = try @codes.get(key)
+  id = try (@stopped_codes.get(key)
+    else @stopped_blocks.get((row.batch_id, row.position / block_size)))
+  if @redemptions.has(key) { none } else { id }
+}
 
 pub spec fn State.is_clear_of_words(self, id: Text) -> Bool {
   every key: Text {
@@ -221,6 +237,7 @@ pub State is saved_state.Stored {
       rejections: _,
       partial_recalls: _,
       stopped_codes: _,
+      stopped_blocks: _,
       spare_keys: _,
     } = after
 

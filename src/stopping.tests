@@ -1,0 +1,96 @@
+import ./batch { Batch }
+import ./exporting
+import ./redeeming
+import ./state { Code }
+
+// Three blocks and a part of a fourth.
+const batch_size = 302
+
+fn code_at(batch_id: Str, position: Int) -> Text { "{batch_id}X{position}" }
+
+// One batch's id begins with the other's.
+fn with_batches() -> State {
+  var state = State {}
+  for id in ["A", "A1"] {
+    state.batches.put(id, Batch {
+      name: "A",
+      source: :list,
+      requested: batch_size,
+      size: batch_size,
+      status: :accepted,
+      history: [],
+    })
+
+    for position in 0..batch_size {
+      key = code_at(id, position)
+      state.codes.put(key, Code { printed: key, batch_id: id, position })
+    }
+  }
+
+  state
+}
+
+// A position that's at most two from the edge of a block.
+type Edge = Int where 0 <= it < 16
+
+fn position_of(edge: Edge) -> Int { max(edge / 4 * 100 + edge % 4 - 2, 0) }
+
+type Step = redeem(Edge) | list(Edge, Edge) | run(Edge, Edge)
+
+// What has become of a code, in the plain model.
+type Fate = unused | used | stopped(Text)
+
+fn check_recall(edit state: State, edit fates: List<Fate>, id: Str, named: Named, places: [Int]) {
+  unused = places.filter(at => fates[at] is :unused)
+  used = places.count(at => fates[at] is :used)
+  new = NewRecall { id, batch_id: "A", reason: "Lost", by: "mona", at: Moment.epoch() }
+  if unused.is_empty() {
+    expect recall(edit state, new, named) fails error.Error { status: 409, .. }
+    return
+  }
+
+  recall(edit state, new, named)
+  expect state.partial_recalls.get(("A", id)) is some(saved)
+    and (saved.recalled, saved.redeemed) == (unused.size, used)
+    and saved.already_recalled == places.size - unused.size - used
+  for at in unused { fates[at] = :stopped(id) }
+}
+
+test "lists and runs that meet at the edges of blocks agree with a plain model" (steps: [Step; 6]) {
+  var state = with_batches(), fates = List.filled(batch_size, Fate.unused)
+  for number, step in steps {
+    match step {
+      :redeem(edge) => {
+        at = position_of(edge)
+        was_unused = fates[at] is :unused
+        _ = redeeming.redeem(edit state, code_at("A", at), "1", "till", Moment.epoch()) catch _ {
+          expect not was_unused
+          continue
+        }
+
+        expect was_unused
+        fates[at] = :used
+      }
+      :list(a, b) => {
+        places: List<Int> = [position_of(a), position_of(b)]
+        named = Named.codes(places.map(at => code_at("A", at)))
+        check_recall(edit state, edit fates, "{number}", named, Set.of(places).keys())
+      }
+      :run(a, b) => {
+        (first, last) = (position_of(min(a, b)), position_of(max(a, b)))
+        places = List.filled_by(last - first + 1, n => first + n)
+        named = Named.run(code_at("A", first), code_at("A", last))
+        check_recall(edit state, edit fates, "{number}", named, places)
+      }
+    }
+  }
+
+  var exported = ""
+  for at, fate in fates {
+    expect state.stopped_by(code_at("A", at)) == if fate is :stopped(id) { some(id) } else { none }
+    expect state.stopped_by(code_at("A1", at)) is none
+    if fate is not :stopped(_) { exported.add("{code_at("A", at)}\n") }
+  }
+
+  expect exporting.text_of(state, "A") == exported
+}
