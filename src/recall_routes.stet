@@ -10,8 +10,9 @@ import ./saving
 import ./state { database }
 import ./stopping { Named, NewRecall, NotInBatch }
 
-// The longest list fits, even if JSON escapes each of its characters.
-const recall_limits = http.Options { max_body: 256 << 10 }
+// The longest list fits, even if JSON escapes each of its characters. The longest run takes a
+// quarter of a second to count, and mustn't be cut off on a machine that's overloaded.
+const recall_limits = http.Options { max_body: 256 << 10, cpu: 5s }
 
 pub fn add_routes(edit router: http.Router<Text>) {
   router.with(recall_limits, group => group.write("POST /batches/:id/partial-recalls", recall))

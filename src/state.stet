@@ -131,10 +131,12 @@ pub fn State.keys_between(self, id: Str, first: Int, last: Int) -> List<Text> {
 }
 
 // Returns the id of the partial recall that stopped the code, if one did.
-pub fn State.stopped_by(self, key: Str) -> Text? {
-  row = try @codes.get(key)
-  id = try (@stopped_codes.get(key)
-    else @stopped_blocks.get((row.batch_id, row.position / block_size)))
+pub fn State.stopped_by(self, key: Str) -> Text? { @row_stopped_by(key, try @codes.get(key)) }
+
+// The same, for a caller that has read the code's row already.
+pub fn State.row_stopped_by(self, key: Str, row: Code) -> Text? {
+  block = row.position / block_size
+  id = try (@stopped_codes.get(key) else @stopped_blocks.get((row.batch_id, block)))
   if @redemptions.has(key) { none } else { id }
 }
 
