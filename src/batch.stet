@@ -47,6 +47,9 @@ pub type Source = pattern(Pattern) | list
 // Why a code was kept out of a batch.
 pub type Refusal = malformed | blocked_word | duplicate | too_close
 
+// The partial recall that a batch makes up for.
+pub data Origin { batch_id: Text, recall_id: Text }
+
 pub data Batch {
   name: Text,
   source: Source,
@@ -55,6 +58,7 @@ pub data Batch {
   size: Size = 0,       // how many codes it has now
   status: Status = :filling,
   history: List<Event>,
+  replaces: Origin? = none,
 }
 
 // How many codes are still to be drawn, or to be screened. Nothing makes up for a missing code in a

@@ -1,15 +1,16 @@
 // The routes that submit batches, show them and decide about them.
 import error
 import json { Json }
-import server/http { Accepted, Reply, Request, Response, SignedIn }
+import server/http { Accepted, Later, Reply, Request, Response, SignedIn }
 import server/saved_state { Tx }
 import server/verbs { Verbs }
 import ./access
-import ./batch { Quantity }
+import ./batch { Origin, Quantity }
 import ./decisions
 import ./minting { Submission }
 import ./paging { Page, Wanted }
 import ./pattern { Pattern }
+import ./replacing
 import ./replies { BatchView, RejectionView }
 import ./room
 import ./saving
@@ -25,6 +26,7 @@ const export_limits = http.Options { slow: :finish }
 
 pub fn add_routes(edit router: http.Router<Text>) {
   router.write("POST /batches", generate)
+  router.write("POST /batches/:id/partial-recalls/:recall/replace", replace_stopped)
   router.with(list_limits, group => group.write("POST /imports", import_list))
   router.read("GET /batches", list)
   router.read("GET /batches/:id", show)
@@ -46,23 +48,53 @@ fn generate(caller: SignedIn<Text>, request: Request, new: NewBatch) -> Response
   fitting = room.for_codes()
   saving.write(request, caller, (state, tx) => {
     access.permit(state, tx.user_id, :submit)
-    if pattern.is_too_small(new.pattern, u32(new.quantity)) {
-      fail error.new(
-        422,
-        "The pattern can't keep that many codes apart.",
-        code: "pattern_too_small",
-      )
-    }
-
-    if pattern.fixed_keys(new.pattern).any(key => state.blocked.any_in(key)) {
-      fail error.new(422, "The pattern has a blocked word in it.", code: "blocked_word")
-    }
-
-    room.insist_on(state, new.quantity, fitting)
     submission = new_submission(edit tx, new.name)
-    minting.submit_pattern(edit state, submission, new.pattern, new.quantity)
+    submit_generated(edit state, submission, new.pattern, new.quantity, fitting)
     Accepted(writers_view(state, tx, submission.id)).respond()
   })
+}
+
+// Without `pattern`, it has the original batch's.
+data NewReplacement is Json { name: Name, pattern: Pattern? }
+
+fn replace_stopped(
+  caller: SignedIn<Text>,
+  request: Request,
+  id: Str,
+  recall: Str,
+  body: Later<NewReplacement>,
+) -> Response {
+  access.permit(database.state(), caller.id, :decide)  // whatever the body is
+  new = body.read()
+  origin = Origin { batch_id: id, recall_id: recall }
+  fitting = room.for_codes()
+  saving.write(request, caller, (state, tx) => {
+    access.permit(state, tx.user_id, :decide)
+    submission = Submission { ..new_submission(edit tx, new.name), replaces: origin }
+    (wanted, quantity) = replacing.appoint(edit state, origin, submission.id, new.pattern)
+    submit_generated(edit state, submission, wanted, quantity, fitting)
+    Accepted(writers_view(state, tx, submission.id)).respond()
+  })
+}
+
+// Fails with 422 if the pattern can't work, or 507 if there's no room for its codes.
+fn submit_generated(
+  edit state: State,
+  submission: Submission,
+  wanted: Pattern,
+  quantity: Quantity,
+  fitting: Int,
+) {
+  if pattern.is_too_small(wanted, u32(quantity)) {
+    fail error.new(422, "The pattern can't keep that many codes apart.", code: "pattern_too_small")
+  }
+
+  if pattern.fixed_keys(wanted).any(key => state.blocked.any_in(key)) {
+    fail error.new(422, "The pattern has a blocked word in it.", code: "blocked_word")
+  }
+
+  room.insist_on(state, quantity, fitting)
+  minting.submit_pattern(edit state, submission, wanted, quantity)
 }
 
 data NewImport is http.Query { name: Name }

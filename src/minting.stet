@@ -1,7 +1,7 @@
 // Fills batches with codes, in the background. It takes small steps, each of which is one change,
 // so that checkout never waits long, and so that the work carries on after a crash.
 import server/saved_state { Tx }
-import ./batch { Batch, Event, Quantity, Refusal, Source, is_abandoned, max_quantity }
+import ./batch { Batch, Event, Origin, Quantity, Refusal, Source, is_abandoned, max_quantity }
 import ./code { folded, is_code }
 import ./pattern { Pattern }
 import ./slips { one_slip_apart }
@@ -12,7 +12,7 @@ import ./upload { Line }
 // none of its tries.
 const step_size = 500
 
-pub data Submission { id: Text, name: Text, by: Text, at: Moment }
+pub data Submission { id: Text, name: Text, by: Text, at: Moment, replaces: Origin? = none }
 
 pub fn submit_pattern(edit state: State, new: Submission, wanted: Pattern, quantity: Quantity) {
   claim state.batches.row(new.id) is some(saved)
@@ -51,7 +51,14 @@ spec fn has_part(state: State, id: Text, lines: [Line], start: Size) -> Bool {
 
 fn submit(edit state: State, new: Submission, source: Source, requested: Quantity) {
   history: List<Event> = [Event { status: :filling, by: new.by, at: new.at }]
-  state.batches.insert(new.id, Batch { name: new.name, source, requested, history })
+  state.batches.insert(new.id, Batch {
+    name: new.name,
+    source,
+    requested,
+    history,
+    replaces: new.replaces,
+  })
+
   state.queue.join(new.id, new.at)
 }
 

@@ -26,6 +26,7 @@ pub data BatchView is Json {
   rejected: Int,
   redeemed: Int,
   recalled: Int,
+  replaces: Text?,
   history: List<EventView>,
 }
 
@@ -64,6 +65,7 @@ pub fn batch_view(state: State, viewer: Member, id: Str) -> BatchView {
       :recalled => found.size - redeemed
       else => state.partial_recalls.sum_by(it => it.stopped, id)
     },
+    replaces: found.replaces?.batch_id,
     history: found.history.map(event => {
       EventView { status: status_name(event.status), by: event.by, at: event.at }
     }),
@@ -122,12 +124,13 @@ pub data PartialRecallView is Json {
   recalled: Int,
   redeemed: Int,
   already_recalled: Int,
+  replacement: Text?,
 }
 
 pub fn partial_recall_view(state: State, batch_id: Str, id: Str) -> PartialRecallView {
-  PartialRecall { reason, by, at, recalled, redeemed, already_recalled } =
+  PartialRecall { reason, by, at, recalled, redeemed, already_recalled, replacement } =
     error.found(state.partial_recalls.get((batch_id, id)))
-  PartialRecallView { id, reason, by, at, recalled, redeemed, already_recalled }
+  PartialRecallView { id, reason, by, at, recalled, redeemed, already_recalled, replacement }
 }
 
 // The oldest comes first.

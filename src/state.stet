@@ -49,6 +49,7 @@ pub data PartialRecall {
   recalled: Quantity,
   redeemed: Size,
   already_recalled: Size,
+  replacement: Text? = none,  // the id of the latest batch that was submitted in their place
 }
 
 // `stopped` adds up the codes that each batch's partial recalls have stopped.
