@@ -1,9 +1,11 @@
 // The stored data, and the rules that every change to it has to pass.
-part list_rules
+part list_rules, recall_rules
 
 import server/saved_state { Tx }
 import server/store
-import ./batch { Batch, Event, Quantity, Refusal, can_move, is_abandoned, is_decision, is_whole }
+import ./batch {
+  Batch, Event, Origin, Quantity, Refusal, can_move, is_abandoned, is_decision, is_whole,
+}
 import ./blocked
 import ./code { folded, in_alphabet }
 import ./queue { Queue }
@@ -413,5 +415,6 @@ pub State is saved_state.Stored {
     }
 
     list_rules(before, after, edit tx)
+    recall_rules(before, after, edit tx)
   }
 }

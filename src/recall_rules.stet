@@ -1,0 +1,84 @@
+// The rules for partial recalls and their replacements.
+part of state
+
+inline fn recall_rules(before: State, after: State, edit tx: Tx) {
+  State { batches, redemptions, partial_recalls, stopped_codes, stopped_blocks, .. } = after
+
+  is_manager = before.roles.get(tx.user_id) is some(:manager)
+  by_manager = partial_recalls.all_changes(before.partial_recalls, (_, _, _) => is_manager)
+  kept_by_manager = tx.keeps_rule("only a manager makes or replaces a partial recall", by_manager)
+  proved require kept_by_manager
+
+  user_name = tx.members.get(tx.user_id)?.name
+  on_record = partial_recalls.all_changes(
+    before.partial_recalls,
+    (_, old_row, new_row) => match (old_row, new_row) {
+      (none, some(new)) => user_name == new.by and new.at == tx.now
+      (some(was), some(new)) => new == PartialRecall { ..was, replacement: new.replacement }
+      (_, none) => false
+    },
+  )
+
+  kept_on_record =
+    tx.keeps_rule("a partial recall says who made it and when, and is never rewritten", on_record)
+  proved require kept_on_record
+
+  only_accepted = partial_recalls.all_changes(before.partial_recalls, ((id, _), _, _) => {
+    before.batches.get(id)?.status is some(:accepted)
+  })
+
+  kept_only_accepted =
+    tx.keeps_rule("only an accepted batch is partly recalled or replaced", only_accepted)
+  proved require kept_only_accepted
+
+  by_new_recall = stopped_codes.all_changes(before.stopped_codes, (key, old_id, new_id) => {
+    old_id is none
+      and new_id is some(id)
+      and before.codes.get(key) is some(row)
+      and is_new_recall(before, after, (row.batch_id, id))
+  })
+    and stopped_blocks.all_changes(before.stopped_blocks, ((batch_id, _), old_id, new_id) => {
+      old_id is none and new_id is some(id) and is_new_recall(before, after, (batch_id, id))
+    })
+
+  kept_by_new_recall =
+    tx.keeps_rule("only a new partial recall of its batch stops a code, for good", by_new_recall)
+  proved require kept_by_new_recall
+
+  none_stopped =
+    redemptions.all_changes(before.redemptions, (key, _, _) => before.stopped_by(key) is none)
+  kept_none_stopped = tx.keeps_rule("a stopped code is never redeemed", none_stopped)
+  proved require kept_none_stopped
+
+  as_many = batches.all_changes(before.batches, (id, old_row, new_row) => match (old_row, new_row) {
+    (some(was), some(new)) => new.replaces == was.replaces
+    (none, some(new)) => new.replaces is not some(origin) or after.is_latest_for(origin, id, new)
+    (_, none) => true
+  })
+
+  kept_as_many =
+    tx.keeps_rule("a replacement asks for as many codes as its partial recall stopped", as_many)
+  proved require kept_as_many
+
+  one_at_a_time = partial_recalls.all_changes(before.partial_recalls, (_, old_row, _) => {
+    old_row?.replacement is not some(id)
+      or (before.batches.get(id) is some(last) and is_abandoned(last.status))
+  })
+
+  kept_one_at_a_time =
+    tx.keeps_rule("only a failed or discarded replacement gives way to another", one_at_a_time)
+  proved require kept_one_at_a_time
+}
+
+fn is_new_recall(before: State, after: State, key: (Text, Text)) -> Bool {
+  after.partial_recalls.has(key) and not before.partial_recalls.has(key)
+}
+
+// Whether the partial recall names this batch as its replacement, and stopped as many as it asks
+// for.
+fn State.is_latest_for(self, origin: Origin, id: Str, row: Batch) -> Bool {
+  @partial_recalls.get((origin.batch_id, origin.recall_id)) is some(recall)
+    and recall.replacement == id
+    and row.source is :pattern(_)
+    and row.requested == recall.recalled
+}
