@@ -1,11 +1,15 @@
 // Compares the service's logic with a slow, plain model of the spec, which shares none of its code.
 import error
 import server/saved_state
+import ./batch { Origin }
 import ./decisions
+import ./exporting
 import ./minting { Submission }
 import ./redeeming
+import ./replacing
 import ./slips { edit_distance }
 import ./state { State }
+import ./stopping { Named, NewRecall, NotInBatch }
 import ./upload { Line }
 
 // Codes are made of very few characters, so that they often collide.
@@ -23,11 +27,27 @@ type Step =
   | accept(Which)
   | discard(Which)
   | recall(Which)
+  | recall_part(Which, Which, Which, is_run: Bool)
+  | replace_part(Which, Spelling)
   | redeem(Which, Which)
   | type_in(Spelling)
 
-data ModelBatch { lines: List<Text>, status: Text = "filling", codes: List<Text> = [] }
-data Model { batches: List<ModelBatch> = [], words: List<Text> = [], used: List<Text> = [] }
+// A replacement's pattern has no placeholders here, so it's like a list of one line.
+data ModelBatch {
+  lines: List<Text>,
+  needed: Int = 1,
+  status: Text = "filling",
+  codes: List<Text> = [],
+}
+
+data ModelRecall { batch: Int, stopped: List<Text>, replacements: List<Int> = [] }
+
+data Model {
+  batches: List<ModelBatch> = [],
+  words: List<Text> = [],
+  used: List<Text> = [],
+  recalls: List<ModelRecall> = [],
+}
 
 fn plain(text: Str) -> Text { text.upper_ascii().replace("O", "0").replace("-", "") }
 
@@ -42,6 +62,7 @@ fn Model.screen(edit self, id: Int) {
     if code != "" and is_clear and not @is_blocked(code) { kept.push(code) }
   }
 
+  if kept.size < @batches[id].needed { kept.clear() }
   @batches[id].status = if kept.is_empty() { "failed" } else { "staged" }
   @batches[id].codes = kept
 }
@@ -54,10 +75,40 @@ fn Model.move(edit self, id: Int, from: [Str], to: Str) -> Bool {
   true
 }
 
+fn Model.is_stopped(self, code: Str) -> Bool { @recalls.any(recall => recall.stopped.has(code)) }
+
+fn Model.recall_part(edit self, id: Int, a: Str, b: Str, is_run: Bool) -> Bool {
+  if @batches.get(id)?.status != "accepted" { return false }
+  codes = @batches[id].codes
+  first = codes.find(a) else return false
+  last = codes.find(b) else return false
+  var stopped = List<Text>()
+  for at, code in codes {
+    is_named = if is_run { first <= at <= last } else { at == first or at == last }
+    if is_named and not @used.has(code) and not @is_stopped(code) { stopped.push(code) }
+  }
+
+  if stopped.is_empty() { return false }
+  @recalls.push(ModelRecall { batch: id, stopped })
+  true
+}
+
+fn Model.replace_part(edit self, number: Int, pattern: Str) -> Bool {
+  recall = @recalls[number]
+  if @batches[recall.batch].status != "accepted" { return false }
+  if recall.replacements.any(id => @batches[id].status is not "failed" | "discarded") {
+    return false
+  }
+
+  @batches.push(ModelBatch { lines: [pattern], needed: recall.stopped.size })
+  @recalls[number].replacements.push(@batches.size - 1)
+  true
+}
+
 fn Model.redeem(edit self, typed: Str) -> Bool {
   code = plain(typed)
   is_issued = @batches.any(batch => batch.status == "accepted" and batch.codes.has(code))
-  if not is_issued or @used.has(code) { return false }
+  if not is_issued or @used.has(code) or @is_stopped(code) { return false }
   @used.push(code)
   true
 }
@@ -100,6 +151,27 @@ fn take_step(edit state: State, edit model: Model, step: Step) {
       expect succeeded(() => decisions.recall(edit state, "{newest - age}", "mona", now))
         == model.move(newest - age, ["accepted"], "recalled")
     }
+    :recall_part(age, first, last, is_run) => {
+      id = newest - age
+      lines = copy (model.batches.get(id)?.lines else return)
+      (a, b) = (lines[first % lines.size], lines[last % lines.size])
+      number = model.recalls.size
+      new = NewRecall { id: "{number}", batch_id: "{id}", reason: "Lost", by: "mona", at: now }
+      named: Named = if is_run { :run(a, b) } else { :codes([a, b]) }
+      expect recalls_part(edit state, new, named)
+        == model.recall_part(id, plain(a), plain(b), is_run)
+    }
+    :replace_part(age, spelling) => {
+      number = model.recalls.size - 1 - age
+      original = model.recalls.get(number)?.batch else return
+      origin = Origin { batch_id: "{original}", recall_id: "{number}" }
+      new = Submission { id: "{newest + 1}", name: "A", by: "mona", at: now, replaces: origin }
+      pattern = "{spell(spelling)}A"
+      expect succeeded(() => {
+        (wanted, quantity) = replacing.appoint(edit state, origin, new.id, pattern)
+        minting.submit_pattern(edit state, new, wanted, quantity)
+      }) == model.replace_part(number, pattern)
+    }
     :redeem(age, at) => {
       typed = copy (model.batches.get(newest - age)?.codes.get(at) else return)
       expect redeems(edit state, typed) == model.redeem(typed)
@@ -119,7 +191,20 @@ fn work(edit state: State, edit model: Model) {
   for id in 0..model.batches.size {
     if model.batches[id].status == "filling" { model.screen(id) }
     expect state.codes.all_by(it => it.place).under("{id}").keys() == model.batches[id].codes
+    if model.batches[id].status == "accepted" {
+      expect exporting.text_of(state, "{id}").lines().map(line => plain(line))
+        == model.batches[id].codes.filter(code => not model.is_stopped(code))
+    }
   }
+}
+
+fn recalls_part(edit state: State, new: NewRecall, named: Named) -> Bool {
+  stopping.recall(edit state, new, named) catch refusal {
+    expect refusal is NotInBatch(_) | error.Error { status: 404 | 409 | 422, .. }
+    return false
+  }
+
+  true
 }
 
 fn redeems(edit state: State, typed: Str) -> Bool {
@@ -131,8 +216,13 @@ fn redeems(edit state: State, typed: Str) -> Bool {
 // While the service is busy, as with a large batch, the work of its queue has to wait.
 data Timed { step: Step, is_busy: Bool }
 
-test "the service agrees with the model" (steps: [Timed; 30]) {
+fn compare(opening: [Step], steps: [Timed]) {
   var state = State {}, model = Model {}
+  for step in opening {
+    take_step(edit state, edit model, step)
+    work(edit state, edit model)
+  }
+
   is_ever_busy = each(false, true)
   for timed in steps {
     take_step(edit state, edit model, timed.step)
@@ -141,4 +231,17 @@ test "the service agrees with the model" (steps: [Timed; 30]) {
   }
 
   work(edit state, edit model)
+}
+
+test "the service agrees with the model" (steps: [Timed; 30]) { compare([], steps) }
+
+// Random steps alone seldom get as far as a second replacement.
+test "the service agrees with the model after a partial recall" (steps: [Timed; 30]) {
+  opening: List<Step> = [
+    :send([[0, 0, 0, 0], [2, 2, 2, 2], [3, 3, 3, 3]]),
+    :accept(0),
+    :recall_part(0, 0, each(0, 1), is_run: true),
+  ]
+
+  compare(opening, steps)
 }
