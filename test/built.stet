@@ -10,11 +10,13 @@ pub data NewBatch is Json { name: Text, pattern: Text, quantity: Int }
 
 pub data Batch is Json {
   id: Text,
+  pattern: Text?,
   status: Text,
   requested: Int,
   codes: Int,
   rejected: Int,
   redeemed: Int,
+  recalled: Int,
 }
 
 pub data Redemption is Json { code: Text, order: Text }
@@ -73,8 +75,12 @@ pub fn issue(manager: web.Client, quantity: Int) -> (Text, List<Text>) {
   id = manager.post_json<Batch>("/batches", json.encode(wanted)).id
   _ = wait_for(manager, id, batch => batch.status != "filling")
   _ = manager.post("/batches/{id}/accept", :empty)
-  exported = manager.get("/batches/{id}/export").body.utf8_lossy()
-  (id, exported.lines().map(line => copy line))
+  (id, export_of(manager, id))
+}
+
+pub fn export_of(api: web.Client, id: Str) -> List<Text> {
+  exported = api.get("/batches/{id}/export").body.utf8_lossy()
+  exported.lines().map(line => copy line)
 }
 
 pub data Answer { status: Int, body: Text }
@@ -89,4 +95,20 @@ pub fn post_with_key(api: web.Client, key: Str, path: Url, body: Str) -> Answer 
 // Each code has an idempotency key of its own, so a second call is a retry.
 pub fn redeem(till: web.Client, code: Str, order: Str = "1001") -> Answer {
   post_with_key(till, "key-{code}", "/redemptions", json.encode(Redemption { code, order }))
+}
+
+pub data PartialRecall is Json { id: Text, recalled: Int, redeemed: Int, already_recalled: Int }
+
+pub fn of_run(first: Str, last: Str) -> Text {
+  json.object().put("reason", "Lost").put("first", first).put("last", last).finish()
+}
+
+// Makes a partial recall, which has to have these counts.
+pub fn recall_part(api: web.Client, id: Str, body: Str, counts: (Int, Int, Int)) -> PartialRecall {
+  made = api.post_json<PartialRecall>("/batches/{id}/partial-recalls", body)
+  if (made.recalled, made.redeemed, made.already_recalled) != counts {
+    panic("the partial recall's counts are wrong")
+  }
+
+  made
 }

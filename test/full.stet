@@ -5,7 +5,9 @@ import exec
 import json
 import tasks
 import web
-import ./built { Batch, NewBatch, Redemption, add_user, log_in, start, wait_for }
+import ./built {
+  Batch, NewBatch, Redemption, add_user, log_in, of_run, recall_part, start, wait_for,
+}
 
 // Returns the reply's body, or none if the server has no room for the request.
 fn offer(api: web.Client, path: Url, body: web.Body) -> List<u8>? {
@@ -77,7 +79,8 @@ fn main() {
   // The library lets an admin's changes through anyway, so this is an ordinary manager.
   api = add_user(log_in("admin"), "mona", "manager")
   (issued, staged) = (stage(api, "WELCOME"), stage(api, "AUTUMN"))
-  _ = api.post("/batches/{issued}/accept", :json(`{}`))
+  leaked = stage(api, "THANKS")
+  for id in [issued, leaked] { _ = api.post("/batches/{id}/accept", :json(`{}`)) }
 
   // Batches leave room for checkout.
   submit_too_much(api)
@@ -85,6 +88,12 @@ fn main() {
 
   // A manager can take batches back even when there's no room.
   fill_up(api)
+  part = recall_part(api, leaked, of_run("THANKS", "THANKS"), counts: (1, 0, 0))
+  reprint = web.Body.json(`{"name":"Reprint","pattern":"******"}`)
+  if offer(api, "/batches/{leaked}/partial-recalls/{part.id}/replace", reprint) is not none {
+    panic("a replacement is taken with no room for it")
+  }
+
   _ = api.post("/batches/{issued}/recall", :json(`{}`))
   _ = api.post("/batches/{staged}/discard", :json(`{}`))
   _ = wait_for(api, staged, batch => batch.codes == 0)

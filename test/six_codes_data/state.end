@@ -1,0 +1,2 @@
+
+1501516244 9664 20 2 4882
