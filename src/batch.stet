@@ -48,7 +48,7 @@ pub type Source = pattern(Pattern) | list
 pub type Refusal = malformed | blocked_word | duplicate | too_close
 
 // The partial recall that a batch makes up for.
-pub data Origin { batch_id: Text, recall_id: Text }
+pub data Origin { batch_id: Text, number: Int }
 
 pub data Batch {
   name: Text,

@@ -5,7 +5,7 @@ import server/http { Accepted, Later, Reply, Request, Response, SignedIn }
 import server/saved_state { Tx }
 import server/verbs { Verbs }
 import ./access
-import ./batch { Origin, Quantity }
+import ./batch { Quantity }
 import ./decisions
 import ./minting { Submission }
 import ./paging { Page, Wanted }
@@ -66,10 +66,10 @@ fn replace_stopped(
 ) -> Response {
   access.permit(database.state(), caller.id, :decide)  // whatever the body is
   new = body.read()
-  origin = Origin { batch_id: id, recall_id: recall }
   fitting = room.for_codes()
   saving.write(request, caller, (state, tx) => {
     access.permit(state, tx.user_id, :decide)
+    origin = replacing.origin_of(state, id, recall)
     submission = Submission { ..new_submission(edit tx, new.name), replaces: origin }
     (wanted, quantity) = replacing.appoint(edit state, origin, submission.id, new.pattern)
     submit_generated(edit state, submission, wanted, quantity, fitting)

@@ -36,7 +36,7 @@ pub fn text_of(state: State, id: Str) -> Text {
     // The store doesn't claim that an index gives a row only once, so this makes sure of it.
     row = state.codes.get(key) else panic("a batch's code is there")
     if row.position != position { panic("a batch has one code at each position") }
-    if state.row_stopped_by(key, row) is none { text.add("{row.printed}\n") }
+    if state.stops.at(id, position) is none { text.add("{row.printed}\n") }
   }
 
   spec kept = not_stopped(state, keys)

@@ -1,7 +1,6 @@
 // Compares the service's logic with a slow, plain model of the spec, which shares none of its code.
 import error
 import server/saved_state
-import ./batch { Origin }
 import ./decisions
 import ./exporting
 import ./minting { Submission }
@@ -164,7 +163,7 @@ fn take_step(edit state: State, edit model: Model, step: Step) {
     :replace_part(age, spelling) => {
       number = model.recalls.size - 1 - age
       original = model.recalls.get(number)?.batch else return
-      origin = Origin { batch_id: "{original}", recall_id: "{number}" }
+      origin = replacing.origin_of(state, "{original}", "{number}")
       new = Submission { id: "{newest + 1}", name: "A", by: "mona", at: now, replaces: origin }
       pattern = "{spell(spelling)}A"
       expect succeeded(() => {
@@ -199,7 +198,7 @@ fn work(edit state: State, edit model: Model) {
 }
 
 fn recalls_part(edit state: State, new: NewRecall, named: Named) -> Bool {
-  stopping.recall(edit state, new, named) catch refusal {
+  _ = stopping.recall(edit state, new, named) catch refusal {
     expect refusal is NotInBatch(_) | error.Error { status: 404 | 409 | 422, .. }
     return false
   }

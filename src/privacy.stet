@@ -78,14 +78,11 @@ pub fn hidden_codes_change_no_reply(
   claim result
 
   spec may_differ = may_list_codes(state, viewer, get) or any key: Text {
-    may_look_up(state, viewer, get, key)
-      and (state.codes.row(key) != other.codes.row(key)
-        or state.stopped_codes.row(key) != other.stopped_codes.row(key))
+    may_look_up(state, viewer, get, key) and state.codes.row(key) != other.codes.row(key)
   }
 
   before = outcome_of(state, viewer, get)
   state.codes = copy other.codes
-  state.stopped_codes = copy other.stopped_codes
   state.uploads = copy other.uploads
   after = outcome_of(state, viewer, get)
   proof_only(may_differ or identical(before, after))

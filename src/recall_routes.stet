@@ -40,11 +40,11 @@ fn recall(caller: SignedIn<Text>, request: Request, id: Str, body: Later<RecallB
     tx.allow_when_full()  // Codes that have leaked can't wait for room.
     by = access.user_name(tx)
     new = NewRecall { id: tx.new_id(), batch_id: id, reason: sent.reason, by, at: tx.now }
-    stopping.recall(edit state, new, named) catch NotInBatch(stray) {
+    number = stopping.recall(edit state, new, named) catch NotInBatch(stray) {
       return not_in_batch(stray.typed)
     }
 
-    Created(replies.partial_recall_view(state, id, new.id)).respond()
+    Created(replies.partial_recall_view(state, id, number)).respond()
   })
 }
 

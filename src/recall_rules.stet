@@ -2,7 +2,7 @@
 part of state
 
 inline fn recall_rules(before: State, after: State, edit tx: Tx) {
-  State { batches, redemptions, partial_recalls, stopped_codes, stopped_blocks, .. } = after
+  State { batches, redemptions, partial_recalls, .. } = after
 
   is_manager = before.roles.get(tx.user_id) is some(:manager)
   by_manager = partial_recalls.all_changes(before.partial_recalls, (_, _, _) => is_manager)
@@ -31,15 +31,12 @@ inline fn recall_rules(before: State, after: State, edit tx: Tx) {
     tx.keeps_rule("only an accepted batch is partly recalled or replaced", only_accepted)
   proved require kept_only_accepted
 
-  by_new_recall = stopped_codes.all_changes(before.stopped_codes, (key, old_id, new_id) => {
-    old_id is none
-      and new_id is some(id)
-      and before.codes.get(key) is some(row)
-      and is_new_recall(before, after, (row.batch_id, id))
+  by_new_recall = after.stops.blocks.all_changes(before.stops.blocks, ((id, _), was, new_row) => {
+    new_row is some(new) and every at in 0..block_size {
+      number = if was is some(block) { block[at] } else { 0 }
+      new[at] == number or (number == 0 and is_new_recall(before, after, (id, Int(new[at]))))
+    }
   })
-    and stopped_blocks.all_changes(before.stopped_blocks, ((batch_id, _), old_id, new_id) => {
-      old_id is none and new_id is some(id) and is_new_recall(before, after, (batch_id, id))
-    })
 
   kept_by_new_recall =
     tx.keeps_rule("only a new partial recall of its batch stops a code, for good", by_new_recall)
@@ -70,14 +67,14 @@ inline fn recall_rules(before: State, after: State, edit tx: Tx) {
   proved require kept_one_at_a_time
 }
 
-fn is_new_recall(before: State, after: State, key: (Text, Text)) -> Bool {
+fn is_new_recall(before: State, after: State, key: (Text, Int)) -> Bool {
   after.partial_recalls.has(key) and not before.partial_recalls.has(key)
 }
 
 // Whether the partial recall names this batch as its replacement, and stopped as many as it asks
 // for.
 fn State.is_latest_for(self, origin: Origin, id: Str, row: Batch) -> Bool {
-  @partial_recalls.get((origin.batch_id, origin.recall_id)) is some(recall)
+  @partial_recalls.get((origin.batch_id, origin.number)) is some(recall)
     and recall.replacement == id
     and row.source is :pattern(_)
     and row.requested == recall.recalled

@@ -5,6 +5,13 @@ import ./pattern { Pattern }
 import ./state { State }
 import ./stopping
 
+// Fails with 404 unless the batch has a partial recall with this id.
+pub fn origin_of(state: State, batch_id: Str, recall_id: Str) -> Origin {
+  (owner, number) = error.found(state.partial_recalls.find(it => it.id, recall_id)).0
+  if owner != batch_id { fail error.not_found() }
+  Origin { batch_id, number }
+}
+
 // Makes `new_id` the partial recall's replacement, and returns the pattern and the quantity that it
 // has to be submitted with, in the same change.
 pub fn appoint(
@@ -13,8 +20,7 @@ pub fn appoint(
   new_id: Str,
   given: Pattern?,
 ) -> (Pattern, Quantity) {
-  key = (origin.batch_id, origin.recall_id)
-  var recall = error.found(state.partial_recalls.get(key))
+  var recall = state.partial_recall(origin.batch_id, origin.number)
   original = stopping.accepted_batch(state, origin.batch_id)
   if recall.replacement is some(latest) and not is_abandoned(state.batch(latest).status) {
     fail error.conflict("Those codes have a replacement.", code: "already_replaced")
@@ -29,6 +35,6 @@ pub fn appoint(
 
   quantity = recall.recalled
   recall.replacement = some(new_id)
-  state.partial_recalls.put(key, recall)
+  state.partial_recalls.put((origin.batch_id, origin.number), recall)
   (wanted, quantity)
 }

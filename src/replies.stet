@@ -127,9 +127,9 @@ pub data PartialRecallView is Json {
   replacement: Text?,
 }
 
-pub fn partial_recall_view(state: State, batch_id: Str, id: Str) -> PartialRecallView {
-  PartialRecall { reason, by, at, recalled, redeemed, already_recalled, replacement } =
-    error.found(state.partial_recalls.get((batch_id, id)))
+pub fn partial_recall_view(state: State, batch_id: Str, number: Int) -> PartialRecallView {
+  PartialRecall { id, reason, by, at, recalled, redeemed, already_recalled, replacement } =
+    state.partial_recall(batch_id, number)
   PartialRecallView { id, reason, by, at, recalled, redeemed, already_recalled, replacement }
 }
 
@@ -143,8 +143,8 @@ pub fn list_partial_recalls(
   access.permit(state, viewer, :review)
   if not state.batches.has(id) { fail error.not_found() }
   rows = state.partial_recalls.all().under(id)
-  page = rows.page(wanted.from, wanted.limit, ((_, recall_id), _) => copy recall_id)
-  Page { items: page.items.map(item => partial_recall_view(state, id, item)), next: page.next }
+  page = rows.page(wanted.from, wanted.limit, ((_, number), _) => number)
+  Page { items: page.items.map(number => partial_recall_view(state, id, number)), next: page.next }
 }
 
 pub data RedemptionView is Json { order: Text, by: Text, at: Moment }
@@ -166,7 +166,8 @@ pub fn code_view(state: State, key: Str) -> CodeView? {
     redemption: state.redemptions.get(key).map(used => {
       RedemptionView { order: used.order, by: used.by, at: used.at }
     }),
-    partial_recall: state.stopped_by(key),
+    partial_recall: state.stopped_by(key)
+      .map(number => state.partial_recall(row.batch_id, number).id),
   }
 }
 

@@ -10,6 +10,7 @@ import ./blocked
 import ./code { folded, in_alphabet }
 import ./queue { Queue }
 import ./slips { one_slip_apart }
+import ./stops { Stops, block_size }
 import ./upload { Line }
 
 pub type Role = marketer | manager | checkout
@@ -45,6 +46,7 @@ pub RedemptionIndexes is store.Indexes<Text, Redemption> {
 
 // The counts are of the codes that it named: those it stopped, found used and found stopped.
 pub data PartialRecall {
+  id: Text,
   reason: Text,
   by: Text,
   at: Moment,
@@ -55,16 +57,14 @@ pub data PartialRecall {
 }
 
 // `stopped` adds up the codes that each batch's partial recalls have stopped.
-pub data PartialRecallIndexes { stopped: store.Index<Text> }
+pub data PartialRecallIndexes { id: store.Index<Text>, stopped: store.Index<Text> }
 
-pub PartialRecallIndexes is store.Indexes<(Text, Text), PartialRecall> {
-  fn add_keys(edit self, id: (Text, Text), row: PartialRecall) {
-    @stopped.add_amount(id.0, row.recalled)
+pub PartialRecallIndexes is store.Indexes<(Text, Int), PartialRecall> {
+  fn add_keys(edit self, key: (Text, Int), row: PartialRecall) {
+    @id.add_unique(row.id)
+    @stopped.add_amount(key.0, row.recalled)
   }
 }
-
-// How many of a batch's positions make a block. Stored keys depend on it, so it can't be changed.
-pub const block_size = 100
 
 // An idempotency key that the library wouldn't keep (saving.stet).
 pub data SpareKey { request_hash: [u8; 32], reply: Text, expires: Moment }
@@ -86,17 +86,12 @@ pub type State {
   pub uploads: store.Table<(Text, Int), List<Line>> = store.Table(),
   pub rejections: store.Table<(Text, Int), Rejection> = store.Table(),  // by batch and line number
 
-  // By batch and id.
+  // By batch and number. Each batch's are numbered from 1, in the order that they were made.
   pub partial_recalls: store.Table<(
     Text,
-    Text,
+    Int,
   ), PartialRecall, store.InMemory, PartialRecallIndexes> = store.Table(),
-
-  // These have the id of the partial recall that stopped a code, by the code's key, or that stopped
-  // all that was left of a block, by its batch and number. With blocks, the longest run takes about
-  // 1,000 rows, and so can be saved at once even if memory is full.
-  pub stopped_codes: store.Table<Text, Text> = store.Table(),
-  pub stopped_blocks: store.Table<(Text, Int), Text> = store.Table(),
+  pub stops: Stops = Stops(),
 
   // By member id and key.
   pub spare_keys: store.Table<(Text, Text), SpareKey, store.InMemory, SpareKeyIndexes> =
@@ -128,19 +123,14 @@ pub fn State.keys_of(self, id: Str) -> List<Text> {
   @codes.all_by(it => it.place).under(id).keys()
 }
 
-// The keys of a batch's codes from one position through another.
-pub fn State.keys_between(self, id: Str, first: Int, last: Int) -> List<Text> {
-  @codes.all_by(it => it.place).from((id, first)).through((id, last)).keys()
+// Returns the number of its batch's partial recall that stopped the code, if one did.
+pub fn State.stopped_by(self, key: Str) -> Int? {
+  row = try @codes.get(key)
+  @stops.at(row.batch_id, row.position)
 }
 
-// Returns the id of the partial recall that stopped the code, if one did.
-pub fn State.stopped_by(self, key: Str) -> Text? { @row_stopped_by(key, try @codes.get(key)) }
-
-// The same, for a caller that has read the code's row already.
-pub fn State.row_stopped_by(self, key: Str, row: Code) -> Text? {
-  block = row.position / block_size
-  id = try (@stopped_codes.get(key) else @stopped_blocks.get((row.batch_id, block)))
-  if @redemptions.has(key) { none } else { id }
+pub fn State.partial_recall(self, batch_id: Str, number: Int) -> PartialRecall {
+  @partial_recalls.get((batch_id, number)) else panic("partial recalls are never removed")
 }
 
 pub spec fn State.is_clear_of_words(self, id: Text) -> Bool {
@@ -241,8 +231,7 @@ pub State is saved_state.Stored {
       uploads: _,
       rejections: _,
       partial_recalls: _,
-      stopped_codes: _,
-      stopped_blocks: _,
+      stops: _,
       spare_keys: _,
     } = after
 

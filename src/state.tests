@@ -261,46 +261,60 @@ test "a rejection is never changed or removed" {
 }
 
 // Saves a partial recall of batch "a", which says that it stopped one code.
-fn State.add_recall(edit self, id: Str, by: Str = "mona", at: Moment = now) {
-  recall = PartialRecall { reason: "Lost", by, at, recalled: 1, redeemed: 0, already_recalled: 0 }
-  @partial_recalls.put(("a", id), recall)
+fn State.add_recall(edit self, number: Int, by: Str = "mona", at: Moment = now) {
+  id = "r{number}"
+  recall = PartialRecall {
+    id,
+    reason: "Lost",
+    by,
+    at,
+    recalled: 1,
+    redeemed: 0,
+    already_recalled: 0,
+  }
+
+  @partial_recalls.put(("a", number), recall)
 }
 
-// Stops ACDE, by itself or with its block.
-fn State.stop(edit self, id: Str, by_block: Bool) {
-  if by_block { @stopped_blocks.put(("a", 0), id) } else { @stopped_codes.put("ACDE", id) }
+// Stops a position of batch "a". ACDE is at 0.
+fn State.stop(edit self, position: Size, number: Quantity) {
+  @stops.add("a", Set.of([position]), number)
 }
 
-fn with_recall(by_block: Bool = false) -> State {
+fn State.recall_part(edit self, position: Size, number: Quantity, by: Str = "mona") {
+  @add_recall(number, by)
+  @stop(position, number)
+}
+
+fn with_recall() -> State {
   var state = with_batch(:accepted)
-  state.add_recall("r")
-  state.stop("r", by_block)
+  state.recall_part(0, 1)
   state
 }
 
-// Submits a batch in place of what "r" stopped.
+// Submits a batch in place of what the first partial recall stopped.
 fn State.add_replacement(edit self, id: Str, by: Str = "mona", requested: Quantity = 1) {
   history: List<Event> = [Event { status: :filling, by, at: now }]
-  replaces = Origin { batch_id: "a", recall_id: "r" }
+  replaces = Origin { batch_id: "a", number: 1 }
   @batches.put(id, Batch { name: "B", source: :pattern("****"), requested, history, replaces })
-  _ = @partial_recalls.update(("a", "r"), row => { row.replacement = some(id) })
+  _ = @partial_recalls.update(("a", 1), row => { row.replacement = some(id) })
 }
 
 test "only a manager makes or replaces a partial recall" {
   rule = "only a manager makes or replaces a partial recall"
-  expect broken_rule(with_recall(), "mona", state => state.add_recall("s")) == ""
+  expect broken_rule(with_recall(), "mona", state => state.recall_part(1, 2)) == ""
   expect broken_rule(with_recall(), "mona", state => state.add_replacement("b")) == ""
   user = each("mark", "till", "")
-  expect broken_rule(with_recall(), user, state => state.add_recall("s", by: user)) == rule
+  expect broken_rule(with_recall(), user, state => state.recall_part(1, 2, by: user)) == rule
   expect broken_rule(with_recall(), "mark", state => state.add_replacement("b", by: "mark")) == rule
 }
 
 test "a partial recall says who made it and when, and is never rewritten" {
   expect broken_rule(with_recall(), "mona", state => match each(0..4) {
-    0 => state.add_recall("s", by: "admin")
-    1 => state.add_recall("s", at: now - 1ms)
-    2 => state.partial_recalls.remove(("a", "r"))
-    else => _ = state.partial_recalls.update(("a", "r"), row => { row.recalled = 2 })
+    0 => state.add_recall(2, by: "admin")
+    1 => state.add_recall(2, at: now - 1ms)
+    2 => state.partial_recalls.remove(("a", 1))
+    else => _ = state.partial_recalls.update(("a", 1), row => { row.recalled = 2 })
   }) == "a partial recall says who made it and when, and is never rewritten"
 }
 
@@ -308,31 +322,22 @@ test "only an accepted batch is partly recalled or replaced" {
   rule = "only an accepted batch is partly recalled or replaced"
   var other = with_recall()
   other.set_status(each(:filling, :staged, :recalled, :discarded))
-  expect broken_rule(other, "mona", state => state.add_recall("s")) == rule
+  expect broken_rule(other, "mona", state => state.recall_part(1, 2)) == rule
   expect broken_rule(other, "mona", state => state.add_replacement("b")) == rule
 }
 
 test "only a new partial recall of its batch stops a code, for good" {
   rule = "only a new partial recall of its batch stops a code, for good"
-  by_block = each(false, true)
-  var accepted = with_batch(:accepted)
-  accepted.add_recall("r")
-  expect broken_rule(accepted, "mona", state => state.stop(each("r", "s"), by_block)) == rule
-  for (start, broken) in [(accepted, ""), (with_recall(by_block), rule)] {
-    expect broken_rule(start, "mona", state => {
-      state.add_recall("s")
-      state.stop("s", by_block)
-    }) == broken
-  }
-
-  expect broken_rule(with_recall(by_block), "mona", state => {
-    state.stopped_codes.clear()
-    state.stopped_blocks.clear()
+  expect broken_rule(with_recall(), "mona", state => state.stop(1, each(1, 2))) == rule
+  expect broken_rule(with_recall(), "mona", state => state.recall_part(0, 2)) == rule
+  expect broken_rule(with_recall(), "mona", state => {
+    state.add_recall(2)
+    state.stops.add("b", Set.of<Size>([0]), 2)
   }) == rule
 }
 
 test "a stopped code is never redeemed" {
-  expect broken_rule(with_recall(each(false, true)), "till", state => state.redeem("ACDE", "1"))
+  expect broken_rule(with_recall(), "till", state => state.redeem("ACDE", "1"))
     == "a stopped code is never redeemed"
 }
 
@@ -346,9 +351,7 @@ test "a replacement asks for as many codes as its partial recall stopped" {
   }) == rule
 
   expect broken_rule(with_recall(), "mona", state => {
-    _ = state.batches.update("a", row => {
-      row.replaces = Origin { batch_id: "a", recall_id: "r" }
-    })
+    _ = state.batches.update("a", row => { row.replaces = Origin { batch_id: "a", number: 1 } })
   }) == rule
 }
 

@@ -1,8 +1,8 @@
 // A partial recall, which stops some of an accepted batch's codes.
 import error
-import ./batch { Quantity }
+import ./batch { Batch, Quantity }
 import ./code
-import ./state { PartialRecall, State, block_size }
+import ./state { PartialRecall, State }
 
 // The codes that it names, as they were typed.
 pub type Named = codes(List<Text>) | run(first: Text, last: Text)
@@ -12,36 +12,48 @@ pub data NewRecall { id: Text, batch_id: Text, reason: Text, by: Text, at: Momen
 // This isn't an `error.Error`, whose message is logged and so can't quote what may be a code.
 pub data NotInBatch { typed: Text }
 
-// Stops the unused codes among those that are named, and saves the partial recall.
-pub fn recall(edit state: State, new: NewRecall, named: Named) {
-  batch_id = new.batch_id
+// Stops the unused codes among those that are named, and saves the partial recall. Returns its
+// number in the batch.
+pub fn recall(edit state: State, new: NewRecall, named: Named) -> Quantity {
+  NewRecall { id, batch_id, reason, by, at } = new
   _ = accepted_batch(state, batch_id)
-  match named {
-    :codes(texts) => {
-      keys = Set.of(texts.map(typed => find(state, batch_id, typed).0)).keys()
-      record(edit state, new, keys)
-      stop_each(edit state, keys, new.id)
-    }
-    :run(first, last) => {
-      (start, end) = (find(state, batch_id, first).1, find(state, batch_id, last).1)
-      if end < start {
-        fail error.new(422, "`last` comes before `first`.", code: "bad_range")
-      }
+  keys = keys_named(state, batch_id, named)
+  positions = unused_positions(state, keys)
+  recalled = Quantity.of(positions.size)
+    else fail error.conflict("Each of those codes is used or recalled.", code: "nothing_to_recall")
+  redeemed = keys.count(key => state.redemptions.has(key))
+  already_recalled = keys.size - recalled - redeemed
 
-      record(edit state, new, state.keys_between(batch_id, start, end))
-      stop_run(edit state, batch_id, start, end, new.id)
-    }
-  }
+  number = Quantity.of(state.partial_recalls.count_under(batch_id) + 1)
+    else panic("a batch has no more partial recalls than codes")
+  saved = PartialRecall { id, reason, by, at, recalled, redeemed, already_recalled }
+  state.partial_recalls.insert((batch_id, number), saved)
+  state.stops.add(batch_id, positions, number)
+  number
 }
 
 // Fails with 404 or 409 unless there's such a batch, and it's accepted.
-pub fn accepted_batch(state: State, id: Str) -> batch.Batch {
+pub fn accepted_batch(state: State, id: Str) -> Batch {
   found = error.found(state.batches.get(id))
   if found.status is not :accepted {
     fail error.conflict("The batch's status doesn't allow that.", code: "wrong_status")
   }
 
   found
+}
+
+fn keys_named(state: State, batch_id: Str, named: Named) -> List<Text> {
+  match named {
+    :codes(texts) => Set.of(texts.map(typed => find(state, batch_id, typed).0)).keys()
+    :run(first, last) => {
+      (start, end) = (find(state, batch_id, first).1, find(state, batch_id, last).1)
+      if end < start {
+        fail error.new(422, "`last` comes before `first`.", code: "bad_range")
+      }
+
+      state.codes.all_by(it => it.place).from((batch_id, start)).through((batch_id, end)).keys()
+    }
+  }
 }
 
 // Returns the key and the position of the batch's code that was typed.
@@ -52,33 +64,14 @@ fn find(state: State, batch_id: Str, typed: Str) -> (Text, Size) {
   (key, row.position)
 }
 
-// Saves the partial recall, with the counts of these codes. Fails with 409 if it would stop none.
-fn record(edit state: State, new: NewRecall, keys: [Text]) {
-  redeemed = keys.count(key => state.redemptions.has(key))
-  already_recalled = keys.count(key => state.stopped_by(key) is not none)
-  recalled = Quantity.of(keys.size - redeemed - already_recalled)
-    else fail error.conflict("Each of those codes is used or recalled.", code: "nothing_to_recall")
-
-  NewRecall { id, batch_id, reason, by, at } = new
-  saved = PartialRecall { reason, by, at, recalled, redeemed, already_recalled }
-  state.partial_recalls.insert((batch_id, id), saved)
-}
-
-// Stops the blocks that lie wholly within the run, and then what that leaves at either end.
-fn stop_run(edit state: State, batch_id: Str, first: Size, last: Size, recall_id: Str) {
-  for block in first.ceil_div(block_size)..(last + 1) / block_size {
-    if state.stopped_blocks.has((batch_id, block)) { continue }
-    state.stopped_blocks.insert((batch_id, block), recall_id)
-  }
-
-  head = state.keys_between(batch_id, first, min(first + block_size, last))
-  tail = state.keys_between(batch_id, max(first, last - block_size), last)
-  stop_each(edit state, head + tail, recall_id)
-}
-
-fn stop_each(edit state: State, keys: [Text], recall_id: Str) {
+fn unused_positions(state: State, keys: [Text]) -> Set<Size> {
+  var positions = Set<Size>()
   for key in keys {
-    if state.redemptions.has(key) or state.stopped_by(key) is not none { continue }
-    state.stopped_codes.insert(key, recall_id)
+    row = state.codes.get(key) else panic("a named code is there")
+    if state.stops.at(row.batch_id, row.position) is none and not state.redemptions.has(key) {
+      positions.add(row.position)
+    }
   }
+
+  positions
 }

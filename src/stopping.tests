@@ -2,9 +2,10 @@ import ./batch { Batch }
 import ./exporting
 import ./redeeming
 import ./state { Code }
+import ./stops { block_size }
 
 // Three blocks and a part of a fourth.
-const batch_size = 302
+const batch_size = 752
 
 fn code_at(batch_id: Str, position: Int) -> Text { "{batch_id}X{position}" }
 
@@ -33,12 +34,12 @@ fn with_batches() -> State {
 // A position that's at most two from the edge of a block.
 type Edge = Int where 0 <= it < 16
 
-fn position_of(edge: Edge) -> Int { max(edge / 4 * 100 + edge % 4 - 2, 0) }
+fn position_of(edge: Edge) -> Int { max(edge / 4 * block_size + edge % 4 - 2, 0) }
 
 type Step = redeem(Edge) | list(Edge, Edge) | run(Edge, Edge)
 
 // What has become of a code, in the plain model.
-type Fate = unused | used | stopped(Text)
+type Fate = unused | used | stopped(Int)
 
 fn check_recall(edit state: State, edit fates: List<Fate>, id: Str, named: Named, places: [Int]) {
   unused = places.filter(at => fates[at] is :unused)
@@ -49,11 +50,12 @@ fn check_recall(edit state: State, edit fates: List<Fate>, id: Str, named: Named
     return
   }
 
-  recall(edit state, new, named)
-  expect state.partial_recalls.get(("A", id)) is some(saved)
+  number = recall(edit state, new, named)
+  expect state.partial_recalls.get(("A", number)) is some(saved)
+    and saved.id == id
     and (saved.recalled, saved.redeemed) == (unused.size, used)
     and saved.already_recalled == places.size - unused.size - used
-  for at in unused { fates[at] = :stopped(id) }
+  for at in unused { fates[at] = :stopped(number) }
 }
 
 test "lists and runs that meet at the edges of blocks agree with a plain model" (steps: [Step; 6]) {
@@ -87,7 +89,7 @@ test "lists and runs that meet at the edges of blocks agree with a plain model" 
 
   var exported = ""
   for at, fate in fates {
-    expect state.stopped_by(code_at("A", at)) == if fate is :stopped(id) { some(id) } else { none }
+    expect state.stopped_by(code_at("A", at)) == if fate is :stopped(by) { some(by) } else { none }
     expect state.stopped_by(code_at("A1", at)) is none
     if fate is not :stopped(_) { exported.add("{code_at("A", at)}\n") }
   }
