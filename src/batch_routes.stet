@@ -189,7 +189,7 @@ fn is_empty(body: [u8]) -> Bool {
 fn recall(caller: SignedIn<Text>, request: Request, id: Str, body: http.Body) -> Response {
   claim before decisions.recall(_, named, _, _) { named == id }
 
-  saving.write(request, caller, (state, tx) => {
+  saving.write_even_if_full(request, caller, (state, tx) => {
     access.permit(state, tx.user_id, :decide)
 
     // Whoever sends a body may mean to recall only some of the codes.
@@ -197,7 +197,6 @@ fn recall(caller: SignedIn<Text>, request: Request, id: Str, body: http.Body) ->
       fail error.bad_request("This recalls the whole batch, and takes no body.")
     }
 
-    tx.allow_when_full()  // Codes that have leaked can't wait for room.
     decisions.recall(edit state, id, access.user_name(tx), tx.now)
     http.json_of(200, writers_view(state, tx, id))
   })

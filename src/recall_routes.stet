@@ -35,9 +35,8 @@ fn recall(caller: SignedIn<Text>, request: Request, id: Str, body: Later<RecallB
   access.permit(database.state(), caller.id, :decide)  // whatever the body is
   sent = body.read()
   named = sent.named()
-  saving.write(request, caller, (state, tx) => {
+  saving.write_even_if_full(request, caller, (state, tx) => {
     access.permit(state, tx.user_id, :decide)
-    tx.allow_when_full()  // Codes that have leaked can't wait for room.
     by = access.user_name(tx)
     new = NewRecall { id: tx.new_id(), batch_id: id, reason: sent.reason, by, at: tx.now }
     number = stopping.recall(edit state, new, named) catch NotInBatch(stray) {

@@ -46,7 +46,7 @@ inline fn write_once(
 
     change(edit state, edit tx)
   }) catch refusal {
-    if refusal.cause is not :no_memory or not refusal.had_no_effect() { fail refusal }
+    if not is_for_want_of_room(refusal) { fail refusal }
 
     database.change(caller, (state, tx) => {
       reply = change(edit state, edit tx)
@@ -59,6 +59,59 @@ inline fn write_once(
 
       reply
     })
+  }
+}
+
+fn is_for_want_of_room(refusal: error.Error) -> Bool {
+  refusal.cause is :no_memory and refusal.had_no_effect()
+}
+
+// Use this for a recall, since codes that have leaked can't wait for room.
+//
+// When memory is full, the library has a reserve, but lets one change add only about 2 KB. A recall
+// may need more, and has to be one change. So it claims its room first, in small changes that add
+// padding, and then takes the padding's place.
+pub inline fn write_even_if_full(
+  request: Request,
+  caller: SignedIn<Text>,
+  change: Edit<State, Response>,
+) -> Response {
+  // One at a time, so that none takes another's padding.
+  slots.run_when_free("recall", () => 1, forever, () => {
+    var rows = 0
+    loop {
+      return write(request, caller, (state, tx) => {
+        tx.allow_when_full()
+        state.padding.clear()
+        change(edit state, edit tx)
+      }) catch refusal {
+        if is_for_want_of_room(refusal) and rows < max_padding_rows {
+          rows = max(rows * 8, 8)
+          pad(caller, rows)
+          continue
+        }
+
+        if rows > 0 { database.change(caller, (state, _) => state.padding.clear()) }
+        fail refusal
+      }
+    }
+  }) else fail error.new(504, "An earlier recall is still running.")
+}
+
+// The longest run takes up to 350 KB.
+const padding_row_size = 1_000
+const max_padding_rows = 512
+
+// Adds padding until there are this many rows of it, or the reserve is used up.
+fn pad(caller: SignedIn<Text>, rows: Int) {
+  for row in database.state().padding.size()..rows {
+    database.change(caller, (state, tx) => {
+      tx.allow_when_full()
+      state.padding.put(row, " ".repeat(padding_row_size))
+    }) catch refusal {
+      if is_for_want_of_room(refusal) { return }
+      fail refusal
+    }
   }
 }
 

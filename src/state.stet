@@ -93,6 +93,9 @@ pub type State {
   ), PartialRecall, store.InMemory, PartialRecallIndexes> = store.Table(),
   pub stops: Stops = Stops(),
 
+  // Room that's been claimed for the recall that's being saved (saving.stet).
+  pub padding: store.Table<Int, Text> = store.Table(),
+
   // By member id and key.
   pub spare_keys: store.Table<(Text, Text), SpareKey, store.InMemory, SpareKeyIndexes> =
     store.Table(),
@@ -232,6 +235,7 @@ pub State is saved_state.Stored {
       rejections: _,
       partial_recalls: _,
       stops: _,
+      padding: _,
       spare_keys: _,
     } = after
 

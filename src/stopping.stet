@@ -12,23 +12,37 @@ pub data NewRecall { id: Text, batch_id: Text, reason: Text, by: Text, at: Momen
 // This isn't an `error.Error`, whose message is logged and so can't quote what may be a code.
 pub data NotInBatch { typed: Text }
 
+data Tally { recalled: Size = 0, redeemed: Size = 0, already_recalled: Size = 0 }
+
+const part_size = 500
+
 // Stops the unused codes among those that are named, and saves the partial recall. Returns its
 // number in the batch.
-pub fn recall(edit state: State, new: NewRecall, named: Named) -> Quantity {
+pub fn recall(edit state: State, new: NewRecall, named: Named) -> Int {
   NewRecall { id, batch_id, reason, by, at } = new
   _ = accepted_batch(state, batch_id)
-  keys = keys_named(state, batch_id, named)
-  positions = unused_positions(state, keys)
-  recalled = Quantity.of(positions.size)
-    else fail error.conflict("Each of those codes is used or recalled.", code: "nothing_to_recall")
-  redeemed = keys.count(key => state.redemptions.has(key))
-  already_recalled = keys.size - recalled - redeemed
+  number = state.partial_recalls.count_under(batch_id) + 1
+  var tally = Tally {}
+  match named {
+    :codes(texts) => {
+      keys = Set.of(texts.map(typed => find(state, batch_id, typed).0)).keys()
+      stop_unused(edit state, batch_id, keys, number, edit tally)
+    }
+    :run(first, last) => {
+      (start, end) = (find(state, batch_id, first).1, find(state, batch_id, last).1)
+      if end < start {
+        fail error.new(422, "`last` comes before `first`.", code: "bad_range")
+      }
 
-  number = Quantity.of(state.partial_recalls.count_under(batch_id) + 1)
-    else panic("a batch has no more partial recalls than codes")
+      stop_run(edit state, batch_id, start, end, number, edit tally)
+    }
+  }
+
+  Tally { redeemed, already_recalled, .. } = tally
+  recalled = Quantity.of(tally.recalled)
+    else fail error.conflict("Each of those codes is used or recalled.", code: "nothing_to_recall")
   saved = PartialRecall { id, reason, by, at, recalled, redeemed, already_recalled }
   state.partial_recalls.insert((batch_id, number), saved)
-  state.stops.add(batch_id, positions, number)
   number
 }
 
@@ -42,20 +56,6 @@ pub fn accepted_batch(state: State, id: Str) -> Batch {
   found
 }
 
-fn keys_named(state: State, batch_id: Str, named: Named) -> List<Text> {
-  match named {
-    :codes(texts) => Set.of(texts.map(typed => find(state, batch_id, typed).0)).keys()
-    :run(first, last) => {
-      (start, end) = (find(state, batch_id, first).1, find(state, batch_id, last).1)
-      if end < start {
-        fail error.new(422, "`last` comes before `first`.", code: "bad_range")
-      }
-
-      state.codes.all_by(it => it.place).from((batch_id, start)).through((batch_id, end)).keys()
-    }
-  }
-}
-
 // Returns the key and the position of the batch's code that was typed.
 fn find(state: State, batch_id: Str, typed: Str) -> (Text, Size) {
   key = code.key_of(typed) else fail NotInBatch { typed }
@@ -64,14 +64,38 @@ fn find(state: State, batch_id: Str, typed: Str) -> (Text, Size) {
   (key, row.position)
 }
 
-fn unused_positions(state: State, keys: [Text]) -> Set<Size> {
+// Takes the run a part at a time, because when memory is full a request may use only about 1 MB.
+fn stop_run(
+  edit state: State,
+  batch_id: Str,
+  first: Size,
+  last: Size,
+  number: Int,
+  edit tally: Tally,
+) {
+  var start = first
+  while start <= last {
+    end = min(start + part_size - 1, last)
+    keys =
+      state.codes.all_by(it => it.place).from((batch_id, start)).through((batch_id, end)).keys()
+    stop_unused(edit state, batch_id, keys, number, edit tally)
+    start = end + 1
+  }
+}
+
+fn stop_unused(edit state: State, batch_id: Str, keys: [Text], number: Int, edit tally: Tally) {
   var positions = Set<Size>()
   for key in keys {
     row = state.codes.get(key) else panic("a named code is there")
-    if state.stops.at(row.batch_id, row.position) is none and not state.redemptions.has(key) {
+    if state.stops.at(batch_id, row.position) is not none {
+      tally.already_recalled += 1
+    } else if state.redemptions.has(key) {
+      tally.redeemed += 1
+    } else {
       positions.add(row.position)
     }
   }
 
-  positions
+  state.stops.add(batch_id, positions, number)
+  tally.recalled += positions.size
 }

@@ -3,7 +3,6 @@
 // A partial recall has to be saved even when memory is full, from a small reserve. So this takes
 // only a few bytes for each code, however the codes were named and in however many requests.
 import server/store
-import ./batch { Quantity }
 
 // Stored rows depend on this, so it can't be changed.
 pub const block_size = 250
@@ -26,7 +25,9 @@ pub fn Stops.at(self, batch_id: Str, position: Size) -> Int? {
   if number == 0 { none } else { Int(number) }
 }
 
-pub fn Stops.add(edit self, batch_id: Str, positions: Set<Size>, number: Quantity) {
+pub fn Stops.add(edit self, batch_id: Str, positions: Set<Size>, number: Int) {
+  require number > 0
+
   for index in Set.of(positions.map(position => position / block_size)) {
     var block: Block = @blocks.get((batch_id, index)) else [0; block_size]
     for offset in 0..block_size {

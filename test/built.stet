@@ -70,8 +70,8 @@ pub fn wait_for(api: web.Client, id: Str, is_ready: fn(Batch) -> Bool) -> Batch 
 }
 
 // Generates a batch and accepts it. Returns its id and its codes.
-pub fn issue(manager: web.Client, quantity: Int) -> (Text, List<Text>) {
-  wanted = NewBatch { name: "Spring", pattern: "****-****", quantity }
+pub fn issue(manager: web.Client, quantity: Int, name: Str = "Spring") -> (Text, List<Text>) {
+  wanted = NewBatch { name, pattern: "****-****", quantity }
   id = manager.post_json<Batch>("/batches", json.encode(wanted)).id
   _ = wait_for(manager, id, batch => batch.status != "filling")
   _ = manager.post("/batches/{id}/accept", :empty)

@@ -1,12 +1,16 @@
 // One checkout account fills the built server's memory with redemptions and their keys. It may be
 // refused only once an account that has redeemed nothing is refused too.
 import exec
+import json
 import tasks
 import web
-import ./built { add_user, issue, log_in, post_with_key, redeem, start }
+import ./built { Batch, add_user, issue, log_in, of_run, post_with_key, redeem, start }
 
 // The longest orders fill memory soonest.
 const order = "€".repeat(200)
+
+// No name or reason takes more room in a reply, which is saved with its key.
+const longest_text = "\u{1}".repeat(200)
 
 fn has_room(till: web.Client, code: Str) -> Bool {
   match redeem(till, code, order).status {
@@ -38,7 +42,7 @@ fn main() {
   server = start([exec.EnvVar { name: "STET_MEMORY", value: "112M" }])
   admin = log_in("admin")
   (busy, idle) = (add_user(admin, "busy", "checkout"), add_user(admin, "idle", "checkout"))
-  (id, codes) = issue(admin, 60_000)
+  (id, codes) = issue(admin, 60_000, longest_text)
 
   manager = add_user(admin, "mona", "manager")
   for n in 0..1_000 {
@@ -63,7 +67,20 @@ fn main() {
   if done < 10_000 { panic("memory filled up too soon") }
   use_last_room(busy, idle, codes[done..])
 
-  // Nor do a manager's earlier keys stop a recall.
+  // Nor do a manager's earlier keys stop a recall, of the longest list, a long run or the batch.
+  scattered = List.filled_by(1_000, n => codes[n * 60])
+  list = json.object().put("reason", longest_text).put("codes", scattered).finish()
+  for n, body in [list, of_run(codes[0], codes[codes.size - 1])] {
+    parts = List.filled_by(2, _ => {
+      post_with_key(manager, "part-{n}", "/batches/{id}/partial-recalls", body)
+    })
+
+    if parts[0].status != 201 or parts[1] != parts[0] { panic("a partial recall went wrong") }
+  }
+
+  shown = manager.get_json<Batch>("/batches/{id}")
+  if shown.recalled + shown.redeemed != codes.size { panic("a code wasn't stopped") }
+
   recalls = List.filled_by(2, _ => post_with_key(manager, "recall", "/batches/{id}/recall", `{}`))
   if recalls[0].status != 200 or recalls[1] != recalls[0] { panic("the recall went wrong") }
 
