@@ -73,9 +73,14 @@ pub fn wait_for(api: web.Client, id: Str, is_ready: fn(Batch) -> Bool) -> Batch 
 pub fn issue(manager: web.Client, quantity: Int, name: Str = "Spring") -> (Text, List<Text>) {
   wanted = NewBatch { name, pattern: "****-****", quantity }
   id = manager.post_json<Batch>("/batches", json.encode(wanted)).id
+  (id, accept(manager, id))
+}
+
+// Accepts the batch once it's staged, and returns its codes.
+pub fn accept(manager: web.Client, id: Str) -> List<Text> {
   _ = wait_for(manager, id, batch => batch.status != "filling")
   _ = manager.post("/batches/{id}/accept", :empty)
-  (id, export_of(manager, id))
+  export_of(manager, id)
 }
 
 pub fn export_of(api: web.Client, id: Str) -> List<Text> {
