@@ -57,6 +57,6 @@ fn State.is_screened_next(self, id: Str, line: Line) -> Bool {
 }
 
 // How many more rejections a batch has than it says it has.
-fn State.uncounted(self, id: Str) -> Int {
+pub fn State.uncounted(self, id: Str) -> Int {
   @rejections.count_under(id) - (@batches.get(id)?.rejected else 0)
 }

@@ -65,6 +65,13 @@ fn submit(edit state: State, new: Submission, source: Source, requested: Quantit
 // Takes one step for the batch at this place in the queue. But an abandoned batch's codes are freed
 // first, wherever its own turn is, or they would keep good codes out.
 pub fn take_turn(edit state: State, edit tx: Tx, place: Int) {
+  claim leaves_issued_alone(old state, state)
+  claim every id: Text { state.uncounted(id) == (old state).uncounted(id) }
+  claim if (old state).gives_turns() { state.gives_turns() }
+  claim if (old state).keeps_codes_apart() { state.keeps_codes_apart() }
+  claim if (old state).keeps_places_apart() { state.keeps_places_apart() }
+  claim if (old state).tracks_replacements() { state.tracks_replacements() }
+
   first = (state.queue.turns.get(place) else panic("a turn that's due is there")).batch_id
   id = state.next_to_free() else first
   current = state.batch(id)
@@ -80,11 +87,29 @@ pub fn take_turn(edit state: State, edit tx: Tx, place: Int) {
   if has_more { state.queue.stay(place) } else { state.queue.leave(place, tx.now) }
 }
 
+spec fn leaves_issued_alone(before: State, after: State) -> Bool {
+  identical(after.stops, before.stops)
+    and every id: Text {
+      if before.is_issued(id) or after.is_issued(id) {
+        after.batches.row(id) == before.batches.row(id)
+      }
+    }
+    and every key: Text {
+      if before.codes.row(key) is some(row) and before.is_issued(row.batch_id) {
+        after.codes.row(key) == row
+      }
+    }
+}
+
 fn draw_codes(edit state: State, id: Str, wanted: Pattern, now: Moment) {
   needed = state.batch(id).remaining()
   var added = 0
   for _ in 0..step_size {
     invariant only_gained_codes(old state, state, id)
+    invariant if (old state).keeps_places_apart()
+        and state.batches.row(id)?.status is some(:filling) {
+      state.keeps_places_apart()
+    }
 
     if added == needed { break }
     if add_code(edit state, id, pattern.draw(wanted)) is none { added += 1 }
@@ -115,6 +140,10 @@ fn screen_lines(edit state: State, id: Str, now: Moment) {
 
     invariant only_gained_codes(old state, state, id)
     invariant if (old state).keeps_codes_apart() { state.keeps_codes_apart() }
+    invariant if (old state).keeps_places_apart()
+        and state.batches.row(id)?.status is some(:filling) {
+      state.keeps_places_apart()
+    }
 
     reason = add_code(edit state, id, line.text) else continue
     state.rejections.insert((id, line.number), Rejection { text: line.text, reason })
@@ -132,6 +161,9 @@ fn screen_lines(edit state: State, id: Str, now: Moment) {
 // Adds a code to the batch, or returns why it can't. No code gets in by any other way.
 fn add_code(edit state: State, id: Str, printed: Str) -> Refusal? {
   claim if (old state).keeps_codes_apart() { state.keeps_codes_apart() }
+  claim if (old state).keeps_places_apart() and state.batches.row(id)?.status is some(:filling) {
+    state.keeps_places_apart()
+  }
 
   // A good code is never refused, and a bad one is refused for a fault that it has.
   claim if result is some(reason) { has_fault(old state, printed.bytes, reason) }

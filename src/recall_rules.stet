@@ -42,6 +42,12 @@ inline fn recall_rules(before: State, after: State, edit tx: Tx) {
     tx.keeps_rule("only a new partial recall of its batch stops a code, for good", by_new_recall)
   proved require kept_by_new_recall
 
+  is_counted = partial_recalls.all_changes(before.partial_recalls, ((id, number), _, new_row) => {
+    new_row?.recalled == after.stops.count(id, number)
+  })
+
+  tx.guard_rule("a partial recall says how many codes it stopped", is_counted)
+
   none_stopped =
     redemptions.all_changes(before.redemptions, (key, _, _) => before.stopped_by(key) is none)
   kept_none_stopped = tx.keeps_rule("a stopped code is never redeemed", none_stopped)
@@ -65,6 +71,57 @@ inline fn recall_rules(before: State, after: State, edit tx: Tx) {
   kept_one_at_a_time =
     tx.keeps_rule("only a failed or discarded replacement gives way to another", one_at_a_time)
   proved require kept_one_at_a_time
+
+  // These are only proved.
+  if not tx.skips_proof {
+    proved require if before.keeps_places_apart() { after.keeps_places_apart() }
+    proved require if before.stops_only_issued() { after.stops_only_issued() }
+    proved require if before.tracks_replacements() { after.tracks_replacements() }
+
+    // A stopped code stays as it is, so it's never redeemed, or freed to be issued again.
+    proved require every key: Text {
+      if before.stops_only_issued() and before.stopped_by(key) is not none {
+        after.stopped_by(key) == before.stopped_by(key)
+          and after.codes.row(key) == before.codes.row(key)
+          and redemptions.row(key) == before.redemptions.row(key)
+      }
+    }
+  }
+}
+
+spec fn State.stops_only_issued(self) -> Bool {
+  every key: (Text, Int) {
+    if @stops.blocks.row(key) is not none { @is_issued(key.0) }
+  }
+}
+
+pub spec fn State.is_issued(self, id: Text) -> Bool {
+  @batches.row(id)?.status is some(:accepted | :recalled)
+}
+
+// A replacement that's still alive is its partial recall's latest, and has the right size once it's
+// whole.
+pub spec fn State.tracks_replacements(self) -> Bool {
+  every id: Text {
+    if @batches.row(id) is some(row)
+        and row.replaces is some(origin)
+        and not is_abandoned(row.status) {
+      @is_latest_for(origin, id, row) and (row.status is :filling or row.size == row.requested)
+    }
+  }
+}
+
+pub proof fn a_new_store_has_no_stray_stop_or_replacement() {
+  claim State {}.stops_only_issued() and State {}.tracks_replacements()
+}
+
+// What that's for: only one replacement is ever issued, with as many codes as were stopped.
+pub proof fn one_replacement_is_issued(state: State, origin: Origin, id: Text, other: Text) {
+  require state.tracks_replacements()
+  require state.is_issued(id), state.batches.row(id)?.replaces == origin
+  claim state.batches.row(id)?.size
+    == state.partial_recalls.row((origin.batch_id, origin.number))?.recalled
+  claim if state.is_issued(other) and state.batches.row(other)?.replaces == origin { other == id }
 }
 
 fn is_new_recall(before: State, after: State, key: (Text, Int)) -> Bool {

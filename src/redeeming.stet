@@ -65,11 +65,11 @@ pub fn redeem(edit state: State, typed: Str, order: Str, by: Str, now: Moment) -
   key
 }
 
-spec fn is_typed_as(key: Text, typed: Str) -> Bool {
+pub spec fn is_typed_as(key: Text, typed: Str) -> Bool {
   is_code(typed.bytes) and key.bytes == folded(typed.bytes)
 }
 
-spec fn is_usable(state: State, key: Text) -> Bool {
+pub spec fn is_usable(state: State, key: Text) -> Bool {
   state.codes.row(key) is some(row)
     and state.batches.row(row.batch_id)?.status is some(:accepted)
     and state.redemptions.row(key) is none

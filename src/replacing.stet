@@ -20,6 +20,14 @@ pub fn appoint(
   new_id: Str,
   given: Pattern?,
 ) -> (Pattern, Quantity) {
+  claim succeeds == can_be_replaced(old state, origin, given)
+  claim if succeeds {
+    match given {
+      some(chosen) => result.0 == chosen
+      none => state.batches.row(origin.batch_id)?.source == :pattern(result.0)
+    }
+  }
+
   var recall = state.partial_recall(origin.batch_id, origin.number)
   original = stopping.accepted_batch(state, origin.batch_id)
   if recall.replacement is some(latest) and not is_abandoned(state.batch(latest).status) {
@@ -37,4 +45,12 @@ pub fn appoint(
   recall.replacement = some(new_id)
   state.partial_recalls.put((origin.batch_id, origin.number), recall)
   (wanted, quantity)
+}
+
+spec fn can_be_replaced(state: State, origin: Origin, given: Pattern?) -> Bool {
+  state.batches.row(origin.batch_id) is some(original)
+    and original.status is :accepted
+    and (given is not none or original.source is :pattern(_))
+    and (state.partial_recalls.row((origin.batch_id, origin.number))?.replacement is not some(id)
+      or state.batches.row(id)?.status is some(:discarded | :failed(_)))
 }

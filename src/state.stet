@@ -206,8 +206,27 @@ pub proof fn no_printed_codes_are_a_slip_apart(state: State, a: Text, b: Text) {
   }
 }
 
+// No two of a batch's codes have the same position, so stopping a position stops just one code.
+pub spec fn State.keeps_places_apart(self) -> Bool {
+  every key: Text {
+    if @codes.row(key) is some(row) {
+      @batches.row(row.batch_id) is some(owner)
+        and (row.position < owner.size or is_abandoned(owner.status))
+        and every other: Text {
+          if @codes.row(other) is some(twin)
+              and twin.batch_id == row.batch_id
+              and twin.position == row.position {
+            other == key
+          }
+        }
+    }
+  }
+}
+
+pub proof fn a_new_store_keeps_places_apart() { claim State {}.keeps_places_apart() }
+
 // A batch that has codes to gain or to free has a turn, and a finished one has none.
-spec fn State.gives_turns(self) -> Bool {
+pub spec fn State.gives_turns(self) -> Bool {
   @queue.is_in_order() and every id: Text {
     match @batches.row(id)?.status {
       some(:filling) => @queue.has(id)

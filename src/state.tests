@@ -336,6 +336,13 @@ test "only a new partial recall of its batch stops a code, for good" {
   }) == rule
 }
 
+test "a partial recall says how many codes it stopped" {
+  expect broken_rule(with_recall(), "mona", state => {
+    state.add_recall(2)
+    for position in 1..=each(0, 2) { state.stop(position * block_size, 2) }
+  }) == "a partial recall says how many codes it stopped"
+}
+
 test "a stopped code is never redeemed" {
   expect broken_rule(with_recall(), "till", state => state.redeem("ACDE", "1"))
     == "a stopped code is never redeemed"
