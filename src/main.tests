@@ -637,6 +637,17 @@ test "a redemption that races a partial recall is either counted by it or refuse
   })
 }
 
+test "runs that are recalled at once count each code as stopped just once" {
+  with_team(team => {
+    path = team.issue_six()
+    runs = [of_run("AAA-111", "EEE-666"), of_run("CCC-333", "GGG-999")]
+    replies = simulate(only: [], () => tasks.map_index(2, i => team.recall_part(path, runs[i])))
+    expect (counts(replies[0]), counts(replies[1])) is ((3, 1, 0), (2, 1, 2))
+      | ((1, 1, 2), (4, 1, 0))
+    expect team.marketer.get(path).int_at("recalled") == 5
+  })
+}
+
 test "whatever fails, a run is stopped all at once or not at all, and a retry doesn't repeat it" {
   with_team(team => {
     path = team.issue_six()
