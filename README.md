@@ -2,7 +2,7 @@
 
 An HTTP service that generates and imports batches of coupon codes, and keeps them far enough apart
 that one typing slip never gives someone else's code. A marketer submits a batch, a manager accepts
-it for export and can later recall it, and checkout redeems its codes.
+it for export and can later recall all or part of it, and checkout redeems its codes.
 
 ## Running it
 
@@ -25,6 +25,9 @@ admin is a manager who also adds the other users. In another shell:
     call -X POST $api/batches/$id/accept
     call $api/batches/$id/export > codes.txt
     call $api/redemptions --json "{\"code\":\"$(head -1 codes.txt)\",\"order\":\"1001\"}"
+    part=$(call $api/batches/$id/partial-recalls \
+      --json "{\"reason\":\"Leaked\",\"codes\":[\"$(tail -1 codes.txt)\"]}" | field id)
+    call $api/batches/$id/partial-recalls/$part/replace --json '{"name":"Reprint"}'
     call -X POST $api/batches/$id/recall
 
 ## Codes and batches
@@ -38,6 +41,13 @@ admin is a manager who also adds the other users. In another shell:
 - A **batch** has up to 100,000 codes. It's `filling` in the background, and then `staged`, or
   `failed` with a `failure`: `too_crowded` for a pattern, or `nothing_usable` for a list. A staged
   batch can be `accepted` and then `recalled`. Until it's accepted, it can be `discarded`.
+- A **partial recall** names some of an accepted batch's codes, as a list of up to 1,000 or as a run
+  from one code through another in the batch's order. It **stops** the unused ones, which become
+  `recalled` and show its id as `partial_recall`. The batch stays `accepted`. It counts the named
+  codes that it `recalled`, found `redeemed` and found `already_recalled`.
+- A **replacement** is an ordinary generated batch, of as many codes as a partial recall stopped. It
+  shows the original's id as `replaces`, and the partial recall shows its latest `replacement`.
+  Another can be asked for only if that one failed or was discarded.
 
 ## Routes
 
@@ -47,11 +57,14 @@ A manager can use every route but the admin's.
 |-|-|-|
 | `POST /batches` | marketer | Generates a batch from `{name, pattern, quantity}`. 422 `pattern_too_small` or `blocked_word` if the pattern can't work |
 | `POST /imports?name=` | marketer | Imports the list that is the body. 415 `not_a_list` for a multipart form |
-| `GET /batches`, `GET /batches/:id` | marketer | Name, status, failure, counts and history. Only its submitter and managers get a batch's `pattern` |
+| `GET /batches`, `GET /batches/:id` | marketer | Name, status, failure, counts and history. `recalled` counts the codes with that status, however they got it. Only its submitter and managers get a batch's `pattern` |
 | `GET /batches/:id/rejections` | its submitter | The lines left out of a list: `malformed`, `blocked_word`, `duplicate` or `too_close`. 403 `not_allowed` for another marketer |
-| `GET /batches/:id/export` | marketer | An accepted batch's codes, one on each line |
+| `GET /batches/:id/export` | marketer | An accepted batch's codes, one on each line, apart from those that are stopped |
 | `GET /batches/:id/codes` | manager | Each code, with its status and any redemption |
-| `POST /batches/:id/accept`, `/discard`, `/recall` | manager | 409 `wrong_status` if the batch's status doesn't allow it |
+| `POST /batches/:id/accept`, `/discard`, `/recall` | manager | 409 `wrong_status` if the batch's status doesn't allow it. `/recall` gives 400 for any body but an empty one or `{}` |
+| `POST /batches/:id/partial-recalls` | manager | Stops `{reason, codes}` or `{reason, first, last}`. In order, 404, 409 `wrong_status`, 422 `not_in_batch` or `bad_range`, and 409 `nothing_to_recall` |
+| `GET /batches/:id/partial-recalls` | manager | The batch's partial recalls, oldest first |
+| `POST /batches/:id/partial-recalls/:recall/replace` | manager | Submits a replacement from `{name, pattern}`, by default with the original's pattern. In order, 404, 409 `wrong_status` or `already_replaced`, 422 `pattern_needed` for a list, and what `POST /batches` gives |
 | `GET /blocked-words` | marketer | The blocked words |
 | `POST /blocked-words`, `DELETE /blocked-words/:word` | manager | Adds `{words: […]}`, or removes one |
 | `GET /codes/:code` | checkout | Whether it's `staged`, `active`, `redeemed` or `recalled` |
@@ -74,11 +87,15 @@ one pushes out the least recently used. Removing the user or changing the passwo
 On a four-core machine, 100,000 codes of 12 characters took 12 to 25 seconds to mint, and those of 40
 took a minute. Other writes waited 0.3 seconds at most. 600,000 codes took about 130 MB of memory.
 A redemption with a key and a short order takes about 600 bytes, so 100,000 take 60 MB. Some 450 of
-those bytes are freed when the key expires.
+those bytes are freed when the key expires. A run of 100,000 codes held other writes up for 0.3
+seconds at most.
 
 All data is kept in memory, up to `STET_MEMORY` (such as `2G`) or else the machine's. A batch or a list
 gets 507 `no_room` unless it fits in half of that, at 300 bytes a code. At three quarters, other
-writes get 507 too, including redemptions, but a manager can still recall and discard.
+writes get 507 too, including redemptions, but a manager can still recall and discard. A partial
+recall may then take a second or two, and needs a reserve of 2% of memory that sign-ins use too. At
+112 MB, that had room for runs and lists that covered most of the largest batch, and then for some
+1,500 more partial recalls.
 
 Run with a limit of at least 112 MB. Below that, sign-ins get 503 once the store is full.
 
@@ -93,8 +110,12 @@ that the store has no room to save.
 - No batch is accepted while one of its codes has a blocked word in it, however that's spelled.
 - A batch that's filling, or has codes to free, has exactly one turn in the queue, and only the first
   turn is scheduled. That a turn gets its work done is only tested.
+- A stopped code stays stored, stopped by the same partial recall, and never gains a redemption. So
+  it's never issued again.
+- At most one replacement is ever accepted for a partial recall. It has exactly as many codes as the
+  partial recall's `recalled`. That this number is right is checked at run time (below).
 
-Nothing checks those three as the server runs. The rest are also checked on every change:
+Nothing checks those five as the server runs. The rest are also checked on every change:
 
 - A generated batch is staged only with exactly the number asked for, and has that many when it's
   accepted or recalled.
@@ -108,8 +129,12 @@ Nothing checks those three as the server runs. The rest are also checked on ever
   one, which says who made it and when, and is never changed or removed.
 - A batch's history gains one event for each change of status, with who made it and when, and never
   changes otherwise.
-- Only a manager accepts, discards or recalls a batch, or changes the blocked words. Apart from a
-  manager, only a marketer submits a batch, and only checkout redeems a code.
+- Only a new partial recall of its own accepted batch stops a code. A partial recall says who made it
+  and when, and is never removed. Only its `replacement` changes, and only if the last one failed or
+  was discarded.
+- Only a manager accepts, discards or recalls a batch, makes or replaces a partial recall, or changes
+  the blocked words. Apart from a manager, only a marketer submits a batch, and only checkout redeems
+  a code.
 
 ### For today's routes
 
@@ -120,13 +145,18 @@ request and sending the reply are only tested.
 - **Screening.** A code is kept out of a batch exactly when it's malformed, has a blocked word, or is
   the same as a stored code or a slip from one. The reason that screening gives is true of it.
   That a failed or discarded batch's codes are no longer stored by then is only tested.
-- **Redeeming.** It succeeds exactly when the typed code is accepted and unused, and uses up that
-  code and no other. A customer who makes one slip never uses up someone else's. A lookup shows only
-  the code that was typed.
+- **Redeeming.** It succeeds exactly when the typed code is accepted, unused and not stopped, and
+  uses up that code and no other. A customer who makes one slip never uses up someone else's. A
+  lookup shows only the code that was typed.
 - **Deciding.** A staged batch with no blocked word can be accepted, unless the words change or the
   batch is still filling as the request is handled. An accepted batch can always be recalled.
-- **Exporting.** Only an accepted batch is exported. Its export has all of its codes and nothing
-  else, one on each line, as they were stored.
+- **Recalling part.** It succeeds exactly when each text is one of the batch's codes, and it names
+  one that could still be redeemed. It then stops every such code that it names, and no other, and
+  changes no batch, stored code or redemption. Which refusal is given is only tested.
+- **Replacing.** It goes on to the checks that any generated batch gets exactly when the original is
+  accepted, there's a pattern to use, and the latest replacement, if any, failed or was discarded.
+- **Exporting.** Only an accepted batch is exported. Its export has all of its codes that aren't
+  stopped and nothing else, one on each line, as they were stored.
 - **Secrecy.** No GET's reply or refusal depends on a stored code or an unscreened line that its
   caller may not see. A manager may see them all, a marketer may export an accepted batch, and
   checkout may look up the code that it types.
@@ -143,15 +173,18 @@ counts as they are, and a marketer's own submission can confirm a guess (NOTES.m
 ## What's only checked at run time
 
 - Only the admin gives or takes a role. That's checked on every change.
-- An export has each code once, in the batch's order, and as many as the batch says it has. That's
-  checked on every call, and the export fails if it isn't so.
+- A partial recall's `recalled` is the number of codes that it stopped. That's checked on every
+  change.
+- An export goes through each code once, in the batch's order, and through as many as the batch says
+  it has. That's checked on every call, and the export fails if it isn't so.
 
 ## What's only tested
 
 - That generated codes fit their pattern, that a pattern is refused as too small only if it is, and
   that a batch finishes filling, even after a crash or a change of the clock.
-- That a batch is taken only if memory has room for it, and that a recall and a discard are saved
-  when memory is full.
+- That a batch is taken only if memory has room for it, and that a recall, a partial recall and a
+  discard are saved when memory is full.
+- A partial recall's other two counts, a batch's `recalled`, and how long a run holds checkout up.
 - That no count of earlier keys refuses a write, that a retry gets its first reply for a day, and how
   many sign-ins an account holds and how long they last.
 - That a removed user is shut out, that each role is let into its own routes, who may see batches
@@ -165,4 +198,6 @@ The tests compare the service with a plain model, and race requests against each
 fills in two steps and on a short list that's discarded and sent again. test/run.stet takes the
 largest batches through the built program, and test/full.stet fills its memory. test/busy_day.stet
 redeems 100,001 codes from one account, and test/last_room.stet redeems until memory is full.
-test/upgrade.stet starts it on an earlier build's data.
+test/lost_box.stet recalls runs of the largest batch, and test/upgrade.stet and
+test/upgrade_recall.stet start it on earlier builds' data. slow/held_up.stet times checkout during the
+longest run. The gate leaves that one out, and its first lines say how to run it.

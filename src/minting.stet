@@ -65,6 +65,7 @@ fn submit(edit state: State, new: Submission, source: Source, requested: Quantit
 // Takes one step for the batch at this place in the queue. But an abandoned batch's codes are freed
 // first, wherever its own turn is, or they would keep good codes out.
 pub fn take_turn(edit state: State, edit tx: Tx, place: Int) {
+  // The proof of `State.rules` is too large without these.
   claim leaves_issued_alone(old state, state)
   claim every id: Text { state.uncounted(id) == (old state).uncounted(id) }
   claim if (old state).gives_turns() { state.gives_turns() }
