@@ -1,8 +1,10 @@
 # Notes
 
 ## Open questions
-- Should a partial recall's malformed body get 400 even if another refusal applies too? It does, and
-  so does a replacement's bad `name` or `pattern`, as on the other routes. Only 403 comes first.
+- Should a marketer get a `clash`'s `code` when its batch isn't accepted? The ticket gives every clash
+  one, but rule 12 forbids that: a near guess would reveal a staged or recalled code. So they get just
+  its `batch`, and a manager gets both. That goes for a marketer's own lists too, since rule 12 makes
+  no exception for them. Should it?
 
 ## Rules that must always hold
 1. One slip in typing my code never gives me someone else's, whether that is staged, issued or
@@ -32,6 +34,8 @@
 19. At most one replacement is ever issued for a partial recall, with exactly as many codes as it
     stopped.
 20. A partial recall doesn't hold checkout up for a second, even if it spans the largest batch.
+21. A `clash` is true. When the line was screened, that batch held a code that was the same as the
+    line or one slip from it, and `code` is that code. It never moves to another.
 
 ## Other rules that a user would notice
 - A dropped or an extra character is a slip too, so SAVE10 and SAVE100 can't both exist.
@@ -39,7 +43,8 @@
 - One bad line doesn't refuse a partner's whole list. The other lines are staged, and the manager can
   read why each bad one was left out before accepting the batch.
 - A manager may accept a batch that they submitted.
-- A marketer may learn from their own submissions that a guess is a code, or is close to one.
+- A marketer may learn from their own submissions that a guess is a code, or is close to one, and
+  which batch has that code.
 - There's no quota, so one marketer may use up all the room for batches. Rejected lines take room
   too, and are kept for good, even if their list fails or is discarded.
 - Codes are drawn at random, and a pattern needn't give all that it could. GO-##### gives about
@@ -59,8 +64,13 @@
 - A whole recall covers all of a batch's unused codes, and the batch can't be exported afterward.
   Codes that were stopped before it go on showing their `partial_recall`.
 - A partial recall's limit of 1,000 codes counts each text that's sent, even a repeated one.
+- A partial recall's or a replacement's malformed body gets 400 before a 404, 409 or 422. Only 403
+  comes first.
 - If neither end of a run is in the batch, `not_in_batch` quotes `first`.
 - A replacement may be refused for want of room, like any other batch.
 - A list's codes are exported in its order and as they were written. Blank lines are skipped.
-- A rejected line doesn't say which code it's too close to.
+- A marketer sees a `clash`'s `code` only while its batch is `accepted`, so it appears when that's
+  accepted and goes when it's recalled. A code that a partial recall stopped is still shown.
+- A `clash` names the same code whoever reads it, even if a marketer may not see that one and could
+  see another that's as close.
 - Nobody can sign up. A removed user's name stays taken, and an admin can't be removed.
