@@ -603,6 +603,17 @@ test "a partial recall gets the first refusal that applies, and then changes not
   })
 }
 
+test "a malformed partial recall or replacement gets 400 before a 404, 409 or 422" {
+  with_team(team => {
+    path = team.issue_six()
+    made = team.recall_part(path, of_codes(["AAA-111"]))
+    for target in ["/batches/none", team.upload("AUTUMN"), path] {
+      expect team.recall_part(target, `{"codes":["?"]}`).status() == 400
+      expect team.manager.post(replace_path(target, made), `{"name":""}`).status() == 400
+    }
+  })
+}
+
 test "the longest list and reason are taken, even with each character escaped" {
   with_team(team => {
     path = team.upload("A".repeat(40))
