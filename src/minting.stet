@@ -175,7 +175,8 @@ fn add_code(edit state: State, id: Str, printed: Str) -> Refusal? {
   key = code.key_of(printed) else return :malformed
   if state.blocked.any_in(key) { return :blocked_word }
   if state.codes.has(key) { return :duplicate }
-  if slips.has_neighbor(key, other => state.codes.has(other)) { return :too_close }
+  near = slips.neighbors(key, :until_found, other => state.codes.has(other))
+  if not near.is_empty() { return :too_close }
 
   var filling = state.batch(id)
   state.codes.insert(key, Code { printed, batch_id: id, position: filling.size })

@@ -20,80 +20,79 @@ spec fn slips_first(meant: [u8], typed: [u8]) -> Bool {
   is_changed or is_dropped or is_added or is_swapped
 }
 
-// Whether any key that's one slip away from this one is taken.
+// Whether a search may stop once it has found something.
+pub type Search = until_found | in_full
+
+// Returns the taken keys that are one slip away from this one. A key may be listed more than once.
 //
 // It tries each of them, which is about 60 for each character of the key. That's over ten times
 // as fast as a store index of near keys, since a table finds at once that it lacks a key.
-pub fn has_neighbor(key: Str, is_taken: pure fn(Str) -> Bool) -> Bool {
+pub fn neighbors(key: Str, search: Search, is_taken: pure fn(Str) -> Bool) -> List<Text> {
   require key.is_ascii()
   claim every other: Text {
     if in_alphabet(other.bytes) and one_slip_apart(key.bytes, other.bytes) and is_taken(other) {
-      result
+      result.has(other) or (search is :until_found and not result.is_empty())
     }
   }
 
-  claim if result {
-    any other: Text { one_slip_apart(key.bytes, other.bytes) and is_taken(other) }
-  }
+  claim every other in result { one_slip_apart(key.bytes, other.bytes) and is_taken(other) }
 
+  var found = List<Text>()
   for at in 0..=key.size {
-    if has_neighbor_at(key, at, is_taken) { return true }
+    found.append(neighbors_at(key, at, is_taken))
+    if search is :until_found and not found.is_empty() { break }
   }
 
-  false
+  found
 }
 
-fn has_neighbor_at(key: Str, at: Size, is_taken: pure fn(Str) -> Bool) -> Bool {
+fn neighbors_at(key: Str, at: Size, is_taken: pure fn(Str) -> Bool) -> List<Text> {
   claim every other: Text {
     if in_alphabet(other.bytes)
         and other != key
         and slips_at(key.bytes, other.bytes, at)
         and is_taken(other) {
-      result
+      result.has(other)
     }
   }
 
-  claim if result {
-    any other: Text {
-      other != key and slips_at(key.bytes, other.bytes, at) and is_taken(other)
-    }
+  claim every other in result {
+    other != key and slips_at(key.bytes, other.bytes, at) and is_taken(other)
   }
 
   (head, tail) = (key[..at], key[at..])
-  if any_between(head, tail, is_taken) { return true }  // added
-  if tail.is_empty() { return false }
+  var found = all_between(head, tail, is_taken)  // added
+  if tail.is_empty() { return found }
 
-  if is_taken(head + tail[1..]) { return true }  // dropped
+  dropped = head + tail[1..]
+  if is_taken(dropped) { found.push(dropped) }
 
-  // changed
-  if any_between(head, tail[1..], other => other != key and is_taken(other)) { return true }
+  found.append(all_between(head, tail[1..], other => other != key and is_taken(other)))  // changed
 
-  // swapped
-  tail.size >= 2 and tail[0] != tail[1] and is_taken(head + tail[1..2] + tail[..1] + tail[2..])
+  if tail.size >= 2 and tail[0] != tail[1] {
+    swapped = head + tail[1..2] + tail[..1] + tail[2..]
+    if is_taken(swapped) { found.push(swapped) }
+  }
+
+  found
 }
 
-// Whether `test` is true of any text that has one character of the alphabet between these two.
-fn any_between(head: Str, tail: Str, test: pure fn(Str) -> Bool) -> Bool {
+// Returns the texts that have one character of the alphabet between these two, and pass the test.
+fn all_between(head: Str, tail: Str, test: pure fn(Str) -> Bool) -> List<Text> {
   claim every other: Text {
-    if has_one_between(other.bytes, head.bytes, tail.bytes) and test(other) { result }
+    result.has(other) == (has_one_between(other.bytes, head.bytes, tail.bytes) and test(other))
   }
 
-  claim if result {
-    any other: Text {
-      has_one_between(other.bytes, head.bytes, tail.bytes) and test(other)
-    }
-  }
-
-  var candidate = ""
+  var found = List<Text>(), candidate = ""
   for character in code.alphabet.bytes {
     candidate.clear()
     candidate.add(head)
     candidate.push(character)
     candidate.add(tail)
-    if test(candidate) { return true }
+    if test(candidate) { found.push(candidate) }
   }
 
-  false
+  found
 }
 
 spec fn has_one_between(text: [u8], head: [u8], tail: [u8]) -> Bool {

@@ -14,7 +14,9 @@ pub fn edit_distance(a: Str, b: Str) -> Int {
   cost[a.size][b.size]
 }
 
-fn is_neighbor(key: Str, taken: Str) -> Bool { has_neighbor(key, other => other == taken) }
+fn is_neighbor(key: Str, taken: Str) -> Bool {
+  not neighbors(key, :until_found, other => other == taken).is_empty()
+}
 
 test "each kind of slip is found, at either end and in the middle" {
   expect is_neighbor("ACDE", each("XCDE", "ACXE", "ACDX"))
@@ -37,5 +39,8 @@ test "neighbors are just the keys at an edit distance of one, among all short ke
     for taken in keys {
       expect is_neighbor(key, taken) == (edit_distance(key, taken) == 1)
     }
+
+    expect Set.of(neighbors(key, :in_full, other => keys.has(other)))
+      == Set.of(keys.filter(other => edit_distance(key, other) == 1))
   }
 }
