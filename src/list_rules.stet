@@ -22,7 +22,7 @@ inline fn list_rules(before: State, after: State, edit tx: Tx) {
   kept_rejections_stay = tx.keeps_rule("a rejection is never changed or removed", rejections_stay)
   proved require kept_rejections_stay
 
-  // A list's submitter reads these, so one mustn't hold the code that its line is too close to.
+  // A list's submitter reads these, and is always shown the text, so it mustn't hold another code.
   only_own_line = rejections.all_changes(before.rejections, ((id, number), _, new_row) => {
     new_row is not some(new) or before.is_screened_next(id, Line { number, text: new.text })
   })

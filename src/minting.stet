@@ -4,8 +4,8 @@ import server/saved_state { Tx }
 import ./batch { Batch, Event, Origin, Quantity, Refusal, Source, is_abandoned, max_quantity }
 import ./code { folded, is_code }
 import ./pattern { Pattern }
-import ./slips { one_slip_apart }
-import ./state { Code, Rejection, State }
+import ./slips { Search, one_slip_apart }
+import ./state { Clash, Code, Rejection, State }
 import ./upload { Line }
 
 // How many codes one step tries or frees. A pattern is taken to be out of room if a step can use
@@ -113,7 +113,7 @@ fn draw_codes(edit state: State, id: Str, wanted: Pattern, now: Moment) {
     }
 
     if added == needed { break }
-    if add_code(edit state, id, pattern.draw(wanted)) is none { added += 1 }
+    if add_code(edit state, id, pattern.draw(wanted), :until_found) is none { added += 1 }
   }
 
   _ = state.batches.update(id, row => {
@@ -146,8 +146,8 @@ fn screen_lines(edit state: State, id: Str, now: Moment) {
       state.keeps_places_apart()
     }
 
-    reason = add_code(edit state, id, line.text) else continue
-    state.rejections.insert((id, line.number), Rejection { text: line.text, reason })
+    rejection = add_code(edit state, id, line.text, :in_full) else continue
+    state.rejections.insert((id, line.number), rejection)
     refused += 1
   }
 
@@ -159,30 +159,42 @@ fn screen_lines(edit state: State, id: Str, now: Moment) {
   })
 }
 
-// Adds a code to the batch, or returns why it can't. No code gets in by any other way.
-fn add_code(edit state: State, id: Str, printed: Str) -> Refusal? {
+// Adds a code to the batch, or returns why it can't. No code gets in by any other way. Only a full
+// search finds the first of several codes that it's too close to.
+fn add_code(edit state: State, id: Str, printed: Str, search: Search) -> Rejection? {
   claim if (old state).keeps_codes_apart() { state.keeps_codes_apart() }
   claim if (old state).keeps_places_apart() and state.batches.row(id)?.status is some(:filling) {
     state.keeps_places_apart()
   }
 
   // A good code is never refused, and a bad one is refused for a fault that it has.
-  claim if result is some(reason) { has_fault(old state, printed.bytes, reason) }
+  claim if result is some(rejection) { has_fault(old state, printed.bytes, rejection.reason) }
   claim if result is none and (old state).keeps_codes_apart() {
     every fault: Refusal { not has_fault(old state, printed.bytes, fault) }
   }
 
-  key = code.key_of(printed) else return :malformed
-  if state.blocked.any_in(key) { return :blocked_word }
-  if state.codes.has(key) { return :duplicate }
-  near = slips.neighbors(key, :until_found, other => state.codes.has(other))
-  if not near.is_empty() { return :too_close }
+  key = code.key_of(printed) else return Rejection { text: printed, reason: :malformed }
+  if state.blocked.any_in(key) { return Rejection { text: printed, reason: :blocked_word } }
+  if state.codes.get(key) is some(same) { return ran_into(same, printed, :duplicate) }
+
+  near = slips.neighbors(key, search, other => state.codes.has(other))
+  if first_code(state, near) is some(first) { return ran_into(first, printed, :too_close) }
 
   var filling = state.batch(id)
   state.codes.insert(key, Code { printed, batch_id: id, position: filling.size })
   filling.size += 1
   state.batches.put(id, filling)
   none
+}
+
+fn ran_into(other: Code, text: Str, reason: Refusal) -> Rejection {
+  Rejection { text, reason, clash: Clash { batch_id: other.batch_id, printed: other.printed } }
+}
+
+// Goes by batch, and then by position. Batches' ids sort in the order that they were submitted.
+fn first_code(state: State, keys: [Text]) -> Code? {
+  rows = keys.map(key => state.codes.get(key) else panic("a neighbor is a stored code"))
+  rows.min_by(row => (row.batch_id[..], row.position))
 }
 
 spec fn has_fault(state: State, printed: [u8], fault: Refusal) -> Bool {

@@ -86,6 +86,33 @@ test "a list's bad lines are left out, each with its reason" {
   ]
 }
 
+fn clashes(state: State, id: Str) -> List<Clash?> {
+  state.rejections.all().under(id).values().map(row => row.clash)
+}
+
+test "a line clashes with the first batch's first code, whichever slips lead to the others" {
+  // Each is a different kind of slip from ACDEFG, and none is a slip from another.
+  near: List<Text> = ["xcd-efg", "adc-efg", "acd-exfg", "acd-ef"]
+  (start, split) = (each(0..4), each(1..4))
+  codes = near[start..] + near[..start]
+  var state = State {}
+  queue_list(edit state, "a", (["WELCOME"] + codes[..split]).join("\n"))
+  queue_list(edit state, "b", codes[split..].join("\n"))
+  queue_list(edit state, "c", "ACDEFG")
+  _ = finish(edit state)
+  expect state.codes.size() == 5
+  expect clashes(state, "c") == [some(Clash { batch_id: "a", printed: codes[0] })]
+}
+
+test "a line clashes with one from an earlier step, and never with a later or a rejected one" {
+  var state = State {}
+  filler = List.filled_by(500, n => "{n.zero_pad(4)}X{n.zero_pad(4)}").join("\n")
+  queue_list(edit state, "a", "Acd-11\n{filler}\nACD-13\nACD-33\nacd 13")
+  _ = finish(edit state)
+  first = Clash { batch_id: "a", printed: "Acd-11" }
+  expect clashes(state, "a") == [some(first), some(first)]
+}
+
 test "a long list is screened to its end, and the earlier of two lists gets a code they share" {
   var state = State {}
   count = each(500, 501, 1_001)

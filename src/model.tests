@@ -7,7 +7,7 @@ import ./minting { Submission }
 import ./redeeming
 import ./replacing
 import ./slips { edit_distance }
-import ./state { State }
+import ./state { Clash, State }
 import ./stopping { Named, NewRecall, NotInBatch }
 import ./upload { Line }
 
@@ -19,6 +19,9 @@ type Which = Int where 0 <= it < 3
 fn spell(spelling: Spelling) -> Text {
   spelling.map(character => ["0", "o", "A", "c", "-", ""][character]).join("")
 }
+
+// Like the server's ids, these sort in the order that they're made.
+fn id_of(batch: Int) -> Text { batch.zero_pad(2) }
 
 type Step =
   | send([Spelling; 3])
@@ -34,9 +37,12 @@ type Step =
 // A replacement's pattern has no placeholders here, so it's like a list of one line.
 data ModelBatch {
   lines: List<Text>,
+  is_list: Bool = true,
   needed: Int = 1,
   status: Text = "filling",
   codes: List<Text> = [],
+  written: List<Text> = [],  // how each of its codes was spelled
+  rejections: List<(Int, Clash?)> = [],
 }
 
 data ModelRecall { batch: Int, stopped: List<Text>, replacements: List<Int> = [] }
@@ -52,18 +58,34 @@ fn plain(text: Str) -> Text { text.upper_ascii().replace("O", "0").replace("-", 
 
 fn Model.is_blocked(self, code: Str) -> Bool { @words.any(word => code.contains(word)) }
 
-fn Model.screen(edit self, id: Int) {
-  var kept = List<Text>()
-  for line in @batches[id].lines {
-    code = plain(line)
-    taken = @batches.flat_map(batch => copy batch.codes) + kept
-    is_clear = taken.all(other => edit_distance(code, other) >= 2)
-    if code != "" and is_clear and not @is_blocked(code) { kept.push(code) }
+fn Model.clash_with(self, code: Str) -> Clash? {
+  for id, batch in @batches {
+    for at, other in batch.codes {
+      if edit_distance(code, other) < 2 {
+        return Clash { batch_id: id_of(id), printed: batch.written[at] }
+      }
+    }
   }
 
-  if kept.size < @batches[id].needed { kept.clear() }
-  @batches[id].status = if kept.is_empty() { "failed" } else { "staged" }
-  @batches[id].codes = kept
+  none
+}
+
+fn Model.screen(edit self, id: Int) {
+  for at, line in copy @batches[id].lines {
+    code = plain(line)
+    is_allowed = code != "" and not @is_blocked(code)
+    clash = if is_allowed { @clash_with(code) } else { none }
+    if is_allowed and clash is none {
+      @batches[id].codes.push(code)
+      @batches[id].written.push(line)
+    } else if @batches[id].is_list {
+      @batches[id].rejections.push((at + 1, clash))
+    }
+  }
+
+  edit batch = @batches[id]
+  if batch.codes.size < batch.needed { batch.codes.clear() }
+  batch.status = if batch.codes.is_empty() { "failed" } else { "staged" }
 }
 
 fn Model.move(edit self, id: Int, from: [Str], to: Str) -> Bool {
@@ -99,7 +121,7 @@ fn Model.replace_part(edit self, number: Int, pattern: Str) -> Bool {
     return false
   }
 
-  @batches.push(ModelBatch { lines: [pattern], needed: recall.stopped.size })
+  @batches.push(ModelBatch { lines: [pattern], is_list: false, needed: recall.stopped.size })
   @recalls[number].replacements.push(@batches.size - 1)
   true
 }
@@ -127,7 +149,7 @@ fn take_step(edit state: State, edit model: Model, step: Step) {
       lines = List.filled_by(texts.size, at => Line { number: at + 1, text: texts[at] })
       minting.submit_list(
         edit state,
-        Submission { id: "{newest + 1}", name: "A", by: "mark", at: now },
+        Submission { id: id_of(newest + 1), name: "A", by: "mark", at: now },
         lines,
       )
       model.batches.push(ModelBatch { lines: texts })
@@ -138,16 +160,16 @@ fn take_step(edit state: State, edit model: Model, step: Step) {
       model.words.push(word)
     }
     :accept(age) => {
-      screening = decisions.screen(state, "{newest - age}")
+      screening = decisions.screen(state, id_of(newest - age))
       expect succeeded(() => decisions.accept(edit state, screening, "mona", now))
         == model.move(newest - age, ["staged"], "accepted")
     }
     :discard(age) => {
-      expect succeeded(() => decisions.discard(edit state, "{newest - age}", "mona", now))
+      expect succeeded(() => decisions.discard(edit state, id_of(newest - age), "mona", now))
         == model.move(newest - age, ["filling", "staged"], "discarded")
     }
     :recall(age) => {
-      expect succeeded(() => decisions.recall(edit state, "{newest - age}", "mona", now))
+      expect succeeded(() => decisions.recall(edit state, id_of(newest - age), "mona", now))
         == model.move(newest - age, ["accepted"], "recalled")
     }
     :recall_part(age, first, last, is_run) => {
@@ -155,7 +177,7 @@ fn take_step(edit state: State, edit model: Model, step: Step) {
       lines = copy (model.batches.get(id)?.lines else return)
       (a, b) = (lines[first % lines.size], lines[last % lines.size])
       number = model.recalls.size
-      new = NewRecall { id: "{number}", batch_id: "{id}", reason: "Lost", by: "mona", at: now }
+      new = NewRecall { id: "{number}", batch_id: id_of(id), reason: "Lost", by: "mona", at: now }
       named: Named = if is_run { :run(a, b) } else { :codes([a, b]) }
       expect recalls_part(edit state, new, named)
         == model.recall_part(id, plain(a), plain(b), is_run)
@@ -163,8 +185,8 @@ fn take_step(edit state: State, edit model: Model, step: Step) {
     :replace_part(age, spelling) => {
       number = model.recalls.size - 1 - age
       original = model.recalls.get(number)?.batch else return
-      origin = replacing.origin_of(state, "{original}", "{number}")
-      new = Submission { id: "{newest + 1}", name: "A", by: "mona", at: now, replaces: origin }
+      origin = replacing.origin_of(state, id_of(original), "{number}")
+      new = Submission { id: id_of(newest + 1), name: "A", by: "mona", at: now, replaces: origin }
       pattern = "{spell(spelling)}A"
       expect succeeded(() => {
         (wanted, quantity) = replacing.appoint(edit state, origin, new.id, pattern)
@@ -189,9 +211,11 @@ fn work(edit state: State, edit model: Model) {
 
   for id in 0..model.batches.size {
     if model.batches[id].status == "filling" { model.screen(id) }
-    expect state.codes.all_by(it => it.place).under("{id}").keys() == model.batches[id].codes
+    expect state.codes.all_by(it => it.place).under(id_of(id)).keys() == model.batches[id].codes
+    expect state.rejections.all().under(id_of(id)).to_list().map(((key, row)) => (key.1, row.clash))
+      == model.batches[id].rejections
     if model.batches[id].status == "accepted" {
-      expect exporting.text_of(state, "{id}").lines().map(line => plain(line))
+      expect exporting.text_of(state, id_of(id)).lines().map(line => plain(line))
         == model.batches[id].codes.filter(code => not model.is_stopped(code))
     }
   }

@@ -35,7 +35,11 @@ pub CodeIndexes is store.Indexes<Text, Code> {
   fn add_keys(edit self, _key: Text, row: Code) { @place.add((row.batch_id, row.position)) }
 }
 
-pub data Rejection { text: Text, reason: Refusal }
+// The code that a line ran into. It's a copy, since an abandoned batch's codes are freed.
+pub data Clash { batch_id: Text, printed: Text }
+
+// Only a duplicate or a line that's too close has a clash, and earlier builds saved none.
+pub data Rejection { text: Text, reason: Refusal, clash: Clash? = none }
 
 pub data Redemption { batch_id: Text, order: Text, by: Text, at: Moment }
 pub data RedemptionIndexes { batch: store.Index<Text> }
