@@ -30,6 +30,11 @@ pub fn may_see_submission(state: State, viewer: Member, submitted: Batch) -> Boo
   is_allowed(state, viewer.id, :review) or submitted.submitter() == viewer.name
 }
 
+// Whether the viewer may be shown this batch's codes without having typed them.
+pub fn may_see_codes(state: State, viewer: Member, holder: Batch) -> Bool {
+  is_allowed(state, viewer.id, if holder.status is :accepted { :see_batches } else { :review })
+}
+
 pub fn signed_in(accounts: Members, member_id: Str) -> Member {
   accounts.get(member_id) else panic("a caller is a member, and members are never deleted")
 }

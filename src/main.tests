@@ -247,15 +247,31 @@ test "batches are listed a page at a time, newest first" {
   })
 }
 
+// A rejection as JSON, with the path of the batch that it clashes with, and any code that's shown.
+fn rejection(line: Int, text: Str, reason: Str, holder: Str, code: Text? = none) -> Text {
+  var clash = json.object().put("batch", holder.trim_prefix("/batches/"))
+  if code is some(shown) { clash = clash.put("code", shown) }
+  json.object()
+    .put("line", line)
+    .put("text", text)
+    .put("reason", reason)
+    .object("clash", clash)
+    .finish()
+}
+
+fn rejections(viewer: TestClient, path: Str) -> List<Text> {
+  page = viewer.get("{path}/rejections")
+  List.filled_by(page.int_at("items.size"), at => page.json_at("items.{at}"))
+}
+
 test "a partner's list is staged without its bad lines, which are reported" {
   with_team(team => {
-    _ = team.generate("VIP-2027", 1)
+    vip = team.generate("VIP-2027", 1)
     path = team.upload("WELCOME\nv1p 2o72\nTHANKS\n")
     made = team.marketer.get(path)
     expect made.text_at("status") == "staged"
     expect (made.int_at("requested"), made.int_at("codes"), made.int_at("rejected")) == (3, 2, 1)
-    expect team.marketer.get("{path}/rejections").json_at("items")
-      == `[{"line":2,"text":"v1p 2o72","reason":"too_close"}]`
+    expect rejections(team.marketer, path) == [rejection(2, "v1p 2o72", "too_close", vip)]
 
     expect team.marketer.get(team.upload("thanks")).text_at("failure.reason") == "nothing_usable"
     expect team.marketer.post("/imports?name=Partner", "\n", :text).status() == 400
@@ -838,8 +854,8 @@ test "whatever fails, a list that's discarded and sent again has each line accou
     expect manager.post("{discarded}/discard", "").status() == 200
     path = team.wait_for(marketer.post("/imports?name=Partner", list, :text))
     expect team.issue(path) == ["WELCOME", "AUTUMN"]
-    expect team.marketer.get("{path}/rejections").json_at("items")
-      == `[{"line":2,"text":"WELCONE","reason":"too_close"}]`
+    expect rejections(team.marketer, path)
+      == [rejection(2, "WELCONE", "too_close", path, "WELCOME")]
   })
 }
 
@@ -1006,10 +1022,9 @@ test "only a manager or its submitter sees a list's rejections" {
   with_team(team => {
     (ann, bob) = (team.marketer, add_marketer("bob"))
     anns = team.upload("KXT-4471\nKXT-4471\nQWE-9983")
-    for viewer in [ann, team.manager] {
-      expect viewer.get("{anns}/rejections").json_at("items")
-        == `[{"line":2,"text":"KXT-4471","reason":"duplicate"}]`
-    }
+    expect rejections(ann, anns) == [rejection(2, "KXT-4471", "duplicate", anns)]
+    expect rejections(team.manager, anns)
+      == [rejection(2, "KXT-4471", "duplicate", anns, "KXT-4471")]
 
     seen = bob.get(anns)
     expect (seen.int_at("requested"), seen.int_at("codes"), seen.int_at("rejected")) == (3, 2, 1)
@@ -1017,8 +1032,7 @@ test "only a manager or its submitter sees a list's rejections" {
 
     bobs = team.wait_for(bob.post("/imports?name=Guess", "KXT-4471", :text))
     expect bob.get(bobs).text_at("failure.reason") == "nothing_usable"
-    expect bob.get("{bobs}/rejections").json_at("items")
-      == `[{"line":1,"text":"KXT-4471","reason":"duplicate"}]`
+    expect rejections(bob, bobs) == [rejection(1, "KXT-4471", "duplicate", anns)]
 
     for refusal in [bob.get("{anns}/rejections"), ann.get("{bobs}/rejections")] {
       expect refusal.status() == 403 and refusal.text_at("error") == "not_allowed"
@@ -1038,6 +1052,145 @@ test "a page's cursor doesn't lead into someone else's rejections" {
   })
 }
 
+fn Team.upload_as(self, user: TestClient, list: Str) -> Text {
+  @wait_for(user.post("/imports?name=Partner", list, :text))
+}
+
+// Gives the scene the path of an accepted batch.
+fn with_two_codes(scene: fn(Team, Text)) {
+  with_team(team => {
+    path = team.upload("AAA-111\nCCC-333")
+    _ = team.issue(path)
+    scene(team, path)
+  })
+}
+
+test "a rejection says which batch and code its line ran into, even after a restart" {
+  with_two_codes((team, a) => {
+    path = team.upload("aaa iLl\nCCC-334\nDDD-444")
+    expect team.status_of(path) == "staged" and team.marketer.get(path).int_at("codes") == 1
+    expected: List<Text> = [
+      rejection(1, "aaa iLl", "duplicate", a, "AAA-111"),
+      rejection(2, "CCC-334", "too_close", a, "CCC-333"),
+    ]
+
+    for viewer in [team.marketer, team.manager] { expect rejections(viewer, path) == expected }
+    kill()
+    start([])
+    for viewer in [team.marketer, team.manager] { expect rejections(viewer, path) == expected }
+  })
+}
+
+test "another marketer's failed list has a clash for each kind of slip, on every page" {
+  with_two_codes((team, a) => {
+    bob = add_marketer("bob")
+    lines = ["AAA-11", "AAA-1114", "AA1-A11"]
+    path = team.upload_as(bob, lines.join("\n"))
+    expect bob.get(path).text_at("failure.reason") == "nothing_usable"
+    expected = List.filled_by(3, at => rejection(at + 1, lines[at], "too_close", a, "AAA-111"))
+    expect rejections(bob, path) == expected
+
+    var cursor = ""
+    for at, item in expected {
+      page = bob.get("{path}/rejections?limit=1&from={cursor}")
+      expect page.json_at("items") == "[{item}]"
+      if at < 2 { cursor = page.text_at("next") } else { expect page.json_at("next") == "null" }
+    }
+  })
+}
+
+test "a line that runs into an earlier one has its own list's id" {
+  with_two_codes((team, _) => {
+    path = team.upload_as(team.manager, "Welcome 10\nWELCOME-1O\nWELCOME-01")
+    expect rejections(team.manager, path) == [
+      rejection(2, "WELCOME-1O", "duplicate", path, "Welcome 10"),
+      rejection(3, "WELCOME-01", "too_close", path, "Welcome 10"),
+    ]
+  })
+}
+
+test "of several codes, a clash has the earliest batch's first" {
+  with_two_codes((team, a) => {
+    b = team.upload_as(team.manager, "MMM-77\nMMM-66\nAAA-100")
+    _ = team.issue(b)
+    expect rejections(team.marketer, team.upload("MMM-67\nAAA-101")) == [
+      rejection(1, "MMM-67", "too_close", b, "MMM-77"),
+      rejection(2, "AAA-101", "too_close", a, "AAA-111"),
+    ]
+  })
+}
+
+test "a malformed or blocked line has no clash" {
+  with_two_codes((team, a) => {
+    team.block(["ccc"])
+    expect rejections(team.marketer, team.upload("A_B\nCCC-333\nAAA-112")) == [
+      `{"line":1,"text":"A_B","reason":"malformed"}`,
+      `{"line":2,"text":"CCC-333","reason":"blocked_word"}`,
+      rejection(3, "AAA-112", "too_close", a, "AAA-111"),
+    ]
+  })
+}
+
+test "a clash stays as it was once its batch is discarded" {
+  with_two_codes((team, _) => {
+    b = team.upload_as(team.manager, "NEW-777")
+    c = team.upload_as(team.manager, "NEW-778")
+    expect team.status_of(c) == "failed"
+    expect team.manager.post("{b}/discard", "").status() == 200
+    expect team.status_of(team.upload_as(team.manager, "NEW-779")) == "staged"
+    expect rejections(team.manager, c) == [rejection(1, "NEW-778", "too_close", b, "NEW-777")]
+  })
+}
+
+test "a marketer gets a clash's code only while its batch is accepted, whoever submitted that" {
+  decisions: List<Str> = each([], ["accept"], ["accept", "recall"], ["discard"])
+  with_team(team => {
+    holder = team.upload_as(if each(false, true) { team.marketer } else { team.manager }, "Vip-777")
+    path = team.upload("VIP777\nVIP-778")
+    for decision in decisions {
+      expect team.manager.post("{holder}/{decision}", "").status() == 200
+    }
+
+    // If it was discarded, this stages the same code again.
+    _ = team.upload_as(team.manager, "Vip-777")
+    shown: Text? = if decisions == ["accept"] { some("Vip-777") } else { none }
+    for (viewer, code) in [(team.marketer, shown), (team.manager, some("Vip-777"))] {
+      expect rejections(viewer, path) == [
+        rejection(1, "VIP777", "duplicate", holder, code),
+        rejection(2, "VIP-778", "too_close", holder, code),
+      ]
+    }
+  })
+}
+
+test "a clash doesn't pass over a hidden code, or hide a stopped one" {
+  with_team(team => {
+    staged = team.upload_as(team.manager, "AAA-100")
+    issued = team.issue_six()
+    expect counts(team.recall_part(issued, of_codes(["CCC-333"]))) == (1, 0, 0)
+    expect rejections(team.marketer, team.upload("AAA-101\nCCC-334")) == [
+      rejection(1, "AAA-101", "too_close", staged),
+      rejection(2, "CCC-334", "too_close", issued, "CCC-333"),
+    ]
+  })
+}
+
+test "of lists that are sent at once, each later one clashes with the one that was kept" {
+  with_team(team => {
+    lines = ["NEW-777", "NEW-778", "NEW-779"]
+    replies = simulate(only: [], () => tasks.map_index(3, i => {
+      team.manager.post("/imports?name=Partner", lines[i], :text)
+    }))
+
+    paths = replies.map(reply => team.wait_for(reply))
+    first = paths.find_min_by(path => path[..]) else panic("there are three")
+    for at, path in paths {
+      clash = rejection(1, lines[at], "too_close", paths[first], lines[first])
+      expect rejections(team.manager, path) == if at == first { [] } else { [clash] }
+    }
+  })
+}
+
 // Takes the batch that has the secret code through some of its life, and then has a marketer and
 // checkout each send a code that's a slip from it.
 fn Team.nearly_guess(self, submitted: Reply, decisions: [Str]) {
@@ -1047,8 +1200,13 @@ fn Team.nearly_guess(self, submitted: Reply, decisions: [Str]) {
   }
 
   near = @upload("WELCOME M7\nAUTUMN\n?")
-  expect @marketer.get("{near}/rejections").text_at("items.0.reason") == "too_close"
   expect @issue(near) == ["AUTUMN"]
+
+  // The clash rightly shows an accepted code, which two_worlds would then have checkout type.
+  if @status_of(path) != "accepted" {
+    expect @marketer.get("{near}/rejections").text_at("items.0.reason") == "too_close"
+  }
+
   expect @checkout.get("/codes/AUTUMN").status() == 200
   expect @checkout.get("/codes/WELCOMEM7").status() == 404
   expect @redeem("WELCOME M7").status() == 404
@@ -1109,16 +1267,18 @@ test "no reply tells a marketer another's pattern or rejected line" {
 
 // Outsiders try each word and JSON value that the owner has seen, and checkout may see a code that
 // it types. So the code is two words, and its owner is a marketer, who can't list it as JSON.
+// Nor is she the one who nearly guesses it, or she would read it in the clash.
 test "no reply tells checkout a code that it hasn't typed" {
   set_time_limit(5m)
   decisions: List<Str> = each([], ["accept"])
   two_worlds.run(with_server, worlds => {
     team = new_team()
+    ann = add_marketer("ann")
     submitted = worlds.secretly_either(
-      owner: team.marketer,
+      owner: ann,
       outsiders: [team.checkout, anonymous()],
-      () => team.marketer.post("/imports?name=First", "WELCOME A7\nTHANKS", :text),
-      () => team.marketer.post("/imports?name=Other", "WELCOME X7\nTHANKS", :text),
+      () => ann.post("/imports?name=First", "WELCOME A7\nTHANKS", :text),
+      () => ann.post("/imports?name=Other", "WELCOME X7\nTHANKS", :text),
     )
 
     team.nearly_guess(submitted, decisions)

@@ -10,7 +10,7 @@ import ./code { folded }
 import ./exporting
 import ./paging { Page, Wanted }
 import ./redeeming
-import ./state { PartialRecall, State }
+import ./state { Clash, PartialRecall, State }
 
 pub data EventView is Json { status: Text, by: Text?, at: Moment }
 pub data FailureView is Json { reason: Text, message: Text }
@@ -84,7 +84,14 @@ pub fn show_batch(state: State, viewer: Member, id: Str) -> BatchView {
   batch_view(state, viewer, id)
 }
 
-pub data RejectionView is Json { line: Int, text: Text, reason: Text }
+pub data ClashView is Json { batch: Text, code: Text? }
+pub data RejectionView is Json { line: Int, text: Text, reason: Text, clash: ClashView? }
+
+// Anyone who can import a list can cause a clash, so a near guess mustn't reveal a hidden code.
+fn clash_view(state: State, viewer: Member, clash: Clash) -> ClashView {
+  sees_code = access.may_see_codes(state, viewer, state.batch(clash.batch_id))
+  ClashView { batch: clash.batch_id, code: if sees_code { some(clash.printed) } else { none } }
+}
 
 pub fn list_rejections(
   state: State,
@@ -101,7 +108,8 @@ pub fn list_rejections(
   }
 
   page = state.rejections.all().under(id).page(wanted.from, wanted.limit, ((_, line), row) => {
-    RejectionView { line, text: row.text, reason: row.reason.name }
+    clash = row.clash.map(other => clash_view(state, viewer, other))
+    RejectionView { line, text: row.text, reason: row.reason.name, clash }
   })
 
   Page { items: page.items, next: page.next }
