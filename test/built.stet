@@ -117,3 +117,23 @@ pub fn recall_part(api: web.Client, id: Str, body: Str, counts: (Int, Int, Int))
 
   made
 }
+
+// Imports the lines, and returns their batch once it's no longer filling.
+pub fn import_list(api: web.Client, lines: [Text]) -> Batch {
+  upload = web.Request { method: "POST", body: :bytes("text/plain", lines.join("\n").into_bytes()) }
+  id = json.decode<Batch>(api.request("/imports?name=Partner", upload).body).id
+  wait_for(api, id, batch => batch.status != "filling")
+}
+
+pub data Clash is Json { batch: Text, code: Text? }
+pub data Rejection is Json { line: Int, text: Text, reason: Text, clash: Clash? }
+data Rejections is Json { items: List<Rejection>, next: Text? }
+
+pub fn rejections_of(api: web.Client, id: Str) -> List<Rejection> {
+  var found = List<Rejection>(), cursor = ""
+  loop {
+    page = api.get_json<Rejections>("/batches/{id}/rejections?limit=1000&from={cursor}")
+    found.extend(page.items)
+    cursor = page.next else return found
+  }
+}

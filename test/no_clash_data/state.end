@@ -1,0 +1,2 @@
+
+3441411273 9597 18 2 5387
