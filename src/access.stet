@@ -31,8 +31,9 @@ pub fn may_see_submission(state: State, viewer: Member, submitted: Batch) -> Boo
 }
 
 // Whether the viewer may be shown this batch's codes without having typed them.
-pub fn may_see_codes(state: State, viewer: Member, holder: Batch) -> Bool {
-  is_allowed(state, viewer.id, if holder.status is :accepted { :see_batches } else { :review })
+pub fn may_see_codes(state: State, viewer: Member, batch_id: Str) -> Bool {
+  is_accepted = state.batches.get(batch_id)?.status is some(:accepted)
+  is_allowed(state, viewer.id, if is_accepted { :see_batches } else { :review })
 }
 
 pub fn signed_in(accounts: Members, member_id: Str) -> Member {

@@ -41,6 +41,35 @@ inline fn list_rules(before: State, after: State, edit tx: Tx) {
   kept_counts_match =
     tx.keeps_rule("each rejected line that's counted has a reason saved", counts_match)
   proved require kept_counts_match
+
+  if not tx.skips_proof {
+    proved require if before.keeps_codes_apart() { after.bears_out_rejections_since(before) }
+  }
+}
+
+pub spec fn State.bears_out_rejections_since(self, before: State) -> Bool {
+  every line: (Text, Int) {
+    if before.rejections.row(line) is none and @rejections.row(line) is some(new) {
+      @bears_out(new)
+    }
+  }
+}
+
+// Whether it has a clash just if its reason calls for one, with a code that its batch holds.
+pub spec fn State.bears_out(self, rejection: Rejection) -> Bool {
+  clash = rejection.clash else return rejection.reason is :malformed | :blocked_word
+  (line, other) = (folded(rejection.text.bytes), folded(clash.printed.bytes))
+  @holds(clash) and match rejection.reason {
+    :duplicate => line == other
+    :too_close => one_slip_apart(line, other)
+    :malformed | :blocked_word => false
+  }
+}
+
+spec fn State.holds(self, clash: Clash) -> Bool {
+  any key: Text {
+    @codes.row(key) is some(row) and row.batch_id == clash.batch_id and row.printed == clash.printed
+  }
 }
 
 pub fn State.accounts_for(self, id: Str, line: Line) -> Bool {

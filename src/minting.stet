@@ -72,6 +72,7 @@ pub fn take_turn(edit state: State, edit tx: Tx, place: Int) {
   claim if (old state).keeps_codes_apart() { state.keeps_codes_apart() }
   claim if (old state).keeps_places_apart() { state.keeps_places_apart() }
   claim if (old state).tracks_replacements() { state.tracks_replacements() }
+  claim if (old state).keeps_codes_apart() { state.bears_out_rejections_since(old state) }
 
   first = (state.queue.turns.get(place) else panic("a turn that's due is there")).batch_id
   id = state.next_to_free() else first
@@ -141,6 +142,7 @@ fn screen_lines(edit state: State, id: Str, now: Moment) {
 
     invariant only_gained_codes(old state, state, id)
     invariant if (old state).keeps_codes_apart() { state.keeps_codes_apart() }
+    invariant if (old state).keeps_codes_apart() { state.bears_out_rejections_since(old state) }
     invariant if (old state).keeps_places_apart()
         and state.batches.row(id)?.status is some(:filling) {
       state.keeps_places_apart()
@@ -173,6 +175,18 @@ fn add_code(edit state: State, id: Str, printed: Str, search: Search) -> Rejecti
     every fault: Refusal { not has_fault(old state, printed.bytes, fault) }
   }
 
+  // A clash is true at this moment, and is with the first code that the line is too close to.
+  claim if result is some(rejection) and (old state).keeps_codes_apart() {
+    rejection.text == printed and (old state).bears_out(rejection)
+  }
+
+  claim if search is :in_full
+      and (old state).keeps_codes_apart()
+      and result is some(rejection)
+      and rejection.reason is :too_close {
+    rejection.clash is some(clash) and is_first_near(old state, folded(printed.bytes), clash)
+  }
+
   key = code.key_of(printed) else return Rejection { text: printed, reason: :malformed }
   if state.blocked.any_in(key) { return Rejection { text: printed, reason: :blocked_word } }
   if state.codes.get(key) is some(same) { return ran_into(same, printed, :duplicate) }
@@ -193,6 +207,13 @@ fn ran_into(other: Code, text: Str, reason: Refusal) -> Rejection {
 
 // Goes by batch, and then by position. Batches' ids sort in the order that they were submitted.
 fn first_code(state: State, keys: [Text]) -> Code? {
+  claim (result is none) == keys.is_empty()
+  claim if result is some(first) {
+    any key in keys { state.codes.row(key) == first } and every key in keys {
+      state.codes.row(key) is some(row) and is_no_later(first, row)
+    }
+  }
+
   rows = keys.map(key => state.codes.get(key) else panic("a neighbor is a stored code"))
   rows.min_by(row => (row.batch_id[..], row.position))
 }
@@ -207,6 +228,23 @@ spec fn has_fault(state: State, printed: [u8], fault: Refusal) -> Bool {
       state.codes.row(other) is not none and one_slip_apart(key, other.bytes)
     }
   }
+}
+
+spec fn is_first_near(state: State, key: [u8], clash: Clash) -> Bool {
+  any first_key: Text {
+    state.codes.row(first_key) is some(first)
+      and first.batch_id == clash.batch_id
+      and first.printed == clash.printed
+      and every other: Text {
+        if state.codes.row(other) is some(row) and one_slip_apart(key, other.bytes) {
+          is_no_later(first, row)
+        }
+      }
+  }
+}
+
+spec fn is_no_later(a: Code, b: Code) -> Bool {
+  a.batch_id < b.batch_id or (a.batch_id == b.batch_id and a.position <= b.position)
 }
 
 fn free_codes(edit state: State, id: Str) {

@@ -6,8 +6,8 @@ import server/members { Member }
 import ./code { folded }
 import ./paging { Page, Wanted }
 import ./pattern { Pattern }
-import ./replies { BatchView, CodeView, PartialRecallView, RejectionView }
-import ./state { Code, State }
+import ./replies { BatchView, ClashView, CodeView, PartialRecallView, RejectionView }
+import ./state { Clash, Code, State }
 
 // Every GET route that reads the stored data, with its inputs. Add a case for each new one.
 pub type Get =
@@ -111,6 +111,42 @@ pub fn hidden_rejections_change_no_reply(
   state.rejections = copy other.rejections
   after = outcome_of(state, viewer, get)
   proof_only(may_differ or identical(before, after))
+}
+
+spec fn may_see_clash_code(state: State, viewer: Member, batch_id: Text) -> Bool {
+  match state.roles.row(viewer.id) {
+    some(:manager) => true
+    some(:marketer) => state.batches.row(batch_id)?.status is some(:accepted)
+    _ => false
+  }
+}
+
+// A rejection has its own copy of the code that it ran into, which the first proof here doesn't
+// vary. So this says that each one that's listed shows its own line and clash, with the code for
+// just those who may see it, and nothing else.
+pub fn only_its_readers_get_a_clash_code(
+  state: State,
+  viewer: Member,
+  id: Text,
+  wanted: Wanted,
+) -> ProofOnly<Bool> fails nothing {
+  claim result
+
+  outcome = outcome_of(state, viewer, :rejections(id, wanted))
+  proof_only(
+    outcome is not :rejections(page) or every view in page.items {
+      state.rejections.row((id, view.line)) is some(row)
+        and view.text == row.text
+        and view.reason == row.reason.name
+        and view.clash == clash_for(state, viewer, row.clash)
+    }
+  )
+}
+
+spec fn clash_for(state: State, viewer: Member, stored: Clash?) -> ClashView? {
+  clash = try stored
+  is_shown = may_see_clash_code(state, viewer, clash.batch_id)
+  ClashView { batch: clash.batch_id, code: if is_shown { some(clash.printed) } else { none } }
 }
 
 // To anyone else, every batch looks the same whatever this one's pattern is.

@@ -89,7 +89,7 @@ pub data RejectionView is Json { line: Int, text: Text, reason: Text, clash: Cla
 
 // Anyone who can import a list can cause a clash, so a near guess mustn't reveal a hidden code.
 fn clash_view(state: State, viewer: Member, clash: Clash) -> ClashView {
-  sees_code = access.may_see_codes(state, viewer, state.batch(clash.batch_id))
+  sees_code = access.may_see_codes(state, viewer, clash.batch_id)
   ClashView { batch: clash.batch_id, code: if sees_code { some(clash.printed) } else { none } }
 }
 
