@@ -41,6 +41,10 @@ admin is a manager who also adds the other users. In another shell:
 - A **batch** has up to 100,000 codes. It's `filling` in the background, and then `staged`, or
   `failed` with a `failure`: `too_crowded` for a pattern, or `nothing_usable` for a list. A staged
   batch can be `accepted` and then `recalled`. Until it's accepted, it can be `discarded`.
+- A `duplicate` or `too_close` line has a **clash**: the id of the `batch` that held the other code
+  when the line was screened, which may be its own, and that `code` as it was written. Of several,
+  it's the earliest batch's first. A marketer gets `code` only while that batch is accepted, and a
+  manager always does. Rejections that were saved before there were clashes have none.
 - A **partial recall** names some of an accepted batch's codes, as a list of up to 1,000 or as a run
   from one code through another in the batch's order. It **stops** the unused ones, which become
   `recalled` and show its id as `partial_recall`. The batch stays `accepted`. It counts the named
@@ -58,7 +62,7 @@ A manager can use every route but the admin's.
 | `POST /batches` | marketer | Generates a batch from `{name, pattern, quantity}`. 422 `pattern_too_small` or `blocked_word` if the pattern can't work |
 | `POST /imports?name=` | marketer | Imports the list that is the body. 415 `not_a_list` for a multipart form |
 | `GET /batches`, `GET /batches/:id` | marketer | Name, status, failure, counts and history. `recalled` counts the codes with that status, however they got it. Only its submitter and managers get a batch's `pattern` |
-| `GET /batches/:id/rejections` | its submitter | The lines left out of a list: `malformed`, `blocked_word`, `duplicate` or `too_close`. 403 `not_allowed` for another marketer |
+| `GET /batches/:id/rejections` | its submitter | The lines left out of a list: `malformed`, `blocked_word`, `duplicate` or `too_close`, with any `clash`. 403 `not_allowed` for another marketer |
 | `GET /batches/:id/export` | marketer | An accepted batch's codes, one on each line, apart from those that are stopped |
 | `GET /batches/:id/codes` | manager | Each code, with its status and any redemption |
 | `POST /batches/:id/accept`, `/discard`, `/recall` | manager | 409 `wrong_status` if the batch's status doesn't allow it. `/recall` gives 400 for any body but an empty one or `{}` |
@@ -85,7 +89,8 @@ one pushes out the least recently used. Removing the user or changing the passwo
 ## Speed and memory
 
 On a four-core machine, 100,000 codes of 12 characters took 12 to 25 seconds to mint, and those of 40
-took a minute. Other writes waited 0.3 seconds at most. 600,000 codes took about 130 MB of memory.
+took a minute, as did rejecting as many as `too_close`.
+Other writes waited 0.3 seconds at most. 600,000 codes took about 130 MB of memory.
 A redemption with a key and a short order takes about 600 bytes, so 100,000 take 60 MB. Some 450 of
 those bytes are freed when the key expires. A run of 100,000 codes held other writes up for 0.3
 seconds at most.
@@ -114,15 +119,18 @@ that the store has no room to save.
   it's never issued again.
 - At most one replacement is ever accepted for a partial recall. It has exactly as many codes as the
   partial recall's `recalled`. That this number is right is checked at run time (below).
+- A new rejection has a clash exactly when it's `duplicate` or `too_close`. By the end of the change
+  that saves it, that batch holds that code, which is the same as the line or one slip from it, as
+  the reason says.
 
-Nothing checks those five as the server runs. The rest are also checked on every change:
+Nothing checks those six as the server runs. The rest are also checked on every change:
 
 - A generated batch is staged only with exactly the number asked for, and has that many when it's
   accepted or recalled.
 - Unless a list is discarded or fails, each line that's screened becomes a code or a saved
-  rejection, and the list is staged only when those add up to its number of lines. A rejection has
-  just its own line's text and a reason, and is never changed or removed. Splitting an upload into
-  lines is only tested.
+  rejection, and the list is staged only when those add up to its number of lines. A rejection's
+  text is just its own line, and neither that, its reason nor its clash is ever changed or removed.
+  Splitting an upload into lines is only tested.
 - An issued code is never changed or removed, and a recall is never undone. So a recalled code is
   never issued again.
 - A redemption is saved only for a code whose batch is accepted at that moment. A code has at most
@@ -145,6 +153,9 @@ request and sending the reply are only tested.
 - **Screening.** A code is kept out of a batch exactly when it's malformed, has a blocked word, or is
   the same as a stored code or a slip from one. The reason that screening gives is true of it.
   That a failed or discarded batch's codes are no longer stored by then is only tested.
+- **Clashes.** A clash's code was already stored when its line was screened. Of several, a full
+  search gives the one with the lowest batch id, and then the lowest position. That lists get a full
+  search, and that ids sort in the order of submission, are only tested.
 - **Redeeming.** It succeeds exactly when the typed code is accepted, unused and not stopped, and
   uses up that code and no other. A customer who makes one slip never uses up someone else's. A
   lookup shows only the code that was typed.
@@ -159,12 +170,15 @@ request and sending the reply are only tested.
   stopped and nothing else, one on each line, as they were stored.
 - **Secrecy.** No GET's reply or refusal depends on a stored code or an unscreened line that its
   caller may not see. A manager may see them all, a marketer may export an accepted batch, and
-  checkout may look up the code that it types.
+  checkout may look up the code that it types. A clash has its own copy of a code, which comes under
+  Rejections.
 - **Patterns.** Alone or in the list, a batch has its `pattern` for just managers and its submitter,
   who is the user named first in its history. For anyone else, nothing in `GET /batches/:id` depends
   on the stored pattern. That the list's other fields don't either is only tested.
 - **Rejections.** No GET's reply or refusal depends on a rejected line, unless a manager or a batch's
-  submitter asks for its rejections. That they then get just that batch's is only tested.
+  submitter asks for its rejections. Each that they then get is one of that batch's, with its saved
+  text, reason and clash. The clash has its `code` for just a manager, or a marketer while its batch
+  is accepted. That the pages have them all, in order, is only tested.
 
 The last three cover the routes that src/privacy.stet lists, and trust each handler to pass the real
 caller. They leave out timing and the replies to writes. They also take a batch's name, status and
@@ -198,6 +212,6 @@ The tests compare the service with a plain model, and race requests against each
 fills in two steps and on a short list that's discarded and sent again. test/run.stet takes the
 largest batches through the built program, and test/full.stet fills its memory. test/busy_day.stet
 redeems 100,001 codes from one account, and test/last_room.stet redeems until memory is full.
-test/lost_box.stet recalls runs of the largest batch, and test/upgrade.stet and
-test/upgrade_recall.stet start it on earlier builds' data. slow/held_up.stet times checkout during the
+test/lost_box.stet recalls runs of the largest batch, and test/sent_back.stet imports its export. The
+three test/upgrade*.stet start it on earlier builds' data. slow/held_up.stet times checkout during the
 longest run. The gate leaves that one out, and its first lines say how to run it.
