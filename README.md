@@ -107,30 +107,29 @@ Run with a limit of at least 112 MB. Below that, sign-ins get 503 once the store
 ## What's proved
 
 The proofs trust the library's store and its sign-in. They say nothing of a request that panics, or
-that the store has no room to save.
+that the store has no room to save. A *stored* code is any that a batch holds, issued or not.
 
 ### For every route and the background work
 
 - No two stored codes are the same or one slip apart, whether they're staged, issued or recalled.
-- No batch is accepted while one of its codes has a blocked word in it, however that's spelled.
-- A batch that's filling, or has codes to free, has exactly one turn in the queue, and only the first
-  turn is scheduled. That a turn gets its work done is only tested.
-- A stopped code stays stored, stopped by the same partial recall, and never gains a redemption. So
-  it's never issued again.
+- No batch is accepted while one of its codes has a blocked word in it, whatever its case, hyphens,
+  spaces or lookalikes. Other spellings get through, so blocking "darn" doesn't keep out D4RN.
+- A batch that's filling, or has codes to free, is in the queue exactly once, and only the first in the
+  queue is scheduled. That its work gets done is only tested.
+- A stopped code stays stopped by the same partial recall, and is never redeemed or issued again.
 - At most one replacement is ever accepted for a partial recall. It has exactly as many codes as the
   partial recall's `recalled`. That this number is right is checked at run time (below).
-- A new rejection has a clash exactly when it's `duplicate` or `too_close`. By the end of the change
-  that saves it, that batch holds that code, which is the same as the line or one slip from it, as
-  the reason says.
+- A new rejection has a clash exactly when it's `duplicate` or `too_close`. When it's saved, the clash's
+  batch holds the clash's code, which is the same as the line or one slip from it, as the reason says.
 
-Nothing checks those six as the server runs. The rest are also checked on every change:
+Nothing checks those six as the server runs. The rest are proved, and checked on every change too:
 
 - A generated batch is staged only with exactly the number asked for, and has that many when it's
   accepted or recalled.
 - Unless a list is discarded or fails, each line that's screened becomes a code or a saved
   rejection, and the list is staged only when those add up to its number of lines. A rejection's
-  text is just its own line, and neither that, its reason nor its clash is ever changed or removed.
-  Splitting an upload into lines is only tested.
+  text is its own line, and a rejection is never changed or removed. Splitting an upload into lines
+  is only tested.
 - An issued code is never changed or removed, and a recall is never undone. So a recalled code is
   never issued again.
 - A redemption is saved only for a code whose batch is accepted at that moment. A code has at most
@@ -149,40 +148,50 @@ Nothing checks those six as the server runs. The rest are also checked on every 
 These are about the functions that the routes call, so a new route could go round them. Reading a
 request and sending the reply are only tested.
 
-- **Reading a code.** Just the texts that are described above are codes, with just those lookalikes.
-- **Screening.** A code is kept out of a batch exactly when it's malformed, has a blocked word, or is
-  the same as a stored code or a slip from one. The reason that screening gives is true of it.
-  That a failed or discarded batch's codes are no longer stored by then is only tested.
-- **Clashes.** A clash's code was already stored when its line was screened. Of several, a full
-  search gives the one with the lowest batch id, and then the lowest position. That lists get a full
-  search, and that ids sort in the order of submission, are only tested.
+- **Reading a code.** A text is a code exactly when it fits "Codes and batches" and has a letter or
+  a digit. Only the lookalikes that are listed there are equal.
+- **Screening.** The check on a new code refuses it exactly when it's malformed, has a blocked word,
+  or is the same as a stored code or a slip from one. The reason that it gives is true, and its clash
+  is with a code that was already stored. What's done around that check is only tested: that a list
+  rejects just the lines that it refused, with its reason and clash; that a pattern isn't given up on
+  too soon; and that a failed or discarded batch's codes are freed first.
+- **Which clash.** Of several near codes, a full search picks the lowest batch id, and then the first
+  in that batch. That lists get a full search, and that earlier batches have lower ids, are only
+  tested.
 - **Redeeming.** It succeeds exactly when the typed code is accepted, unused and not stopped, and
   uses up that code and no other. A customer who makes one slip never uses up someone else's. A
   lookup shows only the code that was typed.
 - **Deciding.** A staged batch with no blocked word can be accepted, unless the words change or the
-  batch is still filling as the request is handled. An accepted batch can always be recalled.
-- **Recalling part.** It succeeds exactly when each text is one of the batch's codes, and it names
-  one that could still be redeemed. It then stops every such code that it names, and no other, and
-  changes no batch, stored code or redemption. Which refusal is given is only tested.
-- **Replacing.** It goes on to the checks that any generated batch gets exactly when the original is
-  accepted, there's a pattern to use, and the latest replacement, if any, failed or was discarded.
+  batch is still filling as the request is handled. Any accepted batch can be recalled, given room to
+  save that.
+- **Recalling part.** It succeeds exactly when each text that's sent is one of the batch's codes, and
+  the list or run has a code that could still be redeemed. It then stops all such codes in the list or
+  run, and no other, and changes no batch, stored code or redemption. Which refusal is given is only
+  tested.
+- **Replacing.** It's allowed exactly when the original batch is accepted, there's a pattern to use,
+  and the latest replacement, if any, failed or was discarded. It may still be refused as any
+  generated batch may.
 - **Exporting.** Only an accepted batch is exported. Its export has all of its codes that aren't
   stopped and nothing else, one on each line, as they were stored.
-- **Secrecy.** No GET's reply or refusal depends on a stored code or an unscreened line that its
-  caller may not see. A manager may see them all, a marketer may export an accepted batch, and
-  checkout may look up the code that it types. A clash has its own copy of a code, which comes under
-  Rejections.
-- **Patterns.** Alone or in the list, a batch has its `pattern` for just managers and its submitter,
-  who is the user named first in its history. For anyone else, nothing in `GET /batches/:id` depends
-  on the stored pattern. That the list's other fields don't either is only tested.
-- **Rejections.** No GET's reply or refusal depends on a rejected line, unless a manager or a batch's
-  submitter asks for its rejections. Each that they then get is one of that batch's, with its saved
-  text, reason and clash. The clash has its `code` for just a manager, or a marketer while its batch
-  is accepted. That the pages have them all, in order, is only tested.
 
-The last three cover the routes that src/privacy.stet lists, and trust each handler to pass the real
-caller. They leave out timing and the replies to writes. They also take a batch's name, status and
-counts as they are, and a marketer's own submission can confirm a guess (NOTES.md).
+### What a GET gives away
+
+- **Codes.** No reply or refusal depends on a stored code that its caller may not see, or on a line
+  that's waiting to be screened. A manager may see them all, a marketer may export an accepted batch,
+  and checkout may look up the code that it types. The proof leaves out the copies of a code that are
+  kept with a redemption and with a reply for a retry.
+- **Patterns.** Only managers and a batch's submitter get its `pattern`, alone or in the list of
+  batches. For anyone else, nothing in `GET /batches/:id` depends on the pattern. That the list's other
+  fields don't either is only tested.
+- **Rejections.** No reply or refusal depends on a rejected line, unless a manager or a batch's
+  submitter asks for its rejections. They get only that batch's, with the saved text, reason and
+  clash. A manager gets a clash's `code`, and a marketer gets it only while the clash's batch is
+  accepted. That the pages have every rejection, in order, is only tested.
+
+These three cover the routes that src/privacy.stet lists, and trust each handler to pass the real
+caller. They leave out timing, the replies to writes, and what a batch's name, status and counts may
+tell. Nor do they stop guessing: a marketer who imports guesses learns which are codes, even staged
+ones. One list finds every code of a pattern as small as GO-#####.
 
 ## What's only checked at run time
 
