@@ -58,3 +58,54 @@ These look deliberate, or README.md or NOTES.md names them, but each could hurt 
   500 worked. README.md speaks only of writes being refused.
 - **A list's header becomes a coupon.** A list that began `Coupon Code` was accepted, and checkout then
   redeemed `couponcode`. README.md says that a list has no header, but nothing warns of one.
+
+## 2027-01-08, a second review, of e1d5719
+
+I found one more bug. It loses no data and gives no wrong code. The code hasn't changed since the
+review above, so I didn't repeat that one's cases.
+
+### What I tried
+All of it was on the built server, and went right unless it's listed below.
+- Three earlier builds, each killed with a list half screened, a batch waiting and another discarded.
+  This build finished their work. Each then refused the newer data, so going back revives no code.
+- Writes that the disk refused during minting and redemptions, and a journal that was changed, cut,
+  emptied or removed after a clean stop. Nothing that was confirmed went missing without an error.
+- Uploads that were cut short, whose sender was removed halfway, or that had 8 MB of blank lines. Keys
+  on the largest list, odd cursors, stray queries and bodies, and restarts with other admin settings.
+- 1.4 million codes in one store, 5,000 batches in the queue, and 192,000 blocked words. The largest
+  batch on one core, with checkout busy. Checkout waited 0.35 seconds at most.
+- At `STET_MEMORY=112M`: discarding the largest batch five times over, a memory that's nearly full,
+  and several of the largest uploads, acceptances or exports at once. Some of those that came at once
+  got 500 or 503, but one always went through, and checkout wasn't refused during the uploads.
+
+### Bugs
+1. **A large staged batch can't be accepted when memory is nearly full, though other writes work.**
+   - Input: at `STET_MEMORY=112M`, issue 60,000 codes of `****-****`, and stage 100,000 of
+     `SAVE-****-****`. Redeem 50,000 of the first, each with a key and a 200-character order. Then
+     accept the second batch.
+   - Right answer: 200. The batch was taken as fitting, and README.md has writes refused only at three
+     quarters of memory, with 507. The store went on to save some 6,500 more redemptions.
+   - What it did: 500 `unsure`, "it may have been done", and the batch stayed `staged`. It did that on
+     four tries over a minute, and after a restart.
+   - With 100,000 issued and the order `1001`, the 500s began by 80,000 redemptions, and the store was
+     full at 97,000. It happens at `256M` too. After a restart with `512M`, the batch was accepted.
+
+### For the owner to decide
+- **A query on `/recall` is ignored, so the whole batch is recalled for good.**
+  `POST /batches/:id/recall?first=…&last=…` named 10 codes, got 200 and recalled all 1,000. `?codes=`
+  does the same. A body gets 400 to prevent just that mistake. `/accept` and `/discard` ignore even a
+  body, so `{"codes":["AAA-111"]}` issues or discards every code. Should they all be refused?
+- **An admin who has left can't be shut out without their password.** A new `ADMIN_PASSWORD` changes
+  nothing, and the old one goes on working. A new `ADMIN_NAME` adds a second admin, who gets 409
+  `is_admin` on removing the first. The first then signed in and added a manager. NOTES.md says that
+  an admin can't be removed. Should there be a way?
+- **One late blocked word costs a whole batch, and nobody is told which word.** Blocking "tit" hit 25
+  of 100,000 staged codes. The 409 names neither the word nor a code, and the 25 can't be dropped.
+  With "ass" blocked, `CHRISTMAS-SALE-****` gets a 422 that doesn't name the word either.
+- **Spaces count toward the 40 characters at checkout too.** The issued code
+  `ACDE-FGHJ-KMNP-QRTU-VWXY-3467-9ACD-EFGHJ` got 404 when typed with a space after it, though a
+  shorter code is redeemed that way. A code of any length gets 404 with a line break after it.
+- **The log says that a healthy queue has been stuck for a century.** Three batches of 100,000 long
+  codes were all staged in 135 seconds. After 72, the log said "the oldest pending item has waited
+  52560000 minutes, so whatever should handle it is down, is rejecting it or is falling behind". An
+  operator couldn't tell that from a real stall.
