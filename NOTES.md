@@ -1,10 +1,7 @@
 # Notes
 
 ## Open questions
-- Should a marketer get a `clash`'s `code` when its batch isn't accepted? The ticket gives every clash
-  one, but rule 12 forbids that: a near guess would reveal a staged or recalled code. So they get just
-  its `batch`, and a manager gets both. That goes for a marketer's own lists too, since rule 12 makes
-  no exception for them. Should it?
+None.
 
 ## Rules that must always hold
 1. One slip in typing my code never gives me someone else's, whether that is staged, issued or
@@ -70,7 +67,8 @@
 - A replacement may be refused for want of room, like any other batch.
 - A list's codes are exported in its order and as they were written. Blank lines are skipped.
 - A marketer sees a `clash`'s `code` only while its batch is `accepted`, so it appears when that's
-  accepted and goes when it's recalled. A code that a partial recall stopped is still shown.
+  accepted and goes when it's recalled. That goes for their own lists too. A code that a partial
+  recall stopped is still shown.
 - A `clash` names the same code whoever reads it, even if a marketer may not see that one and could
   see another that's as close.
 - Nobody can sign up. A removed user's name stays taken, and an admin can't be removed.
