@@ -418,6 +418,41 @@ test "a whole recall refuses any body but an empty one or an empty object" {
   })
 }
 
+const three_codes = "AAA-111\nCCC-333\nDDD-444"
+
+test "a whole recall that names codes in its query is refused" {
+  with_team(team => {
+    path = team.upload(three_codes)
+    _ = team.issue(path)
+    before = team.manager.get(path).body
+    for route in ["recall?first=AAA-111&last=CCC-333", "recall?codes=AAA-111"] {
+      expect team.manager.post("{path}/{route}", "").status() == 400
+      expect team.marketer.post("{path}/{route}", "").status() == 403
+      expect team.manager.post("/batches/none/{route}", "").status() == 400
+    }
+
+    expect team.manager.get(path).body == before
+    expect team.redeem("DDD-444").status() == 201
+    whole = team.manager.post("{path}/recall", "")
+    expect whole.status() == 200 and whole.int_at("recalled") == 2
+  })
+}
+
+test "an acceptance or a discard that names codes is refused" {
+  with_team(team => {
+    path = team.upload(three_codes)
+    for route in ["accept", "discard"] {
+      expect team.manager.post("{path}/{route}", `{"codes":["AAA-111"]}`).status() == 400
+      expect team.manager.post("{path}/{route}?codes=AAA-111", "").status() == 400
+    }
+
+    expect team.status_of(path) == "staged"
+    expect team.manager.post("{path}/accept", `{}`).status() == 200
+    expect team.manager.post("{path}/discard?codes=AAA-111", "").status() == 400
+    expect is_refusal(team.manager.post("{path}/discard", ""), 409, "wrong_status")
+  })
+}
+
 test "a recalled code is never issued again, and nor is one that's a slip from it" {
   with_team(team => {
     path = team.upload("VIP-7")
