@@ -453,6 +453,45 @@ test "an acceptance or a discard that names codes is refused" {
   })
 }
 
+// Where a request might say which codes it means.
+type Place = query | bare_query | json_field | json_list | form | plain_text
+type Decision = accept | discard | recall
+
+fn decide_with(user: TestClient, route: Str, place: Place, field: Str, value: Str) -> Reply {
+  pair = "{field.percent_encode()}={value.percent_encode()}"
+  match place {
+    :query => user.post("{route}?{pair}", `{}`)
+    :bare_query => user.post("{route}?AAA-111{value.percent_encode()}", "")
+    :json_field => user.post(route, json.object().put(field, value).finish())
+    :json_list => user.post(route, "[{json.quote(value)}]")
+    :form => user.post(route, pair, :form)
+    :plain_text => user.post(route, "AAA-111{value}", :text)
+  }
+}
+
+test "no decision about a whole batch is made by a request that says anything more" (
+  field: Text,
+  value: Text,
+) {
+  with_team(team => {
+    (staged, accepted) = (team.upload(three_codes), team.upload("WELCOME\nAUTUMN"))
+    _ = team.issue(accepted)
+    before = team.manager.get("/batches").body
+    for path in [staged, accepted, "/batches/none"] {
+      for decision in Decision.all {
+        route = "{path}/{decision.name}"
+        for place in Place.all {
+          refusal = decide_with(team.manager, route, place, field, value)
+          expect refusal.status() == 400 and refusal.text_at("message").contains("whole batch")
+          expect decide_with(team.marketer, route, place, field, value).status() == 403
+        }
+      }
+    }
+
+    expect team.manager.get("/batches").body == before
+  })
+}
+
 test "a recalled code is never issued again, and nor is one that's a slip from it" {
   with_team(team => {
     path = team.upload("VIP-7")
