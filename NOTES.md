@@ -33,6 +33,8 @@ None.
 20. A partial recall doesn't hold checkout up for a second, even if it spans the largest batch.
 21. A `clash` is true. When the line was screened, that batch held a code that was the same as the
     line or one slip from it, and `code` is that code. It never moves to another.
+22. A request that tries to name some of a batch's codes never accepts, discards or recalls the whole
+    batch.
 
 ## Other rules that a user would notice
 - A dropped or an extra character is a slip too, so SAVE10 and SAVE100 can't both exist.
@@ -63,6 +65,8 @@ None.
 - A partial recall's limit of 1,000 codes counts each text that's sent, even a repeated one.
 - A partial recall's or a replacement's malformed body gets 400 before a 404, 409 or 422. Only 403
   comes first.
+- A body of over 64 KiB on `/accept`, `/discard` or `/recall` gets 413 in place of 400. A `?` with
+  nothing after it isn't a query.
 - If neither end of a run is in the batch, `not_in_batch` quotes `first`.
 - A replacement may be refused for want of room, like any other batch.
 - A list's codes are exported in its order and as they were written. Blank lines are skipped.

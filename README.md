@@ -65,7 +65,7 @@ A manager can use every route but the admin's.
 | `GET /batches/:id/rejections` | its submitter | The lines left out of a list: `malformed`, `blocked_word`, `duplicate` or `too_close`, with any `clash`. 403 `not_allowed` for another marketer |
 | `GET /batches/:id/export` | marketer | An accepted batch's codes, one on each line, apart from those that are stopped |
 | `GET /batches/:id/codes` | manager | Each code, with its status and any redemption |
-| `POST /batches/:id/accept`, `/discard`, `/recall` | manager | 409 `wrong_status` if the batch's status doesn't allow it. `/recall` gives 400 for any body but an empty one or `{}` |
+| `POST /batches/:id/accept`, `/discard`, `/recall` | manager | Act on the whole batch. In order, 400 for any query or for any body but an empty one or `{}`, 404, and 409 `wrong_status` if the batch's status doesn't allow it |
 | `POST /batches/:id/partial-recalls` | manager | Stops `{reason, codes}` or `{reason, first, last}`. In order, 404, 409 `wrong_status`, 422 `not_in_batch` or `bad_range`, and 409 `nothing_to_recall` |
 | `GET /batches/:id/partial-recalls` | manager | The batch's partial recalls, oldest first |
 | `POST /batches/:id/partial-recalls/:recall/replace` | manager | Submits a replacement from `{name, pattern}`, by default with the original's pattern. In order, 404, 409 `wrong_status` or `already_replaced`, 422 `pattern_needed` for a list, and what `POST /batches` gives |
@@ -207,6 +207,7 @@ ones. One list finds every code of a pattern as small as GO-#####.
   that a batch finishes filling, even after a crash or a change of the clock.
 - That a batch is taken only if memory has room for it, and that a recall, a partial recall and a
   discard are saved when memory is full.
+- That a request with a query or a body never accepts, discards or recalls a whole batch.
 - A partial recall's other two counts, a batch's `recalled`, and how long a run holds checkout up.
 - That no count of earlier keys refuses a write, that a retry gets its first reply for a day, and how
   many sign-ins an account holds and how long they last.

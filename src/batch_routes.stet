@@ -152,32 +152,6 @@ fn list_rejections(
   database.read(request, state => replies.list_rejections(state, viewer, id, wanted))
 }
 
-fn accept(caller: SignedIn<Text>, request: Request, id: Str) -> Response {
-  claim before decisions.screen(_, named) { named == id }
-
-  screening = database.read(request, state => {
-    access.permit(state, caller.id, :decide)
-    decisions.screen(state, id)
-  })
-
-  saving.write(request, caller, (state, tx) => {
-    access.permit(state, tx.user_id, :decide)
-    decisions.accept(edit state, screening, access.user_name(tx), tx.now)
-    http.json_of(200, writers_view(state, tx, id))
-  })
-}
-
-fn discard(caller: SignedIn<Text>, request: Request, id: Str) -> Response {
-  claim before decisions.discard(_, named, _, _) { named == id }
-
-  saving.write(request, caller, (state, tx) => {
-    access.permit(state, tx.user_id, :decide)
-    tx.allow_when_full()  // It's the only way to make room.
-    decisions.discard(edit state, id, access.user_name(tx), tx.now)
-    http.json_of(200, writers_view(state, tx, id))
-  })
-}
-
 data NoFields is Json {}
 
 fn is_empty(body: [u8]) -> Bool {
@@ -186,17 +160,46 @@ fn is_empty(body: [u8]) -> Bool {
   true
 }
 
+// Fails with 403 unless the caller may decide, and then with 400 if there's a query or a body.
+// Whoever sends one may mean only some of the codes.
+fn insist_on_whole_batch(caller: SignedIn<Text>, request: Request, body: http.Body) {
+  access.permit(database.state(), caller.id, :decide)
+  query = request.target().cut('?').1 else ""
+  if not query.is_empty() or not is_empty(body.bytes) {
+    fail error.bad_request("This route acts on the whole batch, and takes no query or body.")
+  }
+}
+
+fn accept(caller: SignedIn<Text>, request: Request, id: Str, body: http.Body) -> Response {
+  claim before decisions.screen(_, named) { named == id }
+
+  insist_on_whole_batch(caller, request, body)
+  screening = database.read(request, state => decisions.screen(state, id))
+  saving.write(request, caller, (state, tx) => {
+    access.permit(state, tx.user_id, :decide)
+    decisions.accept(edit state, screening, access.user_name(tx), tx.now)
+    http.json_of(200, writers_view(state, tx, id))
+  })
+}
+
+fn discard(caller: SignedIn<Text>, request: Request, id: Str, body: http.Body) -> Response {
+  claim before decisions.discard(_, named, _, _) { named == id }
+
+  insist_on_whole_batch(caller, request, body)
+  saving.write(request, caller, (state, tx) => {
+    access.permit(state, tx.user_id, :decide)
+    tx.allow_when_full()  // It's the only way to make room.
+    decisions.discard(edit state, id, access.user_name(tx), tx.now)
+    http.json_of(200, writers_view(state, tx, id))
+  })
+}
+
 fn recall(caller: SignedIn<Text>, request: Request, id: Str, body: http.Body) -> Response {
   claim before decisions.recall(_, named, _, _) { named == id }
 
+  insist_on_whole_batch(caller, request, body)
   saving.write_even_if_full(request, caller, (state, tx) => {
     access.permit(state, tx.user_id, :decide)
-
-    // Whoever sends a body may mean to recall only some of the codes.
-    if not is_empty(body.bytes) {
-      fail error.bad_request("This recalls the whole batch, and takes no body.")
-    }
-
     decisions.recall(edit state, id, access.user_name(tx), tx.now)
     http.json_of(200, writers_view(state, tx, id))
   })

@@ -1290,7 +1290,7 @@ fn Team.nearly_guess(self, submitted: Reply, decisions: [Str]) {
   for outsider in [@marketer, @checkout, anonymous()] {
     _ = outsider.delete("/users/mona")
     _ = outsider.delete("/blocked-words/darn")
-    _ = outsider.post("{path}/recall", "")
+    for decision in Decision.all { _ = outsider.post("{path}/{decision.name}", "") }
     _ = outsider.post("{path}/partial-recalls", of_codes(["WELCOME A7"]))
     _ = outsider.post("{path}/partial-recalls/none/replace", name_alone)
   }
