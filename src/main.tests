@@ -606,6 +606,33 @@ test "a partial recall stops just the unused codes in its list" {
   })
 }
 
+test "a code that was pasted or scanned is redeemed, and one with a break inside isn't" {
+  long = "ACDE-FGHJ-KMNP-QRTU-VWXY-3467-9ACD-EFGHJ"
+  longer = "ACDE-FGHJ-KMNP-QRTU-VWXY-3467-9ACD-EFGH-J"
+  with_team(team => {
+    _ = team.issue(team.upload("SHORT-777\n{long}"))
+    for typed in ["SHORT\n777", "SHORT-778\n"] { expect team.redeem(typed).status() == 404 }
+    expect team.redeem("SHORT-777\r\n").status() == 201
+    expect is_refusal(team.redeem("\tSHORT-777"), 409, "already_redeemed")
+
+    expect team.checkout.get("/codes/{longer}").text_at("status") == "active"
+    expect team.redeem("{long} ").status() == 201
+
+    listed = team.marketer.get("{team.upload(longer)}/rejections")
+    expect listed.text_at("items.0.reason") == "malformed"
+    expect team.marketer.post("/batches", new_batch(longer, 1)).status() == 400
+  })
+}
+
+test "a partial recall takes codes that were pasted or scanned" {
+  with_team(team => {
+    path = team.upload(three_codes)
+    _ = team.issue(path)
+    expect counts(team.recall_part(path, of_codes(["CCC-333\r\n"]))) == (1, 0, 0)
+    expect counts(team.recall_part(path, of_run("\tAAA-111", "DDD-444\n"))) == (2, 0, 1)
+  })
+}
+
 test "runs may overlap, and a code stays with the partial recall that stopped it" {
   with_team(team => {
     path = team.issue_six()
