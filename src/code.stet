@@ -49,6 +49,71 @@ spec fn read_as(character: u8) -> u8 {
   }
 }
 
+// These say the same of a code that's typed, pasted or scanned. It may have tabs and line breaks
+// around it, and any number of separators.
+pub spec fn is_typed_code(text: [u8]) -> Bool {
+  1 <= typed_key(text).size <= 40 and in_alphabet(typed_key(text)) and has_no_break_inside(text)
+}
+
+pub spec fn typed_key(text: [u8]) -> [u8] { folded(spaced(text)) }
+
+pub spec fn spaced(text: [u8]) -> [u8] { text.map(c => if is_break(c) { ' ' } else { c }) }
+
+spec fn is_break(character: u8) -> Bool { character is '\t' | '\r' | '\n' }
+
+spec fn is_spacing(text: [u8]) -> Bool {
+  every c in text { c == ' ' or is_break(c) }
+}
+
+spec fn has_no_break_inside(text: [u8]) -> Bool {
+  every at in 0..text.size {
+    if is_break(text[at]) { is_spacing(text[..at]) or is_spacing(text[at..]) }
+  }
+}
+
+// What that's for: a code can be typed as it's printed, and spacing around it never changes which
+// code it is.
+pub proof fn a_code_can_be_typed(printed: [u8]) {
+  claim if is_code(printed) { is_typed_code(printed) and typed_key(printed) == folded(printed) }
+}
+
+pub proof fn spacing_changes_no_code(before: [u8], text: [u8], after: [u8]) {
+  require is_spacing(before), is_spacing(after)
+  claim is_typed_code(before + text + after) == is_typed_code(text)
+  claim typed_key(before + text + after) == typed_key(text)
+
+  spacing_before(before, text)
+  spacing_after(before + text, after)
+}
+
+proof fn spacing_before(before: [u8], text: [u8]) {
+  require is_spacing(before)
+  claim typed_key(before + text) == typed_key(text)
+  claim has_no_break_inside(before + text) == has_no_break_inside(text)
+
+  prove spaced(before + text) == spaced(before) + spaced(text)
+  filter_none(spaced(before), c => c != '-' and c != ' ')
+  prove every at in 0..text.size {
+    (before + text)[before.size + at] == text[at]
+      and (before + text)[..before.size + at] == before + text[..at]
+      and (before + text)[before.size + at..] == text[at..]
+  }
+}
+
+proof fn spacing_after(text: [u8], after: [u8]) {
+  require is_spacing(after)
+  claim typed_key(text + after) == typed_key(text)
+  claim has_no_break_inside(text + after) == has_no_break_inside(text)
+
+  prove spaced(text + after) == spaced(text) + spaced(after)
+  filter_none(spaced(after), c => c != '-' and c != ' ')
+  prove every at in 0..text.size {
+    (text + after)[at] == text[at]
+      and (text + after)[..at] == text[..at]
+      and (text + after)[at..] == text[at..] + after
+  }
+}
+
 // Returns none unless the text is a code: ASCII letters and digits, with any hyphens and spaces.
 pub fn key_of(text: Str) -> Text? {
   claim (result is not none) == is_code(text.bytes)

@@ -20,6 +20,15 @@ fn spell(spelling: Spelling) -> Text {
   spelling.map(character => ["0", "o", "A", "c", "-", ""][character]).join("")
 }
 
+// What a scanner or a paste may add on each side of a code.
+type Margin = Int where 0 <= it < 6
+type Margins = (Margin, Margin)
+
+fn pasted(code: Str, margins: Margins) -> Text {
+  spacing: List<Text> = ["", " ", "\t", "\r\n", "\n \t", " ".repeat(40)]
+  "{spacing[margins.0]}{code}{spacing[margins.1]}"
+}
+
 // Like the server's ids, these sort in the order that they're made.
 fn id_of(batch: Int) -> Text { batch.zero_pad(2) }
 
@@ -29,10 +38,10 @@ type Step =
   | accept(Which)
   | discard(Which)
   | recall(Which)
-  | recall_part(Which, Which, Which, is_run: Bool)
+  | recall_part(Which, Which, Which, is_run: Bool, margins: Margins)
   | replace_part(Which, Spelling)
-  | redeem(Which, Which)
-  | type_in(Spelling)
+  | redeem(Which, Which, Margins)
+  | type_in(Spelling, Margins)
 
 // A replacement's pattern has no placeholders here, so it's like a list of one line.
 data ModelBatch {
@@ -172,13 +181,14 @@ fn take_step(edit state: State, edit model: Model, step: Step) {
       expect succeeded(() => decisions.recall(edit state, id_of(newest - age), "mona", now))
         == model.move(newest - age, ["accepted"], "recalled")
     }
-    :recall_part(age, first, last, is_run) => {
+    :recall_part(age, first, last, is_run, margins) => {
       id = newest - age
       lines = copy (model.batches.get(id)?.lines else return)
       (a, b) = (lines[first % lines.size], lines[last % lines.size])
       number = model.recalls.size
       new = NewRecall { id: "{number}", batch_id: id_of(id), reason: "Lost", by: "mona", at: now }
-      named: Named = if is_run { :run(a, b) } else { :codes([a, b]) }
+      (sent_a, sent_b) = (pasted(a, margins), pasted(b, margins))
+      named: Named = if is_run { :run(sent_a, sent_b) } else { :codes([sent_a, sent_b]) }
       expect recalls_part(edit state, new, named)
         == model.recall_part(id, plain(a), plain(b), is_run)
     }
@@ -193,12 +203,13 @@ fn take_step(edit state: State, edit model: Model, step: Step) {
         minting.submit_pattern(edit state, new, wanted, quantity)
       }) == model.replace_part(number, pattern)
     }
-    :redeem(age, at) => {
+    :redeem(age, at, margins) => {
       typed = copy (model.batches.get(newest - age)?.codes.get(at) else return)
-      expect redeems(edit state, typed) == model.redeem(typed)
+      expect redeems(edit state, pasted(typed, margins)) == model.redeem(typed)
     }
-    :type_in(spelling) => {
-      expect redeems(edit state, spell(spelling)) == model.redeem(spell(spelling))
+    :type_in(spelling, margins) => {
+      typed = spell(spelling)
+      expect redeems(edit state, pasted(typed, margins)) == model.redeem(typed)
     }
   }
 }
@@ -263,7 +274,7 @@ test "the service agrees with the model after a partial recall" (steps: [Timed; 
   opening: List<Step> = [
     :send([[0, 0, 0, 0], [2, 2, 2, 2], [3, 3, 3, 3]]),
     :accept(0),
-    :recall_part(0, 0, each(0, 1), is_run: true),
+    :recall_part(0, 0, each(0, 1), is_run: true, margins: (0, 0)),
   ]
 
   compare(opening, steps)

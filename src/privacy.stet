@@ -3,7 +3,7 @@
 import error
 import server/http
 import server/members { Member }
-import ./code { folded }
+import ./code { typed_key }
 import ./paging { Page, Wanted }
 import ./pattern { Pattern }
 import ./replies { BatchView, ClashView, CodeView, PartialRecallView, RejectionView }
@@ -64,7 +64,7 @@ spec fn may_list_codes(state: State, viewer: Member, get: Get) -> Bool {
 spec fn may_look_up(state: State, viewer: Member, get: Get, key: Text) -> Bool {
   state.roles.row(viewer.id) is some(:checkout)
     and get is :code(typed)
-    and key.bytes == folded(typed.bytes)
+    and key.bytes == typed_key(typed.bytes)
 }
 
 // Anyone else gets the same reply or refusal, whatever codes and unscreened lists are stored, apart

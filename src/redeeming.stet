@@ -1,6 +1,6 @@
 // Where a single code stands, and how it's used up.
 import error
-import ./code { folded, is_code }
+import ./code { is_typed_code, typed_key }
 import ./slips { one_slip_apart }
 import ./state { Redemption, State, a_slip_finds_no_other_code }
 
@@ -66,7 +66,7 @@ pub fn redeem(edit state: State, typed: Str, order: Str, by: Str, now: Moment) -
 }
 
 pub spec fn is_typed_as(key: Text, typed: Str) -> Bool {
-  is_code(typed.bytes) and key.bytes == folded(typed.bytes)
+  is_typed_code(typed.bytes) and key.bytes == typed_key(typed.bytes)
 }
 
 pub spec fn is_usable(state: State, key: Text) -> Bool {

@@ -6,7 +6,7 @@ import server/http
 import server/members { Member }
 import ./access
 import ./batch { Failure, Status }
-import ./code { folded }
+import ./code { folded, typed_key }
 import ./exporting
 import ./paging { Page, Wanted }
 import ./redeeming
@@ -190,7 +190,7 @@ pub fn list_codes(state: State, viewer: Str, id: Str, wanted: Wanted) -> Page<Co
 pub fn show_code(state: State, viewer: Str, typed: Str) -> CodeView {
   // The only code that it shows is the one that was typed.
   claim if succeeds and state.keeps_codes_apart() {
-    folded(result.code.bytes) == folded(typed.bytes)
+    folded(result.code.bytes) == typed_key(typed.bytes)
   }
 
   access.permit(state, viewer, :redeem)
