@@ -35,10 +35,14 @@ None.
     line or one slip from it, and `code` is that code. It never moves to another.
 22. A request that tries to name some of a batch's codes never accepts, discards or recalls the whole
     batch.
+23. Spacing around a typed code never changes which code it is, and one slip still never gives someone
+    else's.
 
 ## Other rules that a user would notice
 - A dropped or an extra character is a slip too, so SAVE10 and SAVE100 can't both exist.
 - The characters that look alike are O and 0; I, L and 1; Z and 2; S and 5; B and 8.
+- A hyphen is part of a typed code, so a line break between it and the rest is inside the code.
+- A blocked word's hyphens and spaces count toward its 40 characters, as a list's and a pattern's do.
 - One bad line doesn't refuse a partner's whole list. The other lines are staged, and the manager can
   read why each bad one was left out before accepting the batch.
 - A manager may accept a batch that they submitted.

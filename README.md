@@ -34,6 +34,9 @@ admin is a manager who also adds the other users. In another shell:
 
 - A **code** is up to 40 ASCII letters, digits, hyphens and spaces. Case, hyphens and spaces are
   ignored, and these lookalikes are equal: O 0, I L 1, Z 2, S 5, B 8.
+- A code is **typed** in a redemption, a partial recall or a lookup. There, its hyphens and spaces
+  don't count toward the 40, and tabs, carriage returns and line feeds before or after it are ignored.
+  One inside it makes it no code. A lookup's path can't have those three at all, and gets 400.
 - A **slip** is one character changed, dropped or added, or two neighboring ones swapped.
 - In a **pattern**, `#` is a random digit, `@` a random letter and `*` either. The letters that look
   like digits are never drawn. Use plenty of placeholders, since a crowded pattern is easy to guess.
@@ -149,7 +152,8 @@ These are about the functions that the routes call, so a new route could go roun
 request and sending the reply are only tested.
 
 - **Reading a code.** A text is a code exactly when it fits "Codes and batches" and has a letter or
-  a digit. Only the lookalikes that are listed there are equal.
+  a digit. Only the lookalikes that are listed there are equal. Every code can be typed as it's
+  printed, and spaces, tabs and line breaks around a typed code never change which code it is.
 - **Screening.** The check on a new code refuses it exactly when it's malformed, has a blocked word,
   or is the same as a stored code or a slip from one. The reason that it gives is true, and its clash
   is with a code that was already stored. What's done around that check is only tested: that a list

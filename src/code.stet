@@ -1,7 +1,7 @@
 // How a coupon code is read. Two texts are the same code if they have the same *key*, which is
 // what's left once case, separators and the differences between lookalikes are taken out.
 
-// The most characters that a code may have, counting its separators.
+// The most characters that a code may have. Its separators count, except when it's typed.
 pub const max_size = 40
 
 // The characters that keys are made of. No two of them look alike.
@@ -57,7 +57,9 @@ pub spec fn is_typed_code(text: [u8]) -> Bool {
 
 pub spec fn typed_key(text: [u8]) -> [u8] { folded(spaced(text)) }
 
-pub spec fn spaced(text: [u8]) -> [u8] { text.map(c => if is_break(c) { ' ' } else { c }) }
+pub spec fn spaced(text: [u8]) -> [u8] {
+  text.map(c => if is_break(c) { ' ' } else { c })
+}
 
 spec fn is_break(character: u8) -> Bool { character is '\t' | '\r' | '\n' }
 
@@ -74,7 +76,9 @@ spec fn has_no_break_inside(text: [u8]) -> Bool {
 // What that's for: a code can be typed as it's printed, and spacing around it never changes which
 // code it is.
 pub proof fn a_code_can_be_typed(printed: [u8]) {
-  claim if is_code(printed) { is_typed_code(printed) and typed_key(printed) == folded(printed) }
+  claim if is_code(printed) {
+    is_typed_code(printed) and typed_key(printed) == folded(printed)
+  }
 }
 
 pub proof fn spacing_changes_no_code(before: [u8], text: [u8], after: [u8]) {
@@ -92,6 +96,7 @@ proof fn spacing_before(before: [u8], text: [u8]) {
   claim has_no_break_inside(before + text) == has_no_break_inside(text)
 
   prove spaced(before + text) == spaced(before) + spaced(text)
+
   filter_none(spaced(before), c => c != '-' and c != ' ')
   prove every at in 0..text.size {
     (before + text)[before.size + at] == text[at]
@@ -106,6 +111,7 @@ proof fn spacing_after(text: [u8], after: [u8]) {
   claim has_no_break_inside(text + after) == has_no_break_inside(text)
 
   prove spaced(text + after) == spaced(text) + spaced(after)
+
   filter_none(spaced(after), c => c != '-' and c != ' ')
   prove every at in 0..text.size {
     (text + after)[at] == text[at]
@@ -131,4 +137,37 @@ pub fn key_of(text: Str) -> Text? {
   }
 
   if key.is_empty() { none } else { key }
+}
+
+const spacing = ascii_set(" \t\r\n")
+
+// Use this to find a stored code, and `key_of` for a new one.
+pub fn key_of_typed(typed: Str) -> Text? {
+  claim (result is not none) == is_typed_code(typed.bytes)
+  claim if result is some(key) { key.bytes == typed_key(typed.bytes) }
+
+  trimmed = typed.bytes.trim_chars(spacing)
+  bare = trimmed.filter(character => not is_separator(character))
+
+  spec end = typed.bytes.skip_back(spacing)
+  spec start = typed.bytes[..end].skip(0, spacing)
+  proof spacing_changes_no_code(typed.bytes[..start], trimmed, typed.bytes[end..])
+  prove typed.bytes == typed.bytes[..start] + trimmed + typed.bytes[end..]
+  proof trimmed_is_read_as_it_is(trimmed)
+  prove folded(bare) == folded(trimmed) and folded(bare).size == bare.size
+
+  key_of(try bare.utf8())
+}
+
+proof fn trimmed_is_read_as_it_is(text: [u8]) {
+  require text.size == 0 or not (is_spacing(text[..1]) or is_spacing(text[text.size - 1..]))
+  claim is_typed_code(text) == (1 <= folded(text).size <= 40 and in_alphabet(folded(text)))
+  claim if is_typed_code(text) { typed_key(text) == folded(text) }
+
+  if any c in text { is_break(c) } {
+    prove not has_no_break_inside(text)
+    prove not in_alphabet(folded(text))
+  } else {
+    prove spaced(text) == text
+  }
 }

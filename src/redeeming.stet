@@ -42,7 +42,7 @@ pub fn redeem(edit state: State, typed: Str, order: Str, by: Str, now: Moment) -
     }
   }
 
-  key = error.found(code.key_of(typed))
+  key = error.found(code.key_of_typed(typed))
   match error.found(standing(state, key)) {
     :active => {}
     :staged => fail error.conflict("The code hasn't been issued.", code: "not_issued")

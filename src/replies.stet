@@ -194,7 +194,7 @@ pub fn show_code(state: State, viewer: Str, typed: Str) -> CodeView {
   }
 
   access.permit(state, viewer, :redeem)
-  error.found(code_view(state, error.found(code.key_of(typed))))
+  error.found(code_view(state, error.found(code.key_of_typed(typed))))
 }
 
 pub fn list_words(state: State, viewer: Str, wanted: Wanted) -> Page<Text> {

@@ -1,5 +1,5 @@
 // Typing slips: one character changed, dropped or added, or two neighboring ones swapped.
-import ./code { folded, in_alphabet }
+import ./code { folded, in_alphabet, spaced, typed_key }
 
 // Whether `typed` is what comes of one slip in typing `meant`.
 pub spec fn one_slip_apart(meant: [u8], typed: [u8]) -> Bool {
@@ -111,6 +111,19 @@ pub proof fn folding_adds_no_slip(meant: [u8], typed: [u8]) {
   } by {
     folding_at(meant, typed, at)
   }
+}
+
+// That's so even if what's typed by mistake is a tab or a line break.
+pub proof fn typing_adds_no_slip(printed: [u8], typed: [u8]) {
+  require in_alphabet(folded(printed)), one_slip_apart(printed, typed)
+  claim folded(printed) == typed_key(typed) or one_slip_apart(folded(printed), typed_key(typed))
+
+  prove spaced(printed) == printed
+  prove every at in 0..=printed.size {
+    if slips_at(printed, typed, at) { slips_at(printed, spaced(typed), at) }
+  }
+
+  if printed != spaced(typed) { folding_adds_no_slip(printed, spaced(typed)) }
 }
 
 spec fn within_a_slip(a: [u8], b: [u8]) -> Bool { a == b or one_slip_apart(a, b) }

@@ -188,10 +188,12 @@ pub proof fn a_new_store_keeps_codes_apart() { claim State {}.keeps_codes_apart(
 pub proof fn a_slip_finds_no_other_code(state: State, mine: Text, typed: Text, found: Text) {
   require state.keeps_codes_apart()
   require state.codes.row(mine) is some(row) and one_slip_apart(row.printed.bytes, typed.bytes)
-  claim if code.key_of(typed) == found and state.codes.row(found) is not none { found == mine }
+  claim if code.key_of_typed(typed) == found and state.codes.row(found) is not none {
+    found == mine
+  }
 
   if state.codes.row(mine) is some(row) {
-    slips.folding_adds_no_slip(row.printed.bytes, typed.bytes)
+    slips.typing_adds_no_slip(row.printed.bytes, typed.bytes)
   }
 }
 

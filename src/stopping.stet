@@ -106,7 +106,7 @@ pub fn accepted_batch(state: State, id: Str) -> Batch {
 
 // Returns the key and the position of the batch's code that was typed.
 fn find(state: State, batch_id: Str, typed: Str) -> (Text, Size) {
-  key = code.key_of(typed) else fail NotInBatch { typed }
+  key = code.key_of_typed(typed) else fail NotInBatch { typed }
   row = state.codes.get(key) else fail NotInBatch { typed }
   if row.batch_id != batch_id { fail NotInBatch { typed } }
   (key, row.position)
