@@ -1,0 +1,26 @@
+// Redemptions nearly fill the built server's memory while the largest batch is staged. It still has
+// to be accepted and exported.
+import exec
+import json
+import tasks
+import ./built { Batch, NewBatch, accept, add_user, issue, log_in, redeem, start, wait_for }
+
+const order = "a".repeat(200)
+
+fn main() {
+  server = start([exec.EnvVar { name: "STET_MEMORY", value: "112M" }])
+  admin = log_in("admin")
+  (manager, till) = (add_user(admin, "mona", "manager"), add_user(admin, "till", "checkout"))
+  (_, codes) = issue(manager, 60_000)
+  wanted = NewBatch { name: "Autumn", pattern: "SAVE-****-****", quantity: 100_000 }
+  id = manager.post_json<Batch>("/batches", json.encode(wanted)).id
+  _ = wait_for(manager, id, batch => batch.status == "staged")
+
+  statuses = tasks.map_index(50_000, max_tasks: 16, n => redeem(till, codes[n], order).status)
+  if statuses.any(status => status != 201) { panic("there's less room for redemptions") }
+
+  if accept(manager, id).size != 100_000 { panic("the export is wrong") }
+  if redeem(till, codes[50_000], order).status != 201 { panic("checkout was refused afterward") }
+
+  if exec.stop(server, :term, 10s) is not :exited(0) { panic("the server didn't stop cleanly") }
+}
