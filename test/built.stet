@@ -137,3 +137,24 @@ pub fn rejections_of(api: web.Client, id: Str) -> List<Rejection> {
     cursor = page.next else return found
   }
 }
+
+// Returns the reply's body, or none if the server has no room for the request.
+pub fn offer(api: web.Client, path: Url, body: web.Body) -> List<u8>? {
+  request = web.Request { method: "POST", body }
+  sent = api.send(path, request)
+  if sent.status() == some(507) { none } else { sent.require_success(request).body }
+}
+
+// Adds blocked words until even one at a time is refused.
+pub fn fill_up(api: web.Client) {
+  var number = 0
+  for size in [500, 10, 1] {
+    loop {
+      if number > 2_000_000 { panic("the store didn't fill up") }
+      words = List.filled_by(size, at => "{number + at}".pad_end(40, 'X'))
+      number += size
+      body = json.object().put("words", words).finish()
+      if offer(api, "/blocked-words", :json(body)) is none { break }
+    }
+  }
+}

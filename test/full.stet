@@ -6,14 +6,8 @@ import json
 import tasks
 import web
 import ./built {
-  Batch, NewBatch, Redemption, add_user, log_in, of_run, recall_part, start, wait_for,
-}
-
-// Returns the reply's body, or none if the server has no room for the request.
-fn offer(api: web.Client, path: Url, body: web.Body) -> List<u8>? {
-  request = web.Request { method: "POST", body }
-  sent = api.send(path, request)
-  if sent.status() == some(507) { none } else { sent.require_success(request).body }
+  Batch, NewBatch, Redemption, add_user, fill_up, log_in, of_run, offer, recall_part, start,
+  wait_for,
 }
 
 // Returns the batch's id, or none if there's no room for it.
@@ -57,20 +51,6 @@ fn submit_too_much(api: web.Client) {
   }
 
   panic("the server takes more than it can hold")
-}
-
-// Adds blocked words until even one at a time is refused.
-fn fill_up(api: web.Client) {
-  var number = 0
-  for size in [500, 10, 1] {
-    loop {
-      if number > 2_000_000 { panic("the store didn't fill up") }
-      words = List.filled_by(size, at => "{number + at}".pad_end(40, 'X'))
-      number += size
-      body = json.object().put("words", words).finish()
-      if offer(api, "/blocked-words", :json(body)) is none { break }
-    }
-  }
 }
 
 fn main() {
