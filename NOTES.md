@@ -37,6 +37,8 @@ None.
     batch.
 23. Spacing around a typed code never changes which code it is, and one slip still never gives someone
     else's.
+24. While checkout's redemptions are being saved, memory doesn't stop a batch from being accepted or
+    exported. Once it's full, either may get 507 or 503 and change nothing, but never 500.
 
 ## Other rules that a user would notice
 - A dropped or an extra character is a slip too, so SAVE10 and SAVE100 can't both exist.
@@ -73,6 +75,8 @@ None.
   nothing after it isn't a query.
 - If neither end of a run is in the batch, `not_in_batch` quotes `first`.
 - A replacement may be refused for want of room, like any other batch.
+- An export shows the batch as it was when the download began, even if it's recalled meanwhile. One
+  that breaks off is shorter than its `Content-Length`.
 - A list's codes are exported in its order and as they were written. Blank lines are skipped.
 - A marketer sees a `clash`'s `code` only while its batch is `accepted`, so it appears when that's
   accepted and goes when it's recalled. That goes for their own lists too. A code that a partial

@@ -105,6 +105,10 @@ recall may then take a second or two, and needs a reserve of 2% of memory that s
 112 MB, that had room for runs and lists that covered most of the largest batch, and then for some
 1,500 more partial recalls.
 
+Accepting and exporting need next to no memory of their own, so both work for as long as redemptions
+are saved, for the largest batch too, one request at a time. Once three quarters is in use, either may
+get 507 or 503, and changes nothing. The room that a discard frees can be used about a second later.
+
 Run with a limit of at least 112 MB. Below that, sign-ins get 503 once the store is full.
 
 ## What's proved
@@ -175,8 +179,10 @@ request and sending the reply are only tested.
 - **Replacing.** It's allowed exactly when the original batch is accepted, there's a pattern to use,
   and the latest replacement, if any, failed or was discarded. It may still be refused as any
   generated batch may.
-- **Exporting.** Only an accepted batch is exported. Its export has all of its codes that aren't
-  stopped and nothing else, one on each line, as they were stored.
+- **Exporting.** Only an accepted batch is exported. An export is made in parts, which follow on from
+  one another from the batch's first code to its last. Each has all of its codes that weren't stopped
+  when the export began and nothing else, one on each line, as they were stored. That the route sends
+  every part is only tested.
 
 ### What a GET gives away
 
@@ -203,7 +209,7 @@ ones. One list finds every code of a pattern as small as GO-#####.
 - A partial recall's `recalled` is the number of codes that it stopped. That's checked on every
   change.
 - An export goes through each code once, in the batch's order, and through as many as the batch says
-  it has. That's checked on every call, and the export fails if it isn't so.
+  it has. That's checked on every call, and the export fails or breaks off if it isn't so.
 
 ## What's only tested
 
@@ -211,6 +217,7 @@ ones. One list finds every code of a pattern as small as GO-#####.
   that a batch finishes filling, even after a crash or a change of the clock.
 - That a batch is taken only if memory has room for it, and that a recall, a partial recall and a
   discard are saved when memory is full.
+- That a batch can be accepted and exported when memory is nearly full.
 - That a request with a query or a body never accepts, discards or recalls a whole batch.
 - A partial recall's other two counts, a batch's `recalled`, and how long a run holds checkout up.
 - That no count of earlier keys refuses a write, that a retry gets its first reply for a day, and how
@@ -226,6 +233,7 @@ The tests compare the service with a plain model, and race requests against each
 fills in two steps and on a short list that's discarded and sent again. test/run.stet takes the
 largest batches through the built program, and test/full.stet fills its memory. test/busy_day.stet
 redeems 100,001 codes from one account, and test/last_room.stet redeems until memory is full.
+test/nearly_full.stet and test/brim.stet accept and export the largest batch with little room left.
 test/lost_box.stet recalls runs of the largest batch, and test/sent_back.stet imports its export. The
 three test/upgrade*.stet start it on earlier builds' data. slow/held_up.stet times checkout during the
 longest run. The gate leaves that one out, and its first lines say how to run it.

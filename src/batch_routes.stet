@@ -22,7 +22,7 @@ const list_limits = http.Options { max_body: 8 << 20, cpu: 2s }
 
 // These two read every code of a batch, which for the largest takes seconds.
 const accept_limits = http.Options { time_limit: 2m }
-const export_limits = http.Options { slow: :finish }
+const export_limits = http.Options { cpu: 5s }
 
 pub fn add_routes(edit router: http.Router<Text>) {
   router.write("POST /batches", generate)
@@ -34,7 +34,7 @@ pub fn add_routes(edit router: http.Router<Text>) {
   router.with(accept_limits, group => group.write("POST /batches/:id/accept", accept))
   router.write("POST /batches/:id/discard", discard)
   router.write("POST /batches/:id/recall", recall)
-  router.with(export_limits, group => group.read("GET /batches/:id/export", export_codes))
+  router.with(export_limits, group => group.stream("GET /batches/:id/export", export_codes))
 }
 
 type Name = Text where 1 <= it.char_count() <= 200, "must be 1 to 200 characters"
@@ -205,6 +205,12 @@ fn recall(caller: SignedIn<Text>, request: Request, id: Str, body: http.Body) ->
   })
 }
 
-fn export_codes(caller: SignedIn<Text>, request: Request, id: Str) -> Response {
-  database.read(request, state => replies.export_codes(state, caller.id, id))
+fn export_codes(caller: SignedIn<Text>, edit out: http.Stream, request: Request, id: Str) {
+  var export = database.read(request, state => replies.export_codes(state, caller.id, id))
+  out.send_with(http.text(200, "").as_attachment("batch-{id}.txt"), to => {
+    to.set_length(export.bytes)  // so that a download that's cut short can't pass for a whole one
+
+    // allow(lost-edit): only its position changes, which isn't stored
+    while export.next(database.state()) is some(part) { to.add(part) }
+  })
 }

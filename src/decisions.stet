@@ -1,19 +1,21 @@
 // What a manager decides about a batch.
 import error
+import server/store
 import ./batch { Batch, Status, can_move }
-import ./blocked { is_part_of }
-import ./state { State }
+import ./blocked { Words }
+import ./state { Code, CodeIndexes, State }
 
-// Whether a batch's codes were clear of the blocked words. It lists both, by their keys.
-pub type Screening { batch_id: Text, keys: List<Text>, words: Set<Text>, is_clear: Bool }
-  claim @is_clear == every key in @keys {
-    every word in @words { not is_part_of(word.bytes, key.bytes) }
+type Codes = store.Table<Text, Code, store.InMemory, CodeIndexes>
+
+// Whether a batch's codes were clear of the blocked words. It keeps both tables as they were, which
+// takes no memory, since a copy shares their rows.
+pub type Screening { batch_id: Text, codes: Codes, words: Words, is_clear: Bool }
+  claim @is_clear == every key: Text {
+    if @codes.row(key)?.batch_id == @batch_id { @words.are_absent_from(key.bytes) }
   }
 
 spec fn Screening.is_current(self, state: State) -> Bool {
-  @keys == state.keys_of(@batch_id) and every word: Text {
-    @words.has(word) == (state.blocked.by_key.row(word) is not none)
-  }
+  identical(@codes, state.codes) and identical(@words, state.blocked)
 }
 
 // Words may have been blocked since the batch was filled, so it's screened again to be accepted.
@@ -21,9 +23,24 @@ spec fn Screening.is_current(self, state: State) -> Bool {
 pub fn screen(state: State, id: Str) -> Screening {
   claim result.batch_id == id and result.is_current(state)
 
-  keys = state.keys_of(id)
-  is_clear = not keys.any(key => state.blocked.any_in(key))
-  Screening { batch_id: id, keys, words: Set.of(state.blocked.by_key.all().keys()), is_clear }
+  is_clear = is_clear_of_words(state, id)
+  Screening { batch_id: id, codes: copy state.codes, words: copy state.blocked, is_clear }
+}
+
+fn is_clear_of_words(state: State, id: Str) -> Bool {
+  claim result == state.is_clear_of_words(id)
+
+  for row in state.codes.all_by(it => it.place).under(id) {
+    invariant every key: Text {
+      if state.codes.row(key)?.batch_id == id and _rest.rows_left().get(key) is none {
+        state.blocked.are_absent_from(key.bytes)
+      }
+    }
+
+    if state.blocked.any_in(row.key()) { return false }
+  }
+
+  true
 }
 
 // Accepts the batch that was screened, unless a code or a word has been added since.
@@ -32,6 +49,7 @@ pub fn accept(edit state: State, screening: Screening, by: Str, now: Moment) {
     state.batches.row(screening.batch_id)?.status is some(:accepted)
   }
 
+  claim if succeeds { state.is_clear_of_words(screening.batch_id) }
   claim if screening.is_current(old state) {
     succeeds
       == ((old state).batches.row(screening.batch_id)?.status is some(:staged)
@@ -40,11 +58,11 @@ pub fn accept(edit state: State, screening: Screening, by: Str, now: Moment) {
 
   id = screening.batch_id
   accepted = moved(state, id, :accepted, by, now)
-  if state.keys_of(id) != screening.keys {
+  if not screening.saw_each_code(state) {
     fail error.conflict("The batch was still filling. Try again.", code: "wrong_status")
   }
 
-  if not state.blocked.by_key.all().keys().all(word => screening.words.has(word)) {
+  if not screening.saw_each_word(state) {
     fail error.conflict("A word was just blocked. Try again.", code: "words_changed")
   }
 
@@ -53,6 +71,42 @@ pub fn accept(edit state: State, screening: Screening, by: Str, now: Moment) {
   }
 
   state.batches.put(id, accepted)
+}
+
+fn Screening.saw_each_code(self, state: State) -> Bool {
+  claim result == every key: Text {
+    if state.codes.row(key)?.batch_id == @batch_id { @codes.row(key)?.batch_id == @batch_id }
+  }
+
+  for row in state.codes.all_by(it => it.place).under(@batch_id) {
+    invariant every key: Text {
+      if state.codes.row(key)?.batch_id == @batch_id and _rest.rows_left().get(key) is none {
+        @codes.row(key)?.batch_id == @batch_id
+      }
+    }
+
+    if @codes.get(row.key())?.batch_id != @batch_id { return false }
+  }
+
+  true
+}
+
+fn Screening.saw_each_word(self, state: State) -> Bool {
+  claim result == every word: Text {
+    if state.blocked.by_key.row(word) is not none { @words.by_key.row(word) is not none }
+  }
+
+  for row in state.blocked.by_key.all() {
+    invariant every word: Text {
+      if state.blocked.by_key.row(word) is not none and _rest.rows_left().get(word) is none {
+        @words.by_key.row(word) is not none
+      }
+    }
+
+    if not @words.by_key.has(row.key()) { return false }
+  }
+
+  true
 }
 
 pub fn discard(edit state: State, id: Str, by: Str, now: Moment) {

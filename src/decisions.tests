@@ -10,7 +10,8 @@ fn add_batch(edit state: State, id: Str, status: Status, key: Str) {
     history: [],
   })
 
-  state.codes.put(key, Code { printed: key, batch_id: id, position: state.keys_of(id).size })
+  position = state.codes.all_by(it => it.place).under(id).count()
+  state.codes.put(key, Code { printed: key, batch_id: id, position })
 }
 
 // Returns the code of the 409, or "" if the batch is accepted.

@@ -1,6 +1,15 @@
 import ./batch { Batch, Status }
 import ./state { Code }
 
+pub fn text_of(state: State, id: Str) -> Text { rest_of(begin(state, id), state) }
+
+fn rest_of(take export: Export, state: State) -> Text {
+  var text = ""
+  while export.next(state) is some(part) { text.add(part) }
+  expect text.size == export.bytes
+  text
+}
+
 fn add_batch(edit state: State, id: Str, status: Status, codes: [Str]) {
   size = codes.size
   state.batches.put(id, Batch {
@@ -30,4 +39,15 @@ test "only an accepted batch is exported" {
   status: Status = each(:filling, :staged, :recalled, :discarded, :failed(:too_crowded))
   add_batch(edit state, "a", status, ["ACDE"])
   expect text_of(state, "a") fails error.Error { status: 409, .. }
+}
+
+test "an export has each code once on either side of a part's size, as they were when it began" {
+  var state = State {}
+  codes = List.filled_by(each(499, 500, 501, 1_001), n => "{n}")
+  add_batch(edit state, "a", :accepted, codes.map(code => code[..]))
+  state.stops.add("a", Set.of([0, 498]), 1)
+  export = begin(state, "a")
+  state.stops.add("a", Set.of([1, 497]), 2)
+  kept = codes.filter(code => code is not "0" | "498")
+  expect rest_of(export, state) == "{kept.join("\n")}\n"
 }

@@ -1,9 +1,9 @@
 // Proves that no GET gives away a code, a pattern or a rejected line to someone who may not see it.
 // Nothing calls this code.
 import error
-import server/http
 import server/members { Member }
 import ./code { typed_key }
+import ./exporting { Export }
 import ./paging { Page, Wanted }
 import ./pattern { Pattern }
 import ./replies { BatchView, ClashView, CodeView, PartialRecallView, RejectionView }
@@ -24,7 +24,7 @@ type Outcome =
   | batches(Page<BatchView>)
   | batch(BatchView)
   | rejections(Page<RejectionView>)
-  | exported(http.Response)
+  | exported(Export)
   | partial_recalls(Page<PartialRecallView>)
   | codes(Page<CodeView>)
   | code(CodeView)

@@ -2,12 +2,11 @@
 // none gives away a code, so keep a GET's logic here and out of its handler.
 import error
 import json { Json }
-import server/http
 import server/members { Member }
 import ./access
 import ./batch { Failure, Status }
 import ./code { folded, typed_key }
-import ./exporting
+import ./exporting { Export }
 import ./paging { Page, Wanted }
 import ./redeeming
 import ./state { Clash, PartialRecall, State }
@@ -115,13 +114,11 @@ pub fn list_rejections(
   Page { items: page.items, next: page.next }
 }
 
-pub fn export_codes(state: State, viewer: Str, id: Str) -> http.Response {
-  claim before http.text(_, body) {
-    any exporting.text_of(_, of) returned text { of == id and text == body }
-  }
+pub fn export_codes(state: State, viewer: Str, id: Str) -> Export {
+  claim before exporting.begin(_, of) { of == id }
 
   access.permit(state, viewer, :see_batches)
-  http.text(200, exporting.text_of(state, id)).as_attachment("batch-{id}.txt")
+  exporting.begin(state, id)
 }
 
 pub data PartialRecallView is Json {

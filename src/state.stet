@@ -123,12 +123,21 @@ pub fn State.next_to_free(self) -> Text? {
   @batches.all_by(it => it.to_free).limit(1).keys().first()
 }
 
-// The keys of a batch's codes, in the batch's order.
-pub fn State.keys_of(self, id: Str) -> List<Text> {
-  claim every key: Text { result.has(key) == (@codes.row(key)?.batch_id == id) }
+// The keys of a batch's codes from one position through another, in the batch's order. Ask for at
+// most `part_size` at once.
+pub fn State.keys_between(self, batch_id: Str, first: Size, last: Size) -> List<Text> {
+  claim every key: Text {
+    result.has(key)
+      == (@codes.row(key) is some(row)
+        and row.batch_id == batch_id
+        and first <= row.position <= last)
+  }
 
-  @codes.all_by(it => it.place).under(id).keys()
+  @codes.all_by(it => it.place).from((batch_id, first)).before((batch_id, last + 1)).keys()
 }
+
+// When memory is nearly full a request may use only about 1 MB, so none can hold a whole batch.
+pub const part_size = 500
 
 // Returns the number of its batch's partial recall that stopped the code, if one did.
 pub fn State.stopped_by(self, key: Str) -> Int? {

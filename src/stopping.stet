@@ -3,7 +3,7 @@ import error
 import ./batch { Batch }
 import ./code
 import ./redeeming { is_typed_as, is_usable }
-import ./state { PartialRecall, State }
+import ./state { PartialRecall, State, part_size }
 
 // The codes that it names, as they were typed.
 pub type Named = codes(List<Text>) | run(first: Text, last: Text)
@@ -14,8 +14,6 @@ pub data NewRecall { id: Text, batch_id: Text, reason: Text, by: Text, at: Momen
 pub data NotInBatch { typed: Text }
 
 data Tally { recalled: Size = 0, redeemed: Size = 0, already_recalled: Size = 0 }
-
-const part_size = 500
 
 // Stops the unused codes among those that are named, and saves the partial recall. Returns its
 // number in the batch.
@@ -112,7 +110,6 @@ fn find(state: State, batch_id: Str, typed: Str) -> (Text, Size) {
   (key, row.position)
 }
 
-// Takes the run a part at a time, because when memory is full a request may use only about 1 MB.
 fn stop_run(
   edit state: State,
   batch_id: Str,
@@ -150,18 +147,7 @@ fn stop_part(
   claim tally.follows(old tally, old state, state, batch_id)
   claim stopped_just(old state, state, batch_id, number, first, last)
 
-  stop_unused(edit state, batch_id, keys_between(state, batch_id, first, last), number, edit tally)
-}
-
-fn keys_between(state: State, batch_id: Str, first: Size, last: Size) -> List<Text> {
-  claim every key: Text {
-    result.has(key)
-      == (state.codes.row(key) is some(row)
-        and row.batch_id == batch_id
-        and first <= row.position <= last)
-  }
-
-  state.codes.all_by(it => it.place).from((batch_id, first)).before((batch_id, last + 1)).keys()
+  stop_unused(edit state, batch_id, state.keys_between(batch_id, first, last), number, edit tally)
 }
 
 spec fn only_stopped(before: State, after: State, batch_id: Text, number: Int) -> Bool {
