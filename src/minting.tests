@@ -62,6 +62,30 @@ test "a pattern that runs out of room fails, and frees its codes for the next ba
   expect state.codes.size() == 300
 }
 
+// Whether it fails within as many steps as the largest batch takes when every try gives a code.
+fn gives_up_soon(edit state: State, source: Pattern, quantity: Quantity) -> Bool {
+  submit_pattern(edit state, submission("hopeless"), source, quantity)
+  var tx = saved_state.fake_tx("", now)
+  for _ in 0..max_quantity / step_size {
+    take_turn(edit state, edit tx, 0)
+    if state.batch("hopeless").status is :failed(:too_crowded) { return true }
+  }
+
+  false
+}
+
+test "a pattern with room for half of the largest batch gives up before a roomy one would finish" {
+  set_time_limit(120s)
+  var state = State {}
+  expect gives_up_soon(edit state, "BLACK-FRIDAY-NEWSLETTER-2027-######", 100_000)
+}
+
+test "a quantity that takes most of a small pattern's room is staged" {
+  var state = State {}
+  (source, quantity) = each(("GO-#####", 5_000), ("QQ-##", 5), ("Q-#", 1))
+  expect generate(edit state, "a", source, quantity).status is :staged
+}
+
 fn queue_list(edit state: State, id: Str, text: Str) {
   submit_list(edit state, submission(id), upload.read_lines(text))
 }
