@@ -80,6 +80,33 @@ test "a pattern with room for half of the largest batch gives up before a roomy 
   expect gives_up_soon(edit state, "BLACK-FRIDAY-NEWSLETTER-2027-######", 100_000)
 }
 
+// These have room for about 50,000, 50,000, 65,000 and 82,000 codes.
+test "a large batch that's well past its pattern's room gives up soon, whatever the pattern" {
+  set_time_limit(120s)
+  var state = State {}
+  (source, quantity) =
+    each(("######", 75_000), ("@@@@#", 80_000), ("***##", 90_000), ("@#####", 100_000))
+  expect gives_up_soon(edit state, source, quantity)
+}
+
+test "a large batch gives up soon if its room has gone to another batch, or to blocked words" {
+  set_time_limit(120s)
+  var state = State {}
+  if each(false, true) {
+    expect generate(edit state, "a", "######", 25_000).status is :staged
+  } else {
+    for digit in ["7", "9"] { state.blocked.add(digit, digit) }
+  }
+
+  expect gives_up_soon(edit state, "######", 45_000)
+}
+
+test "a batch that takes nine tenths of its pattern's room is staged" {
+  set_time_limit(8m)
+  var state = State {}
+  expect generate(edit state, "a", "######", 45_000).status is :staged
+}
+
 test "a quantity that takes most of a small pattern's room is staged" {
   var state = State {}
   (source, quantity) = each(("GO-#####", 5_000), ("QQ-##", 5), ("Q-#", 1))
