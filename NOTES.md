@@ -62,8 +62,8 @@ None.
   try again. A batch that gains its last codes meanwhile gets 409 `wrong_status`.
 - Batches are filled one at a time, in the order they came. Of two codes that are too close, the
   one in the earlier batch or on the earlier line is kept.
-- A pattern fails as `too_crowded` once a round of 500 random tries gives no usable code, even though
-  a few may be left.
+- A hopeless batch fails sooner only if it's over 10,000 short. So on a crowded pattern, a batch of
+  tens of thousands may fail as `too_crowded` where several small ones would be staged.
 - A failed or discarded batch's codes can be used again, even by a batch that was already waiting.
   Recalled codes, stopped ones too, keep their neighbors out for good.
 - A whole recall covers all of a batch's unused codes, and the batch can't be exported afterward.

@@ -44,6 +44,9 @@ admin is a manager who also adds the other users. In another shell:
 - A **batch** has up to 100,000 codes. It's `filling` in the background, and then `staged`, or
   `failed` with a `failure`: `too_crowded` for a pattern, or `nothing_usable` for a list. A staged
   batch can be `accepted` and then `recalled`. Until it's accepted, it can be `discarded`.
+- Codes are drawn in rounds of 500 tries. A batch fails as `too_crowded` once a round gives no code, or
+  once 500 more rounds as good as the last would still leave it over 10,000 short. In trials, nine
+  tenths of a pattern's room was always staged. More may fail, though it might just have fitted.
 - A `duplicate` or `too_close` line has a **clash**: the id of the `batch` that held the other code
   when the line was screened, which may be its own, and that `code` as it was written. Of several,
   it's the earliest batch's first. A marketer gets `code` only while that batch is accepted, and a
@@ -97,6 +100,11 @@ Other writes waited 0.3 seconds at most. 600,000 codes took about 130 MB of memo
 A redemption with a key and a short order takes about 600 bytes, so 100,000 take 60 MB. Some 450 of
 those bytes are freed when the key expires. A run of 100,000 codes held other writes up for 0.3
 seconds at most.
+
+`BLACK-FRIDAY-NEWSLETTER-2027-######` has room for about 50,000 codes. Asking it for 100,000 failed in
+5 seconds and for 60,000 in 12, and 45,000 were staged in a minute. A quantity that's less than 10,000
+past a pattern's room may still use all of that room before it fails. Here 52,000 took 90 seconds, so
+allow three minutes for the longest patterns, and more on a busy machine. Later batches wait meanwhile.
 
 All data is kept in memory, up to `STET_MEMORY` (such as `2G`) or else the machine's. A batch or a list
 gets 507 `no_room` unless it fits in half of that, at 300 bytes a code. At three quarters, other
@@ -215,6 +223,7 @@ ones. One list finds every code of a pattern as small as GO-#####.
 
 - That generated codes fit their pattern, that a pattern is refused as too small only if it is, and
   that a batch finishes filling, even after a crash or a change of the clock.
+- That a hopeless batch gives up soon, and that one of nine tenths of a pattern's room is staged.
 - That a batch is taken only if memory has room for it, and that a recall, a partial recall and a
   discard are saved when memory is full.
 - That a batch can be accepted and exported when memory is nearly full.
@@ -236,4 +245,5 @@ redeems 100,001 codes from one account, and test/last_room.stet redeems until me
 test/nearly_full.stet and test/brim.stet accept and export the largest batch with little room left.
 test/lost_box.stet recalls runs of the largest batch, and test/sent_back.stet imports its export. The
 three test/upgrade*.stet start it on earlier builds' data. slow/held_up.stet times checkout during the
-longest run. The gate leaves that one out, and its first lines say how to run it.
+longest run, and slow/hopeless.stet times the queue behind a hopeless pattern. The gate leaves those two
+out, and their first lines say how to run them.

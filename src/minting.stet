@@ -8,8 +8,7 @@ import ./slips { Search, one_slip_apart }
 import ./state { Clash, Code, Rejection, State }
 import ./upload { Line }
 
-// How many codes one step tries or frees. A pattern is taken to be out of room if a step can use
-// none of its tries.
+// How many codes one step tries or frees.
 const step_size = 500
 
 pub data Submission { id: Text, name: Text, by: Text, at: Moment, replaces: Origin? = none }
@@ -120,10 +119,16 @@ fn draw_codes(edit state: State, id: Str, wanted: Pattern, now: Moment) {
   _ = state.batches.update(id, row => {
     if row.remaining() == 0 {
       row.move_to(:staged, none, now)
-    } else if added == 0 {
+    } else if is_hopeless(added, row.remaining()) {
       row.move_to(:failed(:too_crowded), none, now)
     }
   })
+}
+
+// Whether a step gave no code, or 500 more like it would still leave the batch over 10,000 short.
+// That margin is for an unlucky step, so that a batch of nine tenths of a pattern's room is staged.
+fn is_hopeless(added: Size, remaining: Int) -> Bool {
+  added == 0 or remaining > 500 * added + 10_000
 }
 
 fn screen_lines(edit state: State, id: Str, now: Moment) {
