@@ -1,20 +1,13 @@
 // Takes the built server to the very edge of a full memory, with the largest export and as many
 // blocked words as fit. No request may need memory in proportion to either.
 import exec
-import json
 import tasks
 import web
 import ./built {
-  Batch, NewBatch, add_user, export_of, fill_up, issue, log_in, post_with_key, redeem, start,
-  wait_for,
+  Batch, add_user, export_of, fill_up, issue, log_in, post_with_key, redeem, stage, start, wait_for,
 }
 
 const largest = 100_000
-
-fn stage(api: web.Client, pattern: Str, quantity: Int) -> Text {
-  id = api.post_json<Batch>("/batches", json.encode(NewBatch { name: "A", pattern, quantity })).id
-  wait_for(api, id, batch => batch.status == "staged").id
-}
 
 fn accept(api: web.Client, id: Str) -> Int {
   post_with_key(api, "accept", "/batches/{id}/accept", `{}`).status

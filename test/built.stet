@@ -69,6 +69,12 @@ pub fn wait_for(api: web.Client, id: Str, is_ready: fn(Batch) -> Bool) -> Batch 
   panic("the batch is stuck")
 }
 
+// Generates a batch, and returns its id once it's staged.
+pub fn stage(api: web.Client, pattern: Str, quantity: Int, name: Str = "Spring") -> Text {
+  id = api.post_json<Batch>("/batches", json.encode(NewBatch { name, pattern, quantity })).id
+  wait_for(api, id, batch => batch.status == "staged").id
+}
+
 // Generates a batch and accepts it. Returns its id and its codes.
 pub fn issue(manager: web.Client, quantity: Int, name: Str = "Spring") -> (Text, List<Text>) {
   wanted = NewBatch { name, pattern: "****-****", quantity }

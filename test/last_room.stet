@@ -4,7 +4,7 @@ import exec
 import json
 import tasks
 import web
-import ./built { Batch, add_user, issue, log_in, of_run, post_with_key, redeem, start }
+import ./built { Batch, add_user, issue, log_in, of_run, post_with_key, redeem, stage, start }
 
 // The longest orders fill memory soonest.
 const order = "€".repeat(200)
@@ -37,6 +37,14 @@ fn use_last_room(busy: web.Client, idle: web.Client, codes: [Text]) {
   panic("a full memory didn't stop redemptions")
 }
 
+fn discard(manager: web.Client, id: Str, key: Str) {
+  replies = List.filled_by(2, _ => post_with_key(manager, key, "/batches/{id}/discard", ""))
+  if replies[0].status != 200 { panic("a discard got {replies[0].status}") }
+  if json.decode<Batch>(replies[0].body).status != "discarded" or replies[1] != replies[0] {
+    panic("a discard's reply is wrong")
+  }
+}
+
 fn main() {
   // This is the smallest limit that README.md allows.
   server = start([exec.EnvVar { name: "STET_MEMORY", value: "112M" }])
@@ -45,7 +53,8 @@ fn main() {
   (id, codes) = issue(admin, 60_000, longest_text)
 
   manager = add_user(admin, "mona", "manager")
-  for n in 0..1_000 {
+  unwanted = ["📦", "春"].map(wide => stage(manager, "******", 10, wide.repeat(200)))
+  for n in 0..1_100 {
     blocked = post_with_key(manager, "word-{n}", "/blocked-words", `{"words":["darn"]}`)
     if blocked.status != 204 { panic("a word wasn't blocked") }
   }
@@ -66,6 +75,8 @@ fn main() {
 
   if done < 10_000 { panic("memory filled up too soon") }
   use_last_room(busy, idle, codes[done..])
+
+  for n, staged in unwanted { discard(manager, staged, "{n}".pad_end(200, 'k')) }
 
   // Nor do a manager's earlier keys stop a recall, of the longest list, a long run or the batch.
   scattered = List.filled_by(1_000, n => codes[n * 60])

@@ -1,9 +1,8 @@
 // Redemptions nearly fill the built server's memory while the largest batch is staged. It still has
 // to be accepted and exported.
 import exec
-import json
 import tasks
-import ./built { Batch, NewBatch, accept, add_user, issue, log_in, redeem, start, wait_for }
+import ./built { accept, add_user, issue, log_in, redeem, stage, start }
 
 const order = "a".repeat(200)
 
@@ -12,9 +11,7 @@ fn main() {
   admin = log_in("admin")
   (manager, till) = (add_user(admin, "mona", "manager"), add_user(admin, "till", "checkout"))
   (_, codes) = issue(manager, 60_000)
-  wanted = NewBatch { name: "Autumn", pattern: "SAVE-****-****", quantity: 100_000 }
-  id = manager.post_json<Batch>("/batches", json.encode(wanted)).id
-  _ = wait_for(manager, id, batch => batch.status == "staged")
+  id = stage(manager, "SAVE-****-****", 100_000)
 
   statuses = tasks.map_index(50_000, max_tasks: 16, n => redeem(till, codes[n], order).status)
   if statuses.any(status => status != 201) { panic("there's less room for redemptions") }
