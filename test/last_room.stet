@@ -53,7 +53,10 @@ fn main() {
   (id, codes) = issue(admin, 60_000, longest_text)
 
   manager = add_user(admin, "mona", "manager")
-  unwanted = ["📦", "春"].map(wide => stage(manager, "******", 10, wide.repeat(200)))
+  unwanted = ["📦", "春", "\u{1}", "\"", "é", "a"].map(character => {
+    stage(manager, "******", 10, character.repeat(200))
+  })
+
   for n in 0..1_100 {
     blocked = post_with_key(manager, "word-{n}", "/blocked-words", `{"words":["darn"]}`)
     if blocked.status != 204 { panic("a word wasn't blocked") }
