@@ -20,7 +20,7 @@ None.
     those of accepted batches, and checkout the one that it types.
 13. A user whom the admin removes can do nothing more.
 14. A batch is taken only if it fits in half of memory, and a full memory doesn't stop a recall,
-    whole or partial.
+    whole or partial, or a discard, whatever the batch's name and the request's key.
 15. Only a manager or the batch's submitter is shown its pattern or its rejected lines, whatever its
     status.
 16. Checkout is never refused a good code because of how many it has redeemed, so long as there's

@@ -10,7 +10,7 @@ limits src/main.stet
   // Routes save through src/saving, apart from the admin's, whose keys the library never limits.
   only src/saving, src/accounts may use saved_state.Database.write
   // By itself this lets a change add only about 2 KB, so use `saving.write_even_if_full`.
-  // The library calls it for the accounts.
-  only src/saving, src/accounts may use saved_state.Tx.allow_when_full
+  // The library calls it for the accounts, and for main's jobs.
+  only src/saving, src/accounts, src/main may use saved_state.Tx.allow_when_full
   // A batch knows its submitter by name, so a name has to stay with its user.
   nobody may use members.set_name, members.change_name, members.remove_account, members.delete_account

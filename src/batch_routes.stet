@@ -186,9 +186,8 @@ fn discard(caller: SignedIn<Text>, request: Request, id: Str, body: http.Body) -
   claim before decisions.discard(_, named, _, _) { named == id }
 
   insist_on_whole_batch(caller, request, body)
-  saving.write(request, caller, (state, tx) => {
+  saving.write_even_if_full(request, caller, (state, tx) => {
     access.permit(state, tx.user_id, :decide)
-    tx.allow_when_full()  // It's the only way to make room.
     decisions.discard(edit state, id, access.user_name(tx), tx.now)
     http.json_of(200, writers_view(state, tx, id))
   })

@@ -66,9 +66,10 @@ fn is_for_want_of_room(refusal: error.Error) -> Bool {
   refusal.cause is :no_memory and refusal.had_no_effect()
 }
 
-// Use this for a recall, since codes that have leaked can't wait for room.
+// Use this for a recall, since codes that have leaked can't wait for room, and for a discard, which
+// is the only way to make room.
 //
-// When memory is full, the library has a reserve, but lets one change add only about 2 KB. A recall
+// When memory is full, the library has a reserve, but lets one change add only about 2 KB. Either
 // may need more, and has to be one change. So it claims its room first, in small changes that add
 // padding, and then takes the padding's place.
 pub inline fn write_even_if_full(
@@ -95,7 +96,7 @@ pub inline fn write_even_if_full(
         fail refusal
       }
     }
-  }) else fail error.new(504, "An earlier recall is still running.")
+  }) else fail error.new(504, "An earlier recall or discard is still running.")
 }
 
 // The longest run takes up to 350 KB.

@@ -97,7 +97,7 @@ pub type State {
   ), PartialRecall, store.InMemory, PartialRecallIndexes> = store.Table(),
   pub stops: Stops = Stops(),
 
-  // Room that's been claimed for the recall that's being saved (saving.stet).
+  // Room that's been claimed for the recall or discard that's being saved (saving.stet).
   pub padding: store.Table<Int, Text> = store.Table(),
 
   // By member id and key.
