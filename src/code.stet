@@ -95,14 +95,7 @@ proof fn spacing_before(before: [u8], text: [u8]) {
   claim typed_key(before + text) == typed_key(text)
   claim has_no_break_inside(before + text) == has_no_break_inside(text)
 
-  prove spaced(before + text) == spaced(before) + spaced(text)
-
   filter_none(spaced(before), c => c != '-' and c != ' ')
-  prove every at in 0..text.size {
-    (before + text)[before.size + at] == text[at]
-      and (before + text)[..before.size + at] == before + text[..at]
-      and (before + text)[before.size + at..] == text[at..]
-  }
 }
 
 proof fn spacing_after(text: [u8], after: [u8]) {
@@ -110,14 +103,7 @@ proof fn spacing_after(text: [u8], after: [u8]) {
   claim typed_key(text + after) == typed_key(text)
   claim has_no_break_inside(text + after) == has_no_break_inside(text)
 
-  prove spaced(text + after) == spaced(text) + spaced(after)
-
   filter_none(spaced(after), c => c != '-' and c != ' ')
-  prove every at in 0..text.size {
-    (text + after)[at] == text[at]
-      and (text + after)[..at] == text[..at]
-      and (text + after)[at..] == text[at..] + after
-  }
 }
 
 // Returns none unless the text is a code: ASCII letters and digits, with any hyphens and spaces.
@@ -164,10 +150,5 @@ proof fn trimmed_is_read_as_it_is(text: [u8]) {
   claim is_typed_code(text) == (1 <= folded(text).size <= 40 and in_alphabet(folded(text)))
   claim if is_typed_code(text) { typed_key(text) == folded(text) }
 
-  if any c in text { is_break(c) } {
-    prove not has_no_break_inside(text)
-    prove not in_alphabet(folded(text))
-  } else {
-    prove spaced(text) == text
-  }
+  if any c in text { is_break(c) } { prove not has_no_break_inside(text) }
 }

@@ -97,12 +97,6 @@ fn Screening.saw_each_word(self, state: State) -> Bool {
   }
 
   for row in state.blocked.by_key.all() {
-    invariant every word: Text {
-      if state.blocked.by_key.row(word) is not none and _rest.rows_left().get(word) is none {
-        @words.by_key.row(word) is not none
-      }
-    }
-
     if not @words.by_key.has(row.key()) { return false }
   }
 
