@@ -15,7 +15,12 @@ pub type Screening { batch_id: Text, codes: Codes, words: Words, is_clear: Bool 
   }
 
 spec fn Screening.is_current(self, state: State) -> Bool {
-  identical(@codes, state.codes) and identical(@words, state.blocked)
+  every key: Text {
+    (@codes.row(key)?.batch_id == @batch_id) == (state.codes.row(key)?.batch_id == @batch_id)
+  }
+    and every word: Text {
+      (@words.by_key.row(word) is none) == (state.blocked.by_key.row(word) is none)
+    }
 }
 
 // Words may have been blocked since the batch was filled, so it's screened again to be accepted.

@@ -44,6 +44,14 @@ test "a batch that gained a code after its screening has to be screened again" {
   expect refusal(edit state, screen(state, "a")) == ""
 }
 
+test "another batch's new codes don't stop one that was screened before them" {
+  var state = State {}
+  add_batch(edit state, "a", :staged, "ACDE")
+  screening = screen(state, "a")
+  add_batch(edit state, "b", :filling, "WXYY")
+  expect refusal(edit state, screening) == ""
+}
+
 test "one batch's screening doesn't let another through" {
   var state = State {}
   add_batch(edit state, "a", :staged, "ACDE")
