@@ -35,8 +35,8 @@ None.
     line or one slip from it, and `code` is that code. It never moves to another.
 22. A request that tries to name some of a batch's codes never accepts, discards or recalls the whole
     batch.
-23. Spacing around a typed code never changes which code it is, and one slip still never gives someone
-    else's.
+23. Spacing around a typed code never changes which code it is, and one slip still never gives
+    someone else's.
 24. While checkout's redemptions are being saved, memory doesn't stop a batch from being accepted or
     exported. Once it's full, either may get 507 or 503 and change nothing, but never 500.
 

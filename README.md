@@ -35,8 +35,9 @@ admin is a manager who also adds the other users. In another shell:
 - A **code** is up to 40 ASCII letters, digits, hyphens and spaces. Case, hyphens and spaces are
   ignored, and these lookalikes are equal: O 0, I L 1, Z 2, S 5, B 8.
 - A code is **typed** in a redemption, a partial recall or a lookup. There, its hyphens and spaces
-  don't count toward the 40, and tabs, carriage returns and line feeds before or after it are ignored.
-  One inside it makes it no code. A lookup's path can't have those three at all, and gets 400.
+  don't count toward the 40, and tabs, carriage returns and line feeds before or after it are
+  ignored. One inside it makes it no code. A lookup's path can't have those three at all, and gets
+  400.
 - A **slip** is one character changed, dropped or added, or two neighboring ones swapped.
 - In a **pattern**, `#` is a random digit, `@` a random letter and `*` either. The letters that look
   like digits are never drawn. Use plenty of placeholders, since a crowded pattern is easy to guess.
@@ -44,9 +45,10 @@ admin is a manager who also adds the other users. In another shell:
 - A **batch** has up to 100,000 codes. It's `filling` in the background, and then `staged`, or
   `failed` with a `failure`: `too_crowded` for a pattern, or `nothing_usable` for a list. A staged
   batch can be `accepted` and then `recalled`. Until it's accepted, it can be `discarded`.
-- Codes are drawn in rounds of 500 tries. A batch fails as `too_crowded` once a round gives no code, or
-  once 500 more rounds as good as the last would still leave it over 10,000 short. In trials, nine
-  tenths of a pattern's room was always staged. More may fail, though it might just have fitted.
+- Codes are drawn in rounds of 500 tries. A batch fails as `too_crowded` once a round gives no code,
+  or once 500 more rounds as good as the last would still leave it over 10,000 short. In trials,
+  nine tenths of a pattern's room was always staged. More may fail, though it might just have
+  fitted.
 - A `duplicate` or `too_close` line has a **clash**: the id of the `batch` that held the other code
   when the line was screened, which may be its own, and that `code` as it was written. Of several,
   it's the earliest batch's first. A marketer gets `code` only while that batch is accepted, and a
@@ -101,10 +103,11 @@ A redemption with a key and a short order takes about 600 bytes, so 100,000 take
 those bytes are freed when the key expires. A run of 100,000 codes held other writes up for 0.3
 seconds at most.
 
-`BLACK-FRIDAY-NEWSLETTER-2027-######` has room for about 50,000 codes. Asking it for 100,000 failed in
-5 seconds and for 60,000 in 12, and 45,000 were staged in a minute. A quantity that's less than 10,000
-past a pattern's room may still use all of that room before it fails. Here 52,000 took 90 seconds, so
-allow three minutes for the longest patterns, and more on a busy machine. Later batches wait meanwhile.
+`BLACK-FRIDAY-NEWSLETTER-2027-######` has room for about 50,000 codes. Asking it for 100,000 failed
+in 5 seconds and for 60,000 in 12, and 45,000 were staged in a minute. A quantity that's less than
+10,000 past a pattern's room may still use all of that room before it fails. Here 52,000 took 90
+seconds, so allow three minutes for the longest patterns, and more on a busy machine. Later batches
+wait meanwhile.
 
 All data is kept in memory, up to `STET_MEMORY` (such as `2G`) or else the machine's. A batch or a list
 gets 507 `no_room` unless it fits in half of that, at 300 bytes a code. At three quarters, other
@@ -114,8 +117,9 @@ recall may then take a second or two, and needs a reserve of 2% of memory that s
 1,500 more partial recalls.
 
 Accepting and exporting need next to no memory of their own, so both work for as long as redemptions
-are saved, for the largest batch too, one request at a time. Once three quarters is in use, either may
-get 507 or 503, and changes nothing. The room that a discard frees can be used about a second later.
+are saved, for the largest batch too, one request at a time. Once three quarters is in use, either
+may get 507 or 503, and changes nothing. The room that a discard frees can be used about a second
+later.
 
 Run with a limit of at least 112 MB. Below that, sign-ins get 503 once the store is full.
 
@@ -237,13 +241,13 @@ ones. One list finds every code of a pattern as small as GO-#####.
   code, pattern or rejected line have to give the same replies on every route, including any that's
   added later.
 
-The tests compare the service with a plain model, and race requests against each other.
-`stet test --thorough` tries every single crash and disk fault that the simulator has, on a batch that
-fills in two steps and on a short list that's discarded and sent again. test/run.stet takes the
-largest batches through the built program, and test/full.stet fills its memory. test/busy_day.stet
-redeems 100,001 codes from one account, and test/last_room.stet redeems until memory is full.
+The tests compare the service with a plain model, and race requests against each other. `stet test
+--thorough` tries every single crash and disk fault that the simulator has, on a batch that fills in
+two steps and on a short list that's discarded and sent again. test/run.stet takes the largest
+batches through the built program, and test/full.stet fills its memory. test/busy_day.stet redeems
+100,001 codes from one account, and test/last_room.stet redeems until memory is full.
 test/nearly_full.stet and test/brim.stet accept and export the largest batch with little room left.
-test/lost_box.stet recalls runs of the largest batch, and test/sent_back.stet imports its export. The
-three test/upgrade*.stet start it on earlier builds' data. slow/held_up.stet times checkout during the
-longest run, and slow/hopeless.stet times the queue behind a hopeless pattern. The gate leaves those two
-out, and their first lines say how to run them.
+test/lost_box.stet recalls runs of the largest batch, and test/sent_back.stet imports its export.
+The three test/upgrade*.stet start it on earlier builds' data. slow/held_up.stet times checkout
+during the longest run, and slow/hopeless.stet times the queue behind a hopeless pattern. The gate
+leaves those two out, and their first lines say how to run them.
