@@ -94,6 +94,29 @@ keeps no key, so its retry runs again. A user may have any number of keys.
 A sign-in lasts 30 days, even if it's in use. An account may hold 1,000 at once, and past that a new
 one pushes out the least recently used. Removing the user or changing the password ends them all.
 
+## Limits
+
+- A pattern or a blocked word is up to 40 characters, as a code is, counting hyphens and spaces.
+- A partial recall's limit of 1,000 codes counts each text that's sent, even a repeated one.
+- A body of over 64 KiB gets 413, even on `/accept`, `/discard` or `/recall`. A partial recall may
+  have 256 KiB, and a list 8 MiB.
+- Codes are drawn at random, so a pattern needn't give all that it could. `GO-#####` gives about
+  6,000, though it's refused at once only above 10,000. In between, it fails as `too_crowded`.
+- On a crowded pattern, a batch of tens of thousands may fail where several small ones would be
+  staged.
+- There's no quota, so one marketer may use up all the room for batches. Rejected lines take room
+  too, and are kept for good, even if their list fails or is discarded.
+- A marketer may learn from their own submissions that a guess is a code, or is close to one, and
+  which batch has that code.
+- Nobody can sign up, and an admin can't be removed, or shut out without their password.
+- Retrying `POST /users` with its key gets 409 `already_done`, and retrying `PUT /password` gets 401.
+- A `blocked_word` refusal doesn't name the word.
+- A list's header becomes a code.
+- During long, healthy minting, the log may say that an item has waited 52560000 minutes.
+- Once thousands of partial recalls have used up a full memory's reserve, a recall or a discard can
+  get 507 for some seconds.
+- With memory full, a long page of codes or the largest import can get 503.
+
 ## Speed and memory
 
 On a four-core machine, 100,000 codes of 12 characters took 12 to 25 seconds to mint, and those of 40
