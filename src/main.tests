@@ -6,85 +6,20 @@ import tasks
 import server/access_test { Customer }
 import server/request_search
 import server/scenarios {
-  Reply, TestClient, anonymous, as_user, becomes_true, checkpoint, kill, move_clock, power_loss,
-  set_disk_fault, start, wait,
+  Reply, TestClient, anonymous, checkpoint, kill, move_clock, power_loss, set_disk_fault, start,
+  wait,
 }
 import server/two_worlds
+import ./scenes/team {
+  Decision, Team, add_marketer, add_user, counts, is_refusal, log_in, name_alone, new_batch,
+  new_codes, new_team, new_user, of_codes, of_run, post_list, redemption, rejection, rejections,
+  replace_path, three_codes, with_key, with_team,
+}
 
 with scenarios
 
-fn with_server(scene: fn()) {
+pub fn with_server(scene: fn()) {
   scenarios.run(main, settings: ["ADMIN_NAME=admin", "ADMIN_PASSWORD=admin password"], scene)
-}
-
-fn log_in(name: Str) -> TestClient {
-  as_user(name)
-    .with_login(anonymous().post("/login", "name={name}&password={name}+password", :form))
-}
-
-fn new_user(name: Str, role: Str) -> Text {
-  json.object().put("name", name).put("password", "{name} password").put("role", role).finish()
-}
-
-fn add_user(admin: TestClient, name: Str, role: Str) -> TestClient {
-  expect admin.post("/users", new_user(name, role)).status() == 201
-  log_in(name)
-}
-
-// One signed-in user for each role.
-data Team { manager: TestClient, marketer: TestClient, checkout: TestClient }
-
-fn new_team() -> Team {
-  admin = log_in("admin")
-  Team {
-    manager: add_user(admin, "mona", "manager"),
-    marketer: add_user(admin, "mark", "marketer"),
-    checkout: add_user(admin, "till", "checkout"),
-  }
-}
-
-fn with_team(scene: fn(Team)) { with_server(() => scene(new_team())) }
-
-fn Team.block(self, words: List<Text>) {
-  expect @manager.post("/blocked-words", json.object().put("words", words).finish()).status() == 204
-}
-
-fn new_batch(pattern: Str, quantity: Int) -> Text {
-  json.object().put("name", "Spring").put("pattern", pattern).put("quantity", quantity).finish()
-}
-
-// Waits until the batch is no longer filling, and returns its path.
-fn Team.wait_for(self, submitted: Reply) -> Text {
-  expect submitted.status() == 202
-  path = "/batches/{submitted.text_at("id")}"
-  expect becomes_true(1m, () => @status_of(path) != "filling")
-  path
-}
-
-fn Team.status_of(self, path: Str) -> Text { @marketer.get(path).text_at("status") }
-
-fn Team.generate(self, pattern: Str, quantity: Int) -> Text {
-  @wait_for(@marketer.post("/batches", new_batch(pattern, quantity)))
-}
-
-fn Team.upload(self, list: Str) -> Text {
-  @wait_for(@marketer.post("/imports?name=Partner", list, :text))
-}
-
-// Accepts the batch, and returns its codes.
-fn Team.issue(self, path: Str) -> List<Text> {
-  expect @manager.post("{path}/accept", "").text_at("status") == "accepted"
-  exported = @marketer.get("{path}/export")
-  expect exported.status() == 200
-  exported.body.lines().map(line => copy line)
-}
-
-fn redemption(code: Str, order: Str) -> Text {
-  json.object().put("code", code).put("order", order).finish()
-}
-
-fn Team.redeem(self, code: Str, order: Str = "order-1") -> Reply {
-  @checkout.post("/redemptions", redemption(code, order))
 }
 
 test "the admin can log in, even after a crash, and nobody can sign up" {
@@ -215,9 +150,9 @@ test "a batch that can't be generated fails with a reason" {
   with_team(team => {
     team.block(["slob"])
     refusal = team.marketer.post("/batches", new_batch("VIP-###", 101))
-    expect refusal.status() == 422 and refusal.text_at("error") == "pattern_too_small"
+    expect is_refusal(refusal, 422, "pattern_too_small")
     blocked = team.marketer.post("/batches", new_batch("**5L-0B**", 1))
-    expect blocked.status() == 422 and blocked.text_at("error") == "blocked_word"
+    expect is_refusal(blocked, 422, "blocked_word")
 
     expect team.status_of(team.generate("VIP-#", 1)) == "staged"
     failed = team.marketer.get(team.generate("VIP-#", 1))
@@ -247,23 +182,6 @@ test "batches are listed a page at a time, newest first" {
   })
 }
 
-// A rejection as JSON, with the path of the batch that it clashes with, and any code that's shown.
-fn rejection(line: Int, text: Str, reason: Str, holder: Str, code: Text? = none) -> Text {
-  var clash = json.object().put("batch", holder.trim_prefix("/batches/"))
-  if code is some(shown) { clash = clash.put("code", shown) }
-  json.object()
-    .put("line", line)
-    .put("text", text)
-    .put("reason", reason)
-    .object("clash", clash)
-    .finish()
-}
-
-fn rejections(viewer: TestClient, path: Str) -> List<Text> {
-  page = viewer.get("{path}/rejections")
-  List.filled_by(page.int_at("items.size"), at => page.json_at("items.{at}"))
-}
-
 test "a partner's list is staged without its bad lines, which are reported" {
   with_team(team => {
     vip = team.generate("VIP-2027", 1)
@@ -274,7 +192,7 @@ test "a partner's list is staged without its bad lines, which are reported" {
     expect rejections(team.marketer, path) == [rejection(2, "v1p 2o72", "too_close", vip)]
 
     expect team.marketer.get(team.upload("thanks")).text_at("failure.reason") == "nothing_usable"
-    expect team.marketer.post("/imports?name=Partner", "\n", :text).status() == 400
+    expect post_list(team.marketer, "\n").status() == 400
     expect team.marketer.get("/batches/none/rejections").status() == 404
   })
 }
@@ -336,11 +254,11 @@ test "a word that's blocked after a batch is staged stops it from being accepted
   with_team(team => {
     path = team.upload("WELCOME\nBIG-5LOB\n")
     team.block(["slob"])
-    expect team.manager.post("{path}/accept", "").text_at("error") == "blocked_word"
+    expect is_refusal(team.manager.post("{path}/accept", ""), 409, "blocked_word")
 
     expect team.manager.post("{path}/discard", "").text_at("status") == "discarded"
     expect team.issue(team.upload("WELCOME\nBIG-5LOB\n")) == ["WELCOME"]
-    expect team.manager.post("{path}/accept", "").text_at("error") == "wrong_status"
+    expect is_refusal(team.manager.post("{path}/accept", ""), 409, "wrong_status")
   })
 }
 
@@ -348,7 +266,7 @@ test "a code is redeemed once, only after it's accepted, and however its lookali
   with_team(team => {
     path = team.upload("BOLD-42\n")
     expect team.checkout.get("/codes/BOLD-42").text_at("status") == "staged"
-    expect team.redeem("BOLD-42").text_at("error") == "not_issued"
+    expect is_refusal(team.redeem("BOLD-42"), 409, "not_issued")
 
     _ = team.issue(path)
     for slip in ["BOLD-43", "BOLD-24", "BOLD-4", "BOLD-422", "BOLD_42", ""] {
@@ -357,7 +275,7 @@ test "a code is redeemed once, only after it's accepted, and however its lookali
 
     used = team.redeem("8o1d 4z", "order-7")
     expect used.status() == 201 and used.text_at("code") == "BOLD-42"
-    expect team.redeem("BOLD-42").text_at("error") == "already_redeemed"
+    expect is_refusal(team.redeem("BOLD-42"), 409, "already_redeemed")
     expect team.checkout.get("/codes/bold42").text_at("redemption.order") == "order-7"
     expect team.marketer.get(path).int_at("redeemed") == 1
   })
@@ -387,7 +305,7 @@ test "a manager reviews a staged batch's codes, a page at a time" {
 test "a recall stops the unused codes, and the redeemed ones keep their history" {
   with_team(team => {
     path = team.upload("WELCOME\nAUTUMN\n")
-    expect team.manager.post("{path}/recall", "").text_at("error") == "wrong_status"
+    expect is_refusal(team.manager.post("{path}/recall", ""), 409, "wrong_status")
     _ = team.issue(path)
     used = team.redeem("WELCOME")
     expect used.status() == 201
@@ -397,7 +315,7 @@ test "a recall stops the unused codes, and the redeemed ones keep their history"
     start([])
     expect team.checkout.get("/codes/WELCOME").body == used.body
     expect team.manager.get("{path}/codes").text_at("items.1.status") == "recalled"
-    expect team.redeem("AUTUMN").text_at("error") == "recalled"
+    expect is_refusal(team.redeem("AUTUMN"), 409, "recalled")
     expect team.marketer.get("{path}/export").status() == 409
     expect team.manager.post("{path}/{each("accept", "discard", "recall")}", "").status() == 409
   })
@@ -417,8 +335,6 @@ test "a whole recall refuses any body but an empty one or an empty object" {
     expect team.manager.post("{path}/recall", each("", `{}`, "\{ }\n")).status() == 200
   })
 }
-
-const three_codes = "AAA-111\nCCC-333\nDDD-444"
 
 test "a whole recall that names codes in its query is refused" {
   with_team(team => {
@@ -455,7 +371,6 @@ test "an acceptance or a discard that names codes is refused" {
 
 // Where a request might say which codes it means.
 type Place = query | bare_query | json_field | json_list | form | plain_text
-type Decision = accept | discard | recall
 
 fn decide_with(user: TestClient, route: Str, place: Place, field: Str, value: Str) -> Reply {
   pair = "{field.percent_encode()}={value.percent_encode()}"
@@ -537,42 +452,11 @@ test "a word that races an acceptance either stops it or comes after it" {
 test "lists that are sent at once never both get a code, or codes a slip apart" {
   with_team(team => {
     lists = ["WELCOME\nAUTUMN", "WELCOME\nAUTUNM", "WELCONE\nAUTUMN"]
-    replies = simulate(only: [], () => tasks.map_index(3, i => {
-      team.marketer.post("/imports?name=Partner", lists[i], :text)
-    }))
+    replies = simulate(only: [], () => tasks.map_index(3, i => post_list(team.marketer, lists[i])))
 
     sizes = replies.map(reply => team.marketer.get(team.wait_for(reply)).int_at("codes"))
     expect sizes.sorted() == [0, 0, 2]
   })
-}
-
-// Issues six codes, of which DDD-444 is then redeemed. Returns their batch's path.
-fn Team.issue_six(self) -> Text {
-  path = @upload("AAA-111\nCCC-333\nDDD-444\nEEE-666\nFFF-777\nGGG-999")
-  _ = @issue(path)
-  expect @redeem("DDD-444", "1001").status() == 201
-  path
-}
-
-fn of_codes(codes: List<Text>) -> Text {
-  json.object().put("reason", "Leaked").put("codes", codes).finish()
-}
-
-fn of_run(first: Str, last: Str) -> Text {
-  json.object().put("reason", "Lost").put("first", first).put("last", last).finish()
-}
-
-fn Team.recall_part(self, path: Str, body: Str) -> Reply {
-  @manager.post("{path}/partial-recalls", body)
-}
-
-fn counts(reply: Reply) -> (Int, Int, Int) {
-  expect reply.status() == 201
-  (reply.int_at("recalled"), reply.int_at("redeemed"), reply.int_at("already_recalled"))
-}
-
-fn is_refusal(reply: Reply, status: Int, code: Str) -> Bool {
-  reply.status() == status and reply.text_at("error") == code
 }
 
 test "a partial recall stops just the unused codes in its list" {
@@ -758,7 +642,7 @@ test "a redemption that races a partial recall is either counted by it or refuse
     )
 
     expect (used.status(), counts(made)) is (201, (4, 2, 0)) | (409, (5, 1, 0))
-    if used.status() == 409 { expect used.text_at("error") == "recalled" }
+    if used.status() == 409 { expect is_refusal(used, 409, "recalled") }
     retry = manager.post("{path}/partial-recalls", run)
     expect retry.status() == 201 and retry.body == made.body
     expect team.manager.get("{path}/partial-recalls").int_at("items.size") == 1
@@ -790,13 +674,6 @@ test "whatever fails, a run is stopped all at once or not at all, and a retry do
     expect team.manager.get("{path}/partial-recalls").int_at("items.size") == 1
   })
 }
-
-fn replace_path(path: Str, recall: Reply) -> Text {
-  "{path}/partial-recalls/{recall.text_at("id")}/replace"
-}
-
-const name_alone = `{"name":"Reprint"}`
-const new_codes = `{"name":"Reprint","pattern":"NEW-******"}`
 
 test "a partial recall is replaced once, unless its replacement is discarded" {
   with_team(team => {
@@ -912,7 +789,7 @@ fn each_fault_group() -> List<sim.FaultKind> {
 // turn.
 fn generate_with_faults(quantity: Int, faults: [sim.FaultKind]) {
   with_team(team => {
-    marketer = team.marketer.with_header("idempotency-key", "spring")
+    marketer = with_key(team.marketer, "spring")
     first = simulate(only: faults, () => {
       reply = marketer.post("/batches", new_batch("*****", quantity))
       wait(1s)
@@ -942,18 +819,18 @@ test "whatever fails, a list that's discarded and sent again has each line accou
   with_team(team => {
     list = "WELCOME\nWELCONE\nAUTUMN"
     discarded = team.upload(list)
-    manager = team.manager.with_header("idempotency-key", "discard")
-    marketer = team.marketer.with_header("idempotency-key", "again")
+    manager = with_key(team.manager, "discard")
+    marketer = with_key(team.marketer, "again")
     simulate(only: faults, () => {
       if manager.post("{discarded}/discard", "").end is :status(200) {
-        _ = marketer.post("/imports?name=Partner", list, :text)
+        _ = post_list(marketer, list)
       }
 
       wait(1s)
     })
 
     expect manager.post("{discarded}/discard", "").status() == 200
-    path = team.wait_for(marketer.post("/imports?name=Partner", list, :text))
+    path = team.wait_for(post_list(marketer, list))
     expect team.issue(path) == ["WELCOME", "AUTUMN"]
     expect rejections(team.marketer, path)
       == [rejection(2, "WELCONE", "too_close", path, "WELCOME")]
@@ -972,7 +849,7 @@ test "a batch goes on filling if the clock is set back" {
 test "whatever fails, a redemption that was confirmed is kept, and a retry gets the same answer" {
   with_team(team => {
     _ = team.issue(team.upload("WELCOME"))
-    till = team.checkout.with_header("idempotency-key", "order-1")
+    till = with_key(team.checkout, "order-1")
     first = simulate(() => till.post("/redemptions", redemption("WELCOME", "order-1")))
     if first.end is :status(201) {
       expect till.get("/codes/WELCOME").text_at("status") == "redeemed"
@@ -988,7 +865,7 @@ test "for a day, a retry gets its first reply, even after a restart" {
     path = team.upload("WELCOME")
     _ = team.issue(path)
     body = redemption("WELCOME", "order-1")
-    till = team.checkout.with_header("idempotency-key", "k1")
+    till = with_key(team.checkout, "k1")
     first = till.post("/redemptions", body)
     expect first.status() == 201
 
@@ -997,16 +874,14 @@ test "for a day, a retry gets its first reply, even after a restart" {
     move_clock(24h - 1m)
     retry = till.post("/redemptions", body)
     expect retry.status() == 201 and retry.body == first.body
-    other = team.checkout.with_header("idempotency-key", "k2").post("/redemptions", body)
-    expect other.status() == 409 and other.text_at("error") == "already_redeemed"
+    other = with_key(team.checkout, "k2").post("/redemptions", body)
+    expect is_refusal(other, 409, "already_redeemed")
 
     move_clock(2m)
-    expect till.post("/redemptions", body).text_at("error") == "already_redeemed"
+    expect is_refusal(till.post("/redemptions", body), 409, "already_redeemed")
     expect team.marketer.get(path).int_at("redeemed") == 1
   })
 }
-
-fn with_key(user: TestClient, key: Str) -> TestClient { user.with_header("idempotency-key", key) }
 
 test "a key that's empty or sent twice is refused" {
   headers = each("idempotency-key: ", "idempotency-key: a\r\nidempotency-key: b")
@@ -1014,7 +889,7 @@ test "a key that's empty or sent twice is refused" {
     token = anonymous().post("/login", "name=admin&password=admin+password", :form).text_at("token")
     head = "POST /batches/none/recall HTTP/1.1\r\nhost: 127.0.0.1\r\nauthorization: Bearer {token}"
     replies = scenarios.write("admin", "{head}\r\ncontent-length: 0\r\n{headers}\r\n\r\n", 2s)
-    expect replies[0].status() == 400 and replies[0].text_at("error") == "odd_key"
+    expect is_refusal(replies[0], 400, "odd_key")
   })
 }
 
@@ -1074,7 +949,7 @@ test "a key is its user's, for one request and for a day, however many came befo
     expect manager.delete("/blocked-words/darn").status() == 204
     expect manager.get("/blocked-words").json_at("items") == `["darn"]`
     reused = manager.delete("/blocked-words/heck")
-    expect reused.status() == 409 and reused.text_at("error") == "key_reused"
+    expect is_refusal(reused, 409, "key_reused")
     expect reused.header("x-key-conflict") == "key_reused"
 
     move_clock(2m)
@@ -1083,8 +958,6 @@ test "a key is its user's, for one request and for a day, however many came befo
     expect manager.get("/blocked-words").json_at("items") == `[]`
   })
 }
-
-fn add_marketer(name: Str) -> TestClient { add_user(log_in("admin"), name, "marketer") }
 
 test "only a manager or its submitter sees a batch's pattern, whatever its status" {
   decisions: List<Str> = each([], ["accept"], ["accept", "recall"], ["discard"])
@@ -1131,12 +1004,12 @@ test "only a manager or its submitter sees a list's rejections" {
     expect (seen.int_at("requested"), seen.int_at("codes"), seen.int_at("rejected")) == (3, 2, 1)
     expect bob.get("/batches/none/rejections").status() == 404
 
-    bobs = team.wait_for(bob.post("/imports?name=Guess", "KXT-4471", :text))
+    bobs = team.upload("KXT-4471", by: bob)
     expect bob.get(bobs).text_at("failure.reason") == "nothing_usable"
     expect rejections(bob, bobs) == [rejection(1, "KXT-4471", "duplicate", anns)]
 
     for refusal in [bob.get("{anns}/rejections"), ann.get("{bobs}/rejections")] {
-      expect refusal.status() == 403 and refusal.text_at("error") == "not_allowed"
+      expect is_refusal(refusal, 403, "not_allowed")
     }
   })
 }
@@ -1145,16 +1018,12 @@ test "a page's cursor doesn't lead into someone else's rejections" {
   with_team(team => {
     bob = add_marketer("bob")
     earlier = team.upload("WELCOME\nWELCOME\nWELCOME")
-    bobs = team.wait_for(bob.post("/imports?name=Mine", "?", :text))
+    bobs = team.upload("?", by: bob)
     for path in [earlier, team.upload("WELCOME\nWELCOME")] {
       cursor = team.marketer.get("{path}/rejections?limit=1").text_at("next")
       expect not bob.get("{bobs}/rejections?from={cursor}").contains("WELCOME")
     }
   })
-}
-
-fn Team.upload_as(self, user: TestClient, list: Str) -> Text {
-  @wait_for(user.post("/imports?name=Partner", list, :text))
 }
 
 // Gives the scene the path of an accepted batch.
@@ -1186,7 +1055,7 @@ test "another marketer's failed list has a clash for each kind of slip, on every
   with_two_codes((team, a) => {
     bob = add_marketer("bob")
     lines = ["AAA-11", "AAA-1114", "AA1-A11"]
-    path = team.upload_as(bob, lines.join("\n"))
+    path = team.upload(lines.join("\n"), by: bob)
     expect bob.get(path).text_at("failure.reason") == "nothing_usable"
     expected = List.filled_by(3, at => rejection(at + 1, lines[at], "too_close", a, "AAA-111"))
     expect rejections(bob, path) == expected
@@ -1202,7 +1071,7 @@ test "another marketer's failed list has a clash for each kind of slip, on every
 
 test "a line that runs into an earlier one has its own list's id" {
   with_two_codes((team, _) => {
-    path = team.upload_as(team.manager, "Welcome 10\nWELCOME-1O\nWELCOME-01")
+    path = team.upload("Welcome 10\nWELCOME-1O\nWELCOME-01", by: team.manager)
     expect rejections(team.manager, path) == [
       rejection(2, "WELCOME-1O", "duplicate", path, "Welcome 10"),
       rejection(3, "WELCOME-01", "too_close", path, "Welcome 10"),
@@ -1212,7 +1081,7 @@ test "a line that runs into an earlier one has its own list's id" {
 
 test "of several codes, a clash has the earliest batch's first" {
   with_two_codes((team, a) => {
-    b = team.upload_as(team.manager, "MMM-77\nMMM-66\nAAA-100")
+    b = team.upload("MMM-77\nMMM-66\nAAA-100", by: team.manager)
     _ = team.issue(b)
     expect rejections(team.marketer, team.upload("MMM-67\nAAA-101")) == [
       rejection(1, "MMM-67", "too_close", b, "MMM-77"),
@@ -1234,11 +1103,11 @@ test "a malformed or blocked line has no clash" {
 
 test "a clash stays as it was once its batch is discarded" {
   with_two_codes((team, _) => {
-    b = team.upload_as(team.manager, "NEW-777")
-    c = team.upload_as(team.manager, "NEW-778")
+    b = team.upload("NEW-777", by: team.manager)
+    c = team.upload("NEW-778", by: team.manager)
     expect team.status_of(c) == "failed"
     expect team.manager.post("{b}/discard", "").status() == 200
-    expect team.status_of(team.upload_as(team.manager, "NEW-779")) == "staged"
+    expect team.status_of(team.upload("NEW-779", by: team.manager)) == "staged"
     expect rejections(team.manager, c) == [rejection(1, "NEW-778", "too_close", b, "NEW-777")]
   })
 }
@@ -1246,14 +1115,15 @@ test "a clash stays as it was once its batch is discarded" {
 test "a marketer gets a clash's code only while its batch is accepted, whoever submitted that" {
   decisions: List<Str> = each([], ["accept"], ["accept", "recall"], ["discard"])
   with_team(team => {
-    holder = team.upload_as(if each(false, true) { team.marketer } else { team.manager }, "Vip-777")
+    holder =
+      team.upload("Vip-777", by: if each(false, true) { team.marketer } else { team.manager })
     path = team.upload("VIP777\nVIP-778")
     for decision in decisions {
       expect team.manager.post("{holder}/{decision}", "").status() == 200
     }
 
     // If it was discarded, this stages the same code again.
-    _ = team.upload_as(team.manager, "Vip-777")
+    _ = team.upload("Vip-777", by: team.manager)
     shown: Text? = if decisions == ["accept"] { some("Vip-777") } else { none }
     for (viewer, code) in [(team.marketer, shown), (team.manager, some("Vip-777"))] {
       expect rejections(viewer, path) == [
@@ -1266,7 +1136,7 @@ test "a marketer gets a clash's code only while its batch is accepted, whoever s
 
 test "a clash doesn't pass over a hidden code, or hide a stopped one" {
   with_team(team => {
-    staged = team.upload_as(team.manager, "AAA-100")
+    staged = team.upload("AAA-100", by: team.manager)
     issued = team.issue_six()
     expect counts(team.recall_part(issued, of_codes(["CCC-333"]))) == (1, 0, 0)
     expect rejections(team.marketer, team.upload("AAA-101\nCCC-334")) == [
@@ -1279,9 +1149,7 @@ test "a clash doesn't pass over a hidden code, or hide a stopped one" {
 test "of lists that are sent at once, each later one clashes with the one that was kept" {
   with_team(team => {
     lines = ["NEW-777", "NEW-778", "NEW-779"]
-    replies = simulate(only: [], () => tasks.map_index(3, i => {
-      team.manager.post("/imports?name=Partner", lines[i], :text)
-    }))
+    replies = simulate(only: [], () => tasks.map_index(3, i => post_list(team.manager, lines[i])))
 
     paths = replies.map(reply => team.wait_for(reply))
     first = paths.find_min_by(path => path[..]) else panic("there are three")
