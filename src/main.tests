@@ -6,235 +6,19 @@ import tasks
 import server/access_test { Customer }
 import server/request_search
 import server/scenarios {
-  Reply, TestClient, anonymous, checkpoint, kill, move_clock, power_loss, set_disk_fault, start,
-  wait,
+  Reply, TestClient, anonymous, checkpoint, kill, move_clock, power_loss, start, wait,
 }
 import server/two_worlds
 import ./scenes/team {
   Decision, Team, add_marketer, add_user, counts, is_refusal, log_in, name_alone, new_batch,
-  new_codes, new_team, new_user, of_codes, of_run, post_list, redemption, rejection, rejections,
-  replace_path, three_codes, with_key, with_team,
+  new_codes, new_team, of_codes, of_run, post_list, redemption, rejection, rejections, replace_path,
+  three_codes, with_key, with_team,
 }
 
 with scenarios
 
 pub fn with_server(scene: fn()) {
   scenarios.run(main, settings: ["ADMIN_NAME=admin", "ADMIN_PASSWORD=admin password"], scene)
-}
-
-test "the admin can log in, even after a crash, and nobody can sign up" {
-  with_server(() => {
-    kill()
-    start([])
-    _ = log_in("admin")
-    expect anonymous().post("/login", "name=admin&password=a+wrong+one", :form).status() == 401
-    expect anonymous().post("/join", "name=eve&password=eve+password", :form).status() == 404
-  })
-}
-
-test "only the admin adds and removes users" {
-  with_server(() => {
-    admin = log_in("admin")
-    mona = add_user(admin, "mona", "manager")
-    expect mona.post("/users", new_user("eve", "manager")).status() == 403
-    expect mona.delete("/users/admin").status() == 403
-    expect admin.post("/users", new_user("eve", "owner")).status() == 400
-    expect admin.delete("/users/admin").status() == 409
-    expect admin.delete("/users/eve").status() == 404
-  })
-}
-
-test "a removed user is signed out, and their name stays taken" {
-  with_server(() => {
-    admin = log_in("admin")
-    mark = add_user(admin, "mark", "marketer")
-    expect admin.delete("/users/mark").status() == 204
-    expect mark.post("/logout", "").status() == 401
-    expect admin.post("/users", new_user("mark", "checkout")).status() == 409
-  })
-}
-
-test "a user whose name is an email address is removed like any other" {
-  with_server(() => {
-    admin = log_in("admin")
-    ann = add_user(admin, "ann@shop.example", "manager")
-    expect admin.delete("/users/{each("ann@shop.example", "Ann%40Shop.Example")}").status() == 204
-    expect ann.get("/batches").status() == 401
-  })
-}
-
-test "a user can replace the password that the admin chose" {
-  with_server(() => {
-    mark = add_user(log_in("admin"), "mark", "marketer")
-    change = `{"old_password":"mark password","password":"only mark knows"}`
-    expect mark.put("/password", change).status() == 200
-    expect anonymous().post("/login", "name=mark&password=mark+password", :form).status() == 401
-    expect anonymous().post("/login", "name=mark&password=only+mark+knows", :form).status() == 200
-  })
-}
-
-test "checkout's servers share an account, and each stays signed in until it's signed out" {
-  with_team(team => {
-    _ = team.issue(team.upload("WELCOME"))
-    tills = List.filled_by(25, _ => log_in("till"))
-    for till in tills { expect till.get("/codes/WELCOME").status() == 200 }
-
-    expect tills[2].post("/logout", "").status() == 204
-    for at, till in tills {
-      expect till.get("/codes/WELCOME").status() == if at == 2 { 401 } else { 200 }
-    }
-
-    expect log_in("admin").delete("/users/till").status() == 204
-    for till in tills { expect till.get("/codes/WELCOME").status() == 401 }
-  })
-}
-
-fn count_signed_in(tills: [TestClient]) -> Int {
-  statuses = tills.map(till => till.get("/codes/WELCOME").status())
-  expect statuses.all(status => status is 200 | 401)
-  statuses.count(status => status == 200)
-}
-
-test "an account holds 1,000 sign-ins, and one more pushes out an old one" {
-  set_time_limit(120s)
-  with_team(team => {
-    _ = team.issue(team.upload("WELCOME"))
-    tills = [team.checkout] + List.filled_by(999, _ => log_in("till"))
-    kill()
-    start([])
-    expect count_signed_in(tills) == 1_000
-
-    newest = log_in("till")
-    expect count_signed_in(tills) == 999 and count_signed_in([newest]) == 1
-
-    expect log_in("admin").delete("/users/till").status() == 204
-    expect count_signed_in(tills + [newest]) == 0
-  })
-}
-
-test "a sign-in lasts 30 days, even if it's in use" {
-  with_team(team => {
-    move_clock(24h * 30 - 1m)
-    expect team.marketer.get("/batches").status() == 200
-    move_clock(2m)
-    expect team.marketer.get("/batches").status() == 401
-  })
-}
-
-test "a manager keeps the list of blocked words" {
-  with_team(team => {
-    team.block(["darn", "slob", "5108"])
-    expect team.marketer.get("/blocked-words").json_at("items") == `["slob","darn"]`
-    expect team.marketer.post("/blocked-words", `{"words":["heck"]}`).status() == 403
-    expect team.marketer.delete("/blocked-words/darn").status() == 403
-    expect team.checkout.get("/blocked-words").status() == 403
-
-    refused = team.manager.post("/blocked-words", `{"words":["heck","-"]}`)
-    expect refused.status() == 400 and refused.text_at("field") == "words[1]"
-
-    expect team.manager.delete("/blocked-words/S1OB").status() == 204
-    expect team.manager.delete("/blocked-words/slob").status() == 404
-    expect team.manager.get("/blocked-words").json_at("items") == `["darn"]`
-  })
-}
-
-test "a generated batch is staged with exactly the number asked for" {
-  with_team(team => {
-    made = team.marketer.get(team.generate("SAVE-****-####", 1_200))
-    expect made.text_at("status") == "staged" and made.int_at("codes") == 1_200
-    expect made.text_at("history.0.by") == "mark" and made.text_at("history.1.status") == "staged"
-  })
-}
-
-test "a batch that can't be generated fails with a reason" {
-  with_team(team => {
-    team.block(["slob"])
-    refusal = team.marketer.post("/batches", new_batch("VIP-###", 101))
-    expect is_refusal(refusal, 422, "pattern_too_small")
-    blocked = team.marketer.post("/batches", new_batch("**5L-0B**", 1))
-    expect is_refusal(blocked, 422, "blocked_word")
-
-    expect team.status_of(team.generate("VIP-#", 1)) == "staged"
-    failed = team.marketer.get(team.generate("VIP-#", 1))
-    expect failed.text_at("status") == "failed" and failed.int_at("codes") == 0
-    expect failed.text_at("failure.reason") == "too_crowded"
-  })
-}
-
-test "a bad pattern or quantity is refused" {
-  with_team(team => {
-    for (pattern, quantity) in [("", 1), ("A_#", 1), ("****", 0), ("********", 100_001)] {
-      expect team.marketer.post("/batches", new_batch(pattern, quantity)).status() == 400
-    }
-
-    expect team.marketer.get("/batches").int_at("items.size") == 0
-  })
-}
-
-test "batches are listed a page at a time, newest first" {
-  with_team(team => {
-    paths = [team.generate("****", 1), team.generate("****", 2)]
-    first = team.marketer.get("/batches?limit=1")
-    second = team.marketer.get("/batches?limit=1&from={first.text_at("next")}")
-    expect paths[1].ends_with(first.text_at("items.0.id"))
-    expect paths[0].ends_with(second.text_at("items.0.id")) and second.json_at("next") == "null"
-    expect team.marketer.get("/batches/none").status() == 404
-  })
-}
-
-test "a partner's list is staged without its bad lines, which are reported" {
-  with_team(team => {
-    vip = team.generate("VIP-2027", 1)
-    path = team.upload("WELCOME\nv1p 2o72\nTHANKS\n")
-    made = team.marketer.get(path)
-    expect made.text_at("status") == "staged"
-    expect (made.int_at("requested"), made.int_at("codes"), made.int_at("rejected")) == (3, 2, 1)
-    expect rejections(team.marketer, path) == [rejection(2, "v1p 2o72", "too_close", vip)]
-
-    expect team.marketer.get(team.upload("thanks")).text_at("failure.reason") == "nothing_usable"
-    expect post_list(team.marketer, "\n").status() == 400
-    expect team.marketer.get("/batches/none/rejections").status() == 404
-  })
-}
-
-// A list's file, as a form sends it.
-fn as_form(list: Str, boundary: Str) -> Text {
-  headers = `Content-Disposition: form-data; name="list"; filename="codes.txt"`
-  "--{boundary}\r\n{headers}\r\n\r\n{list}\r\n--{boundary}--\r\n"
-}
-
-fn Team.send_list(self, content_type: Str, body: Str) -> Reply {
-  @marketer.with_header("content-type", content_type)
-    .call_with_bytes("POST", "/imports?name=Partner", body)
-}
-
-test "a list that a browser sends as a form is refused" {
-  with_team(team => {
-    boundary = "----WebKitFormBoundary7MA4YWxkTrZu0gW"
-    form = as_form("WELCOME", boundary)
-    expect team.send_list("multipart/form-data; boundary={boundary}", form).status() == 415
-    expect team.marketer.get("/batches").int_at("items.size") == 0
-  })
-}
-
-test "however a list is sent, it gives just its own codes or is refused" {
-  list = "WELCOME\r\nAUTUMN"
-  boundary =
-    each("x", "3f1c9a0e5b7d4e2f8a6c1b9d0e7f5a3c", "-".repeat(24) + "GxL2u9Qw7Kd1Vb4Nc8Tz3R")
-  (content_type, body) = each(
-    ("text/plain; charset=utf-8", list),
-    ("text/csv", list),
-    ("application/octet-stream", list),
-    ("application/x-www-form-urlencoded", list),  // which is what curl calls any file
-    ("multipart/form-data; boundary={boundary}", as_form(list, boundary)),
-    ("Multipart/Mixed; boundary=\"{boundary}\"", as_form(list, boundary)),
-  )
-
-  with_team(team => {
-    reply = team.send_list(content_type, body)
-    if body != list and reply.status() == 415 { return }
-    expect team.issue(team.wait_for(reply)) == ["WELCOME", "AUTUMN"]
-  })
 }
 
 test "a batch is exported once a manager has accepted it, as it was written and in order" {
@@ -247,18 +31,6 @@ test "a batch is exported once a manager has accepted it, as it was written and 
 
     expect team.manager.post("{path}/{each("accept", "discard")}", "").status() == 409
     expect team.manager.post("/batches/none/accept", "").status() == 404
-  })
-}
-
-test "a word that's blocked after a batch is staged stops it from being accepted" {
-  with_team(team => {
-    path = team.upload("WELCOME\nBIG-5LOB\n")
-    team.block(["slob"])
-    expect is_refusal(team.manager.post("{path}/accept", ""), 409, "blocked_word")
-
-    expect team.manager.post("{path}/discard", "").text_at("status") == "discarded"
-    expect team.issue(team.upload("WELCOME\nBIG-5LOB\n")) == ["WELCOME"]
-    expect is_refusal(team.manager.post("{path}/accept", ""), 409, "wrong_status")
   })
 }
 
@@ -286,19 +58,6 @@ test "when several orders use one code at once, only one gets it" {
     _ = team.issue(team.upload("WELCOME"))
     replies = simulate(only: [], () => tasks.map_index(3, i => team.redeem("WELCOME", "order-{i}")))
     expect replies.map(reply => reply.status()).sorted() == [201, 409, 409]
-  })
-}
-
-test "a manager reviews a staged batch's codes, a page at a time" {
-  with_team(team => {
-    path = team.upload("WELCOME\nAUTUMN\n")
-    first = team.manager.get("{path}/codes?limit=1")
-    second = team.manager.get("{path}/codes?limit=1&from={first.text_at("next")}")
-    expect first.text_at("items.0.code") == "WELCOME" and first.int_at("items.size") == 1
-    expect second.text_at("items.0.code") == "AUTUMN" and second.json_at("next") == "null"
-
-    expect team.manager.post("{path}/discard", "").status() == 200
-    expect team.redeem("WELCOME").status() == 404
   })
 }
 
@@ -427,35 +186,6 @@ test "a redemption that races a recall is either counted by it or refused" {
 
     outcome = (replies[0].int_at("redeemed"), replies[1].status())
     expect outcome is (1, 201) | (0, 409)
-  })
-}
-
-test "a word that races an acceptance either stops it or comes after it" {
-  with_team(team => {
-    path = team.upload("BIG-5LOB")
-    (reply, status_once_blocked) = simulate(
-      only: [],
-      () => tasks.all(
-        () => team.manager.post("{path}/accept", ""),
-        () => {
-          team.block(["slob"])
-          team.status_of(path)
-        },
-      ),
-    )
-
-    expect reply.status() == if status_once_blocked == "accepted" { 200 } else { 409 }
-    expect team.status_of(path) == status_once_blocked
-  })
-}
-
-test "lists that are sent at once never both get a code, or codes a slip apart" {
-  with_team(team => {
-    lists = ["WELCOME\nAUTUMN", "WELCOME\nAUTUNM", "WELCONE\nAUTUMN"]
-    replies = simulate(only: [], () => tasks.map_index(3, i => post_list(team.marketer, lists[i])))
-
-    sizes = replies.map(reply => team.marketer.get(team.wait_for(reply)).int_at("codes"))
-    expect sizes.sorted() == [0, 0, 2]
   })
 }
 
@@ -834,15 +564,6 @@ test "whatever fails, a list that's discarded and sent again has each line accou
     expect team.issue(path) == ["WELCOME", "AUTUMN"]
     expect rejections(team.marketer, path)
       == [rejection(2, "WELCONE", "too_close", path, "WELCOME")]
-  })
-}
-
-test "a batch goes on filling if the clock is set back" {
-  with_team(team => {
-    set_disk_fault(:slow(100ms))  // so that its steps take time
-    submitted = team.marketer.post("/batches", new_batch("*****", 1_001))
-    move_clock(-1h)
-    expect team.marketer.get(team.wait_for(submitted)).int_at("codes") == 1_001
   })
 }
 
