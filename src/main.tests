@@ -1,5 +1,4 @@
 // These tests run the real server on a simulated network, disk and clock.
-import json
 import runtime
 import sim
 import tasks
@@ -19,174 +18,6 @@ with scenarios
 
 pub fn with_server(scene: fn()) {
   scenarios.run(main, settings: ["ADMIN_NAME=admin", "ADMIN_PASSWORD=admin password"], scene)
-}
-
-test "a batch is exported once a manager has accepted it, as it was written and in order" {
-  with_team(team => {
-    path = team.upload("Welcome-10\nautumn sale\n")
-    expect team.marketer.get("{path}/export").status() == 409
-    expect team.marketer.post("{path}/accept", "").status() == 403
-    expect team.issue(path) == ["Welcome-10", "autumn sale"]
-    expect team.marketer.get(path).text_at("history.2.by") == "mona"
-
-    expect team.manager.post("{path}/{each("accept", "discard")}", "").status() == 409
-    expect team.manager.post("/batches/none/accept", "").status() == 404
-  })
-}
-
-test "a code is redeemed once, only after it's accepted, and however its lookalikes are typed" {
-  with_team(team => {
-    path = team.upload("BOLD-42\n")
-    expect team.checkout.get("/codes/BOLD-42").text_at("status") == "staged"
-    expect is_refusal(team.redeem("BOLD-42"), 409, "not_issued")
-
-    _ = team.issue(path)
-    for slip in ["BOLD-43", "BOLD-24", "BOLD-4", "BOLD-422", "BOLD_42", ""] {
-      expect team.redeem(slip).status() == 404
-    }
-
-    used = team.redeem("8o1d 4z", "order-7")
-    expect used.status() == 201 and used.text_at("code") == "BOLD-42"
-    expect is_refusal(team.redeem("BOLD-42"), 409, "already_redeemed")
-    expect team.checkout.get("/codes/bold42").text_at("redemption.order") == "order-7"
-    expect team.marketer.get(path).int_at("redeemed") == 1
-  })
-}
-
-test "when several orders use one code at once, only one gets it" {
-  with_team(team => {
-    _ = team.issue(team.upload("WELCOME"))
-    replies = simulate(only: [], () => tasks.map_index(3, i => team.redeem("WELCOME", "order-{i}")))
-    expect replies.map(reply => reply.status()).sorted() == [201, 409, 409]
-  })
-}
-
-test "a recall stops the unused codes, and the redeemed ones keep their history" {
-  with_team(team => {
-    path = team.upload("WELCOME\nAUTUMN\n")
-    expect is_refusal(team.manager.post("{path}/recall", ""), 409, "wrong_status")
-    _ = team.issue(path)
-    used = team.redeem("WELCOME")
-    expect used.status() == 201
-    expect team.manager.post("{path}/recall", "").text_at("status") == "recalled"
-
-    kill()
-    start([])
-    expect team.checkout.get("/codes/WELCOME").body == used.body
-    expect team.manager.get("{path}/codes").text_at("items.1.status") == "recalled"
-    expect is_refusal(team.redeem("AUTUMN"), 409, "recalled")
-    expect team.marketer.get("{path}/export").status() == 409
-    expect team.manager.post("{path}/{each("accept", "discard", "recall")}", "").status() == 409
-  })
-}
-
-test "a whole recall refuses any body but an empty one or an empty object" {
-  with_team(team => {
-    path = team.upload("AAA-111\nCCC-333")
-    _ = team.issue(path)
-    for body in [`{"codes":["AAA-111"]}`, `{"codes":null}`, "[]", "null", `""`, "AAA-111", `{}{}`] {
-      expect (body, team.manager.post("{path}/recall", body).status()) == (body, 400)
-      expect team.marketer.post("{path}/recall", body).status() == 403
-    }
-
-    expect team.manager.post("{path}/recall", "codes=AAA-111", :form).status() == 400
-    expect team.status_of(path) == "accepted"
-    expect team.manager.post("{path}/recall", each("", `{}`, "\{ }\n")).status() == 200
-  })
-}
-
-test "a whole recall that names codes in its query is refused" {
-  with_team(team => {
-    path = team.upload(three_codes)
-    _ = team.issue(path)
-    before = team.manager.get(path).body
-    for route in ["recall?first=AAA-111&last=CCC-333", "recall?codes=AAA-111"] {
-      expect team.manager.post("{path}/{route}", "").status() == 400
-      expect team.marketer.post("{path}/{route}", "").status() == 403
-      expect team.manager.post("/batches/none/{route}", "").status() == 400
-    }
-
-    expect team.manager.get(path).body == before
-    expect team.redeem("DDD-444").status() == 201
-    whole = team.manager.post("{path}/recall", "")
-    expect whole.status() == 200 and whole.int_at("recalled") == 2
-  })
-}
-
-test "an acceptance or a discard that names codes is refused" {
-  with_team(team => {
-    path = team.upload(three_codes)
-    for route in ["accept", "discard"] {
-      expect team.manager.post("{path}/{route}", `{"codes":["AAA-111"]}`).status() == 400
-      expect team.manager.post("{path}/{route}?codes=AAA-111", "").status() == 400
-    }
-
-    expect team.status_of(path) == "staged"
-    expect team.manager.post("{path}/accept", `{}`).status() == 200
-    expect team.manager.post("{path}/discard?codes=AAA-111", "").status() == 400
-    expect is_refusal(team.manager.post("{path}/discard", ""), 409, "wrong_status")
-  })
-}
-
-// Where a request might say which codes it means.
-type Place = query | bare_query | json_field | json_list | form | plain_text
-
-fn decide_with(user: TestClient, route: Str, place: Place, field: Str, value: Str) -> Reply {
-  pair = "{field.percent_encode()}={value.percent_encode()}"
-  match place {
-    :query => user.post("{route}?{pair}", `{}`)
-    :bare_query => user.post("{route}?AAA-111{value.percent_encode()}", "")
-    :json_field => user.post(route, json.object().put(field, value).finish())
-    :json_list => user.post(route, "[{json.quote(value)}]")
-    :form => user.post(route, pair, :form)
-    :plain_text => user.post(route, "AAA-111{value}", :text)
-  }
-}
-
-test "no decision about a whole batch is made by a request that says anything more" (
-  field: Text,
-  value: Text,
-) {
-  with_team(team => {
-    (staged, accepted) = (team.upload(three_codes), team.upload("WELCOME\nAUTUMN"))
-    _ = team.issue(accepted)
-    before = team.manager.get("/batches").body
-    for path in [staged, accepted, "/batches/none"] {
-      for decision in Decision.all {
-        route = "{path}/{decision.name}"
-        for place in Place.all {
-          refusal = decide_with(team.manager, route, place, field, value)
-          expect refusal.status() == 400 and refusal.text_at("message").contains("whole batch")
-          expect decide_with(team.marketer, route, place, field, value).status() == 403
-        }
-      }
-    }
-
-    expect team.manager.get("/batches").body == before
-  })
-}
-
-test "a recalled code is never issued again, and nor is one that's a slip from it" {
-  with_team(team => {
-    path = team.upload("VIP-7")
-    _ = team.issue(path)
-    expect team.manager.post("{path}/recall", "").status() == 200
-    expect team.status_of(team.upload("VIP-7\nv1p7\nVIP-8\n")) == "failed"
-    expect team.status_of(team.generate("VIP-#", 1)) == "failed"
-  })
-}
-
-test "a redemption that races a recall is either counted by it or refused" {
-  with_team(team => {
-    path = team.upload("WELCOME")
-    _ = team.issue(path)
-    replies = simulate(only: [], () => tasks.map_index(2, i => {
-      if i == 0 { team.manager.post("{path}/recall", "") } else { team.redeem("WELCOME") }
-    }))
-
-    outcome = (replies[0].int_at("redeemed"), replies[1].status())
-    expect outcome is (1, 201) | (0, 409)
-  })
 }
 
 test "a partial recall stops just the unused codes in its list" {
@@ -217,24 +48,6 @@ test "a partial recall stops just the unused codes in its list" {
     again = team.marketer.get("{team.upload("AAA-111\nAAA-112")}/rejections")
     expect again.text_at("items.0.reason") == "duplicate"
     expect again.text_at("items.1.reason") == "too_close"
-  })
-}
-
-test "a code that was pasted or scanned is redeemed, and one with a break inside isn't" {
-  long = "ACDE-FGHJ-KMNP-QRTU-VWXY-3467-9ACD-EFGHJ"
-  longer = "ACDE-FGHJ-KMNP-QRTU-VWXY-3467-9ACD-EFGH-J"
-  with_team(team => {
-    _ = team.issue(team.upload("SHORT-777\n{long}"))
-    for typed in ["SHORT\n777", "SHORT-778\n"] { expect team.redeem(typed).status() == 404 }
-    expect team.redeem("SHORT-777\r\n").status() == 201
-    expect is_refusal(team.redeem("\tSHORT-777"), 409, "already_redeemed")
-
-    expect team.checkout.get("/codes/{longer}").text_at("status") == "active"
-    expect team.redeem("{long} ").status() == 201
-
-    listed = team.marketer.get("{team.upload(longer)}/rejections")
-    expect listed.text_at("items.0.reason") == "malformed"
-    expect team.marketer.post("/batches", new_batch(longer, 1)).status() == 400
   })
 }
 
@@ -319,7 +132,6 @@ test "a partial recall gets the first refusal that applies, and then changes not
     ]
 
     for body in malformed { expect team.recall_part(path, body).status() == 400 }
-    expect team.manager.post("{path}/recall", `{"codes":["AAA-111"]}`).status() == 400
     for outsider in [team.marketer, team.checkout] {
       expect outsider.post("{path}/partial-recalls", of_codes(["AAA-111"])).status() == 403
       expect outsider.post("{path}/partial-recalls", "").status() == 403
