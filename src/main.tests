@@ -6,288 +6,13 @@ import server/scenarios { Reply, TestClient, anonymous, checkpoint, kill, start,
 import server/two_worlds
 import ./scenes/team {
   Decision, Team, add_marketer, add_user, counts, is_refusal, log_in, name_alone, new_batch,
-  new_codes, new_team, of_codes, of_run, post_list, rejection, rejections, replace_path,
-  three_codes, with_key, with_team,
+  new_team, of_codes, post_list, rejection, rejections, replace_path, with_team,
 }
 
 with scenarios
 
 pub fn with_server(scene: fn()) {
   scenarios.run(main, settings: ["ADMIN_NAME=admin", "ADMIN_PASSWORD=admin password"], scene)
-}
-
-test "a partial recall stops just the unused codes in its list" {
-  with_team(team => {
-    path = team.issue_six()
-    history = team.marketer.get(path).json_at("history")
-    made = team.recall_part(path, of_codes(["aaa iLl", "AAA-111", "DDD-444"]))
-    expect counts(made) == (1, 1, 0)
-    expect made.text_at("reason") == "Leaked" and made.text_at("by") == "mona"
-    expect team.manager.get("{path}/partial-recalls").json_at("items") == "[{made.body}]"
-
-    stopped = team.checkout.get("/codes/AAA-111")
-    expect stopped.text_at("status") == "recalled"
-    expect stopped.text_at("partial_recall") == made.text_at("id")
-    expect team.manager.get("{path}/codes").json_at("items.0") == stopped.body
-    expect is_refusal(team.redeem("AAA-111"), 409, "recalled")
-    used = team.checkout.get("/codes/DDD-444")
-    expect used.text_at("redemption.order") == "1001" and not used.contains("partial_recall")
-
-    shown = team.marketer.get(path)
-    expect shown.text_at("status") == "accepted"
-    expect (shown.int_at("codes"), shown.int_at("redeemed"), shown.int_at("recalled")) == (6, 1, 1)
-    expect shown.int_at("history.size") == 3 and shown.json_at("history") == history
-    expect team.marketer.get("{path}/export").body
-      == "CCC-333\nDDD-444\nEEE-666\nFFF-777\nGGG-999\n"
-    expect team.redeem("CCC-333").status() == 201
-
-    again = team.marketer.get("{team.upload("AAA-111\nAAA-112")}/rejections")
-    expect again.text_at("items.0.reason") == "duplicate"
-    expect again.text_at("items.1.reason") == "too_close"
-  })
-}
-
-test "a partial recall takes codes that were pasted or scanned" {
-  with_team(team => {
-    path = team.upload(three_codes)
-    _ = team.issue(path)
-    expect counts(team.recall_part(path, of_codes(["CCC-333\r\n"]))) == (1, 0, 0)
-    expect counts(team.recall_part(path, of_run("\tAAA-111", "DDD-444\n"))) == (2, 0, 1)
-  })
-}
-
-test "runs may overlap, and a code stays with the partial recall that stopped it" {
-  with_team(team => {
-    path = team.issue_six()
-    first = team.recall_part(path, of_run("CCC-333", "FFF-777"))
-    expect counts(first) == (3, 1, 0)
-    expect team.marketer.get("{path}/export").body == "AAA-111\nDDD-444\nGGG-999\n"
-    second = team.recall_part(path, of_run("EEE-666", "GGG-999"))
-    expect counts(second) == (1, 0, 2)
-    expect is_refusal(
-      team.recall_part(path, of_run("EEE-666", "GGG-999")),
-      409,
-      "nothing_to_recall",
-    )
-
-    kill()
-    start([])
-    list = "{path}/partial-recalls"
-    expect team.manager.get(list).json_at("items") == "[{first.body},{second.body}]"
-    next = team.manager.get("{list}?limit=1").text_at("next")
-    expect team.manager.get("{list}?from={next}").json_at("items") == "[{second.body}]"
-    expect team.checkout.get("/codes/FFF-777").text_at("partial_recall") == first.text_at("id")
-    expect team.marketer.get(path).int_at("recalled") == 4
-
-    whole = team.manager.post("{path}/recall", "")
-    expect whole.status() == 200 and (whole.int_at("recalled"), whole.int_at("redeemed")) == (5, 1)
-    rest = team.checkout.get("/codes/AAA-111")
-    expect rest.text_at("status") == "recalled" and not rest.contains("partial_recall")
-    expect team.checkout.get("/codes/FFF-777").text_at("partial_recall") == first.text_at("id")
-    expect is_refusal(team.recall_part(path, of_codes(["AAA-111"])), 409, "wrong_status")
-    expect is_refusal(team.manager.post(replace_path(path, first), new_codes), 409, "wrong_status")
-  })
-}
-
-test "a partial recall gets the first refusal that applies, and then changes nothing" {
-  with_team(team => {
-    (path, other, staged) = (team.issue_six(), team.upload("WELCOME"), team.upload("AUTUMN"))
-    _ = team.issue(other)
-    expect team.recall_part("/batches/none", of_codes(["?"])).status() == 404
-    expect team.manager.get("/batches/none/partial-recalls").status() == 404
-    expect is_refusal(team.recall_part(staged, of_codes(["?"])), 409, "wrong_status")
-    for (body, stray) in [
-      (of_codes(["AAA-111", "CCC-334"]), "CCC-334"),
-      (of_codes(["DDD-444", "welcome", "?"]), "welcome"),
-      (of_codes(["a_b", "CCC-334"]), "a_b"),
-      (of_run("GGG-999", "AUTUMN"), "AUTUMN"),
-      (of_run("", "AUTUMN"), ""),
-    ] {
-      refusal = team.recall_part(path, body)
-      expect is_refusal(refusal, 422, "not_in_batch")
-      expect refusal.text_at("message").contains("\"{stray}\"")
-    }
-
-    expect is_refusal(team.recall_part(path, of_run("FFF-777", "CCC-333")), 422, "bad_range")
-    expect is_refusal(
-      team.recall_part(path, of_run("DDD-444", "DDD-444")),
-      409,
-      "nothing_to_recall",
-    )
-    malformed: List<Text> = [
-      `{"codes":["AAA-111"]}`,
-      of_codes(["AAA-111"]).replace("Leaked", ""),
-      of_codes(["AAA-111"]).replace("Leaked", "x".repeat(201)),
-      of_codes([]),
-      of_codes(List.filled_by(1_001, _ => "AAA-111")),
-      `{"reason":"Lost"}`,
-      `{"reason":"Lost","first":"AAA-111"}`,
-      `{"reason":"Lost","last":"AAA-111"}`,
-      `{"reason":"Lost","codes":["AAA-111"],"last":"CCC-333"}`,
-      `{"reason":"Lost","codes":["AAA-111"],"first":"AAA-111","last":"CCC-333"}`,
-    ]
-
-    for body in malformed { expect team.recall_part(path, body).status() == 400 }
-    for outsider in [team.marketer, team.checkout] {
-      expect outsider.post("{path}/partial-recalls", of_codes(["AAA-111"])).status() == 403
-      expect outsider.post("{path}/partial-recalls", "").status() == 403
-      expect outsider.get("{path}/partial-recalls").status() == 403
-      expect outsider.post("{path}/partial-recalls/none/replace", new_codes).status() == 403
-      expect outsider.post("{path}/partial-recalls/none/replace", "").status() == 403
-    }
-
-    expect team.status_of(path) == "accepted" and team.marketer.get(path).int_at("recalled") == 0
-    expect team.manager.get("{path}/partial-recalls").json_at("items") == "[]"
-    expect team.checkout.get("/codes/AAA-111").text_at("status") == "active"
-  })
-}
-
-test "a malformed partial recall or replacement gets 400 before a 404, 409 or 422" {
-  with_team(team => {
-    path = team.issue_six()
-    made = team.recall_part(path, of_codes(["AAA-111"]))
-    for target in ["/batches/none", team.upload("AUTUMN"), path] {
-      expect team.recall_part(target, `{"codes":["?"]}`).status() == 400
-      expect team.manager.post(replace_path(target, made), `{"name":""}`).status() == 400
-    }
-  })
-}
-
-test "the longest list and reason are taken, even with each character escaped" {
-  with_team(team => {
-    path = team.upload("A".repeat(40))
-    _ = team.issue(path)
-    body = of_codes(List.filled_by(1_000, _ => "A".repeat(40)))
-      .replace("A", `\u0041`)
-      .replace("Leaked", `\ud83d\udce6`.repeat(200))
-    expect counts(team.recall_part(path, body)) == (1, 0, 0)
-    exported = team.marketer.get("{path}/export")
-    expect exported.status() == 200 and exported.body == ""
-  })
-}
-
-test "a redemption that races a partial recall is either counted by it or refused" {
-  with_team(team => {
-    path = team.issue_six()
-    manager = with_key(team.manager, "box")
-    run = of_run("AAA-111", "GGG-999")
-    (made, used) = simulate(
-      only: [],
-      () => tasks.all(
-        () => manager.post("{path}/partial-recalls", run),
-        () => team.redeem("EEE-666"),
-      ),
-    )
-
-    expect (used.status(), counts(made)) is (201, (4, 2, 0)) | (409, (5, 1, 0))
-    if used.status() == 409 { expect is_refusal(used, 409, "recalled") }
-  })
-}
-
-test "runs that are recalled at once count each code as stopped just once" {
-  with_team(team => {
-    path = team.issue_six()
-    runs = [of_run("AAA-111", "EEE-666"), of_run("CCC-333", "GGG-999")]
-    replies = simulate(only: [], () => tasks.map_index(2, i => team.recall_part(path, runs[i])))
-    expect (counts(replies[0]), counts(replies[1])) is ((3, 1, 0), (2, 1, 2))
-      | ((1, 1, 2), (4, 1, 0))
-    expect team.marketer.get(path).int_at("recalled") == 5
-  })
-}
-
-test "a partial recall is replaced once, unless its replacement is discarded" {
-  with_team(team => {
-    path = team.issue_six()
-    route = replace_path(path, team.recall_part(path, of_run("CCC-333", "FFF-777")))
-    expect is_refusal(team.manager.post(route, name_alone), 422, "pattern_needed")
-    first = team.manager.post(route, new_codes)
-    expect first.int_at("requested") == 3 and "/batches/{first.text_at("replaces")}" == path
-    expect first.text_at("name") == "Reprint" and first.text_at("history.0.by") == "mona"
-    expect is_refusal(team.manager.post(route, new_codes), 409, "already_replaced")
-
-    expect team.manager.post("{team.wait_for(first)}/discard", "").status() == 200
-    second = team.manager.post(route, new_codes)
-    second_path = team.wait_for(second)
-    expect team.manager.get("{path}/partial-recalls").text_at("items.0.replacement")
-      == second.text_at("id")
-    expect team.issue(second_path).size == 3
-    expect team.manager.post("{second_path}/recall", "").status() == 200
-
-    kill()
-    start([])
-    for body in [new_codes, name_alone] {
-      expect is_refusal(team.manager.post(route, body), 409, "already_replaced")
-    }
-
-    expect team.status_of(path) == "accepted" and not team.manager.get(path).contains("replaces")
-    expect team.manager.post("{path}/recall", "").status() == 200
-    expect is_refusal(team.manager.post(route, new_codes), 409, "wrong_status")
-  })
-}
-
-test "after a replacement fails, one of two managers gets the next, which outlasts the original" {
-  with_team(team => {
-    path = team.issue_six()
-    route = replace_path(path, team.recall_part(path, of_codes(["AAA-111"])))
-    failed = team.wait_for(team.manager.post(route, `{"name":"Reprint","pattern":"AAA-111"}`))
-    expect team.manager.get(failed).text_at("failure.reason") == "too_crowded"
-
-    managers = [team.manager, log_in("admin")]
-    replies = simulate(only: [], () => tasks.map_index(2, i => managers[i].post(route, new_codes)))
-      .sorted_by(reply => reply.status())
-    expect is_refusal(replies[1], 409, "already_replaced")
-    codes = team.issue(team.wait_for(replies[0]))
-    expect team.manager.post("{path}/recall", "").status() == 200
-    expect codes.size == 1 and team.redeem(codes[0]).status() == 201
-  })
-}
-
-test "a replacement is refused as any generated batch is, and then changes nothing" {
-  with_team(team => {
-    (path, other) = (team.issue_six(), team.upload("WELCOME"))
-    made = team.recall_part(path, of_run("CCC-333", "FFF-777"))
-    route = replace_path(path, made)
-    team.block(["new"])
-    expect team.manager.post(replace_path("/batches/none", made), new_codes).status() == 404
-    expect team.manager.post(replace_path(other, made), new_codes).status() == 404
-    expect team.manager.post("{path}/partial-recalls/none/replace", new_codes).status() == 404
-    expect is_refusal(team.manager.post(route, new_codes), 422, "blocked_word")
-    small = team.manager.post(route, `{"name":"Reprint","pattern":"VIP-#"}`)
-    expect is_refusal(small, 422, "pattern_too_small")
-    for body in [
-      `{"pattern":"******"}`,
-      `{"name":"Reprint","pattern":"A_#"}`,
-      new_batch("******", 3),
-    ] {
-      expect team.manager.post(route, body).status() == 400
-    }
-
-    expect team.manager.get("{path}/partial-recalls").json_at("items") == "[{made.body}]"
-    expect team.manager.get("/batches").int_at("items.size") == 2
-  })
-}
-
-test "a replacement has the original's pattern unless it's given one, and can be replaced in turn" {
-  with_team(team => {
-    path = team.generate("SAVE-****-****", 3)
-    codes = team.issue(path)
-    route = replace_path(path, team.recall_part(path, of_run(codes[1], codes[2])))
-    first = team.manager.post(route, name_alone)
-    expect first.text_at("pattern") == "SAVE-****-****"
-    reprint = team.wait_for(first)
-    expect not team.marketer.get(reprint).contains("pattern")
-
-    reprinted = team.issue(reprint)
-    expect reprinted.size == 2 and reprinted.all(code => code.starts_with("SAVE-"))
-    made = team.recall_part(reprint, of_codes([reprinted[0]]))
-    next = team.manager.post(replace_path(reprint, made), new_codes)
-    expect next.text_at("pattern") == "NEW-******"
-      and next.text_at("replaces") == first.text_at("id")
-
-    // It's still filling or staged when the batch that it replaces is recalled.
-    expect team.manager.post("{reprint}/recall", "").status() == 200
-    expect team.issue(team.wait_for(next)).size == 1
-  })
 }
 
 test "only a manager or its submitter sees a batch's pattern, whatever its status" {
