@@ -2,7 +2,7 @@
 import json
 import tasks
 import server/scenarios { Reply, TestClient, kill, start }
-import ./team { Decision, is_refusal, three_codes, with_team }
+import ./team { Decision, is_refusal, of_codes, three_codes, with_team }
 
 with scenarios
 
@@ -146,5 +146,27 @@ test "no decision about a whole batch is made by a request that says anything mo
     }
 
     expect team.manager.get("/batches").body == before
+  })
+}
+
+test "a staged batch can't be exported or recalled, and each refusal says why" {
+  with_team(team => {
+    path = team.upload("AAA-111", by: team.manager)
+    for (refusal, message) in [
+      (team.manager.get("{path}/export"), "Only an accepted batch can be exported."),
+      (team.manager.post("{path}/recall", ""), "The batch's status doesn't allow that."),
+      (team.recall_part(path, of_codes(["AAA-111"])), "The batch's status doesn't allow that."),
+    ] {
+      expect is_refusal(refusal, 409, "wrong_status") and refusal.text_at("message") == message
+    }
+  })
+}
+
+test "an acceptance with a body of over 64 KiB gets 413, and a bare ? isn't a query" {
+  with_team(team => {
+    path = team.upload("AAA-111", by: team.manager)
+    expect team.manager.post("{path}/accept", "x".repeat(70_000)).status() == 413
+    expect team.status_of(path) == "staged"
+    expect team.manager.post("{path}/accept?", "").status() == 200
   })
 }

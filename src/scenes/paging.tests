@@ -1,6 +1,6 @@
 // Reading a long list a page at a time.
 import server/scenarios
-import ./team { with_team }
+import ./team { numbered_list, with_team }
 
 with scenarios
 
@@ -25,5 +25,19 @@ test "a manager reviews a staged batch's codes, a page at a time" {
 
     expect team.manager.post("{path}/discard", "").status() == 200
     expect team.redeem("WELCOME").status() == 404
+  })
+}
+
+test "a page has 100 items unless it's given a limit, of 1 to 1,000" {
+  with_team(team => {
+    codes = "{team.upload(numbered_list(0, 100), by: team.manager)}/codes"
+    first = team.manager.get(codes)
+    expect first.int_at("items.size") == 100
+    second = team.manager.get("{codes}?from={first.text_at("next")}")
+    expect second.int_at("items.size") == 1 and second.text_at("items.0.code") == "0100X0100"
+    expect second.json_at("next") == "null"
+    for limit in [0, 1_001] {
+      expect team.manager.get("{codes}?limit={limit}").status() == 400
+    }
   })
 }

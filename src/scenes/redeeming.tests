@@ -49,3 +49,11 @@ test "when several orders use one code at once, only one gets it" {
     expect replies.map(reply => reply.status()).sorted() == [201, 409, 409]
   })
 }
+
+test "a lookup may have spaces around its code, but not a line break" {
+  with_team(team => {
+    _ = team.issue(team.upload("AAA-111", by: team.manager))
+    expect team.manager.get("/codes/AAA-111%0A").status() == 400
+    expect team.manager.get("/codes/%20AAA-111%20").text_at("status") == "active"
+  })
+}

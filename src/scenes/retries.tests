@@ -5,8 +5,8 @@ import tasks
 import server/scenarios { anonymous, kill, move_clock, power_loss, start, wait }
 import ../main { with_server }
 import ./team {
-  Team, counts, is_refusal, log_in, name_alone, new_batch, of_codes, of_run, post_list, redemption,
-  rejection, rejections, replace_path, with_key, with_team,
+  Team, counts, is_refusal, log_in, name_alone, new_batch, new_user, of_codes, of_run, post_list,
+  redemption, rejection, rejections, replace_path, with_key, with_team,
 }
 
 with scenarios
@@ -227,5 +227,19 @@ test "whatever fails, a run is stopped all at once or not at all, and a retry do
 
     expect counts(manager.post("{path}/partial-recalls", run)) == (3, 1, 0)
     expect team.manager.get("{path}/partial-recalls").int_at("items.size") == 1
+  })
+}
+
+test "adding a user or changing a password is done once, though its retry is refused" {
+  with_server(() => {
+    admin = with_key(log_in("admin"), "add")
+    expect admin.post("/users", new_user("rep", "marketer")).status() == 201
+    expect is_refusal(admin.post("/users", new_user("rep", "marketer")), 409, "already_done")
+
+    (first, second) = (log_in("rep"), with_key(log_in("rep"), "change"))
+    change = `{"old_password":"rep password","password":"only rep knows"}`
+    expect second.put("/password", change).status() == 200
+    expect second.put("/password", change).status() == 401
+    expect first.get("/batches").status() == 401
   })
 }

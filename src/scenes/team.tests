@@ -76,6 +76,14 @@ pub fn Team.upload(self, list: Str, by: TestClient? = none) -> Text {
 
 pub const three_codes = "AAA-111\nCCC-333\nDDD-444"
 
+// These are all more than a slip apart. The one for 7 is 0007X0007.
+pub fn numbered_code(number: Int) -> Text { "{number.zero_pad(4)}X{number.zero_pad(4)}" }
+
+// A list of the numbered codes from `first` through `last`.
+pub fn numbered_list(first: Int, last: Int) -> Text {
+  List.filled_by(last - first + 1, at => "{numbered_code(first + at)}\n").join("")
+}
+
 // A rejection as JSON, with the path of the batch that it clashes with, and any code that's shown.
 pub fn rejection(line: Int, text: Str, reason: Str, holder: Str, code: Text? = none) -> Text {
   var clash = json.object().put("batch", holder.trim_prefix("/batches/"))
