@@ -1,19 +1,18 @@
 // The rules for partial recalls and their replacements.
 part of state
 
-inline fn recall_rules(before: State, after: State, edit tx: Tx) {
+inline fn partial_recall_rules(before: State, after: State, author: Author, edit tx: Tx) {
   State { batches, redemptions, partial_recalls, .. } = after
 
-  is_manager = before.roles.get(tx.user_id) is some(:manager)
+  is_manager = author.role is some(:manager)
   by_manager = partial_recalls.all_changes(before.partial_recalls, (_, _, _) => is_manager)
   kept_by_manager = tx.keeps_rule("only a manager makes or replaces a partial recall", by_manager)
   proved require kept_by_manager
 
-  user_name = tx.members.get(tx.user_id)?.name
   on_record = partial_recalls.all_changes(
     before.partial_recalls,
     (_, old_row, new_row) => match (old_row, new_row) {
-      (none, some(new)) => user_name == new.by and new.at == tx.now
+      (none, some(new)) => author.name == new.by and new.at == tx.now
       (some(was), some(new)) => new == PartialRecall { ..was, replacement: new.replacement }
       (_, none) => false
     },
