@@ -2,19 +2,17 @@
 import error
 import json { Json }
 import server/http { Accepted, Later, Reply, Request, Response, SignedIn }
-import server/saved_state { Tx }
 import server/verbs { Verbs }
 import ./access
 import ./batch { Quantity }
 import ./decisions
-import ./minting { Submission }
 import ./paging { Page, Wanted }
 import ./pattern { Pattern }
-import ./replacing
 import ./replies { BatchView, RejectionView }
 import ./room
 import ./saving
-import ./state { State, database }
+import ./state { database }
+import ./submitting { Submission }
 import ./upload
 
 // The longest list of the longest codes is a little over 4 MB.
@@ -26,7 +24,6 @@ const export_limits = http.Options { cpu: 5s }
 
 pub fn add_routes(edit router: http.Router<Text>) {
   router.write("POST /batches", generate)
-  router.write("POST /batches/:id/partial-recalls/:recall/replace", replace_stopped)
   router.with(list_limits, group => group.write("POST /imports", import_list))
   router.read("GET /batches", list)
   router.read("GET /batches/:id", show)
@@ -37,64 +34,21 @@ pub fn add_routes(edit router: http.Router<Text>) {
   router.with(export_limits, group => group.stream("GET /batches/:id/export", export_codes))
 }
 
-type Name = Text where 1 <= it.char_count() <= 200, "must be 1 to 200 characters"
+pub type Name = Text where 1 <= it.char_count() <= 200, "must be 1 to 200 characters"
 data NewBatch is Json { name: Name, pattern: Pattern, quantity: Quantity }
 
 fn generate(caller: SignedIn<Text>, request: Request, new: NewBatch) -> Response {
-  claim before minting.submit_pattern(_, _, wanted, quantity) {
+  claim before submitting.queue_pattern(_, _, wanted, quantity) {
     wanted == new.pattern and quantity == new.quantity
   }
 
   fitting = room.for_codes()
   saving.write(request, caller, (state, tx) => {
     access.permit(state, tx.user_id, :submit)
-    submission = new_submission(edit tx, new.name)
-    submit_generated(edit state, submission, new.pattern, new.quantity, fitting)
-    Accepted(writers_view(state, tx, submission.id)).respond()
+    submission = Submission(edit tx, new.name)
+    submitting.submit_pattern(edit state, submission, new.pattern, new.quantity, fitting)
+    Accepted(replies.writers_view(state, tx, submission.id)).respond()
   })
-}
-
-// Without `pattern`, it has the original batch's.
-data NewReplacement is Json { name: Name, pattern: Pattern? }
-
-fn replace_stopped(
-  caller: SignedIn<Text>,
-  request: Request,
-  id: Str,
-  recall: Str,
-  body: Later<NewReplacement>,
-) -> Response {
-  access.permit(database.state(), caller.id, :decide)  // whatever the body is
-  new = body.read()
-  fitting = room.for_codes()
-  saving.write(request, caller, (state, tx) => {
-    access.permit(state, tx.user_id, :decide)
-    origin = replacing.origin_of(state, id, recall)
-    submission = Submission { ..new_submission(edit tx, new.name), replaces: origin }
-    (wanted, quantity) = replacing.appoint(edit state, origin, submission.id, new.pattern)
-    submit_generated(edit state, submission, wanted, quantity, fitting)
-    Accepted(writers_view(state, tx, submission.id)).respond()
-  })
-}
-
-// Fails with 422 if the pattern can't work, or 507 if there's no room for its codes.
-fn submit_generated(
-  edit state: State,
-  submission: Submission,
-  wanted: Pattern,
-  quantity: Quantity,
-  fitting: Int,
-) {
-  if pattern.is_too_small(wanted, u32(quantity)) {
-    fail error.new(422, "The pattern can't keep that many codes apart.", code: "pattern_too_small")
-  }
-
-  if pattern.fixed_keys(wanted).any(key => state.blocked.any_in(key)) {
-    fail error.new(422, "The pattern has a blocked word in it.", code: "blocked_word")
-  }
-
-  room.insist_on(state, quantity, fitting)
-  minting.submit_pattern(edit state, submission, wanted, quantity)
 }
 
 data NewImport is http.Query { name: Name }
@@ -116,20 +70,10 @@ fn import_list(
   fitting = room.for_codes()
   saving.write(request, caller, (state, tx) => {
     access.permit(state, tx.user_id, :submit)
-    room.insist_on(state, lines.size, fitting)
-    submission = new_submission(edit tx, new.name)
-    minting.submit_list(edit state, submission, lines)
-    Accepted(writers_view(state, tx, submission.id)).respond()
+    submission = Submission(edit tx, new.name)
+    submitting.submit_list(edit state, submission, lines, fitting)
+    Accepted(replies.writers_view(state, tx, submission.id)).respond()
   })
-}
-
-fn new_submission(edit tx: Tx, name: Str) -> Submission {
-  Submission { id: tx.new_id(), name, by: access.user_name(tx), at: tx.now }
-}
-
-// The batch, as the user who is making this change sees it.
-fn writers_view(state: State, tx: Tx, id: Str) -> BatchView {
-  replies.batch_view(state, access.signed_in(tx.members, tx.user_id), id)
 }
 
 fn list(caller: SignedIn<Text>, request: Request, wanted: Wanted) -> Page<BatchView> {
@@ -178,7 +122,7 @@ fn accept(caller: SignedIn<Text>, request: Request, id: Str, body: http.Body) ->
   saving.write(request, caller, (state, tx) => {
     access.permit(state, tx.user_id, :decide)
     decisions.accept(edit state, screening, access.user_name(tx), tx.now)
-    http.json_of(200, writers_view(state, tx, id))
+    http.json_of(200, replies.writers_view(state, tx, id))
   })
 }
 
@@ -189,7 +133,7 @@ fn discard(caller: SignedIn<Text>, request: Request, id: Str, body: http.Body) -
   saving.write_even_if_full(request, caller, (state, tx) => {
     access.permit(state, tx.user_id, :decide)
     decisions.discard(edit state, id, access.user_name(tx), tx.now)
-    http.json_of(200, writers_view(state, tx, id))
+    http.json_of(200, replies.writers_view(state, tx, id))
   })
 }
 
@@ -200,7 +144,7 @@ fn recall(caller: SignedIn<Text>, request: Request, id: Str, body: http.Body) ->
   saving.write_even_if_full(request, caller, (state, tx) => {
     access.permit(state, tx.user_id, :decide)
     decisions.recall(edit state, id, access.user_name(tx), tx.now)
-    http.json_of(200, writers_view(state, tx, id))
+    http.json_of(200, replies.writers_view(state, tx, id))
   })
 }
 

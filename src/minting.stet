@@ -1,65 +1,14 @@
 // Fills batches with codes, in the background. It takes small steps, each of which is one change,
 // so that checkout never waits long, and so that the work carries on after a crash.
 import server/saved_state { Tx }
-import ./batch { Batch, Event, Origin, Quantity, Refusal, Source, is_abandoned, max_quantity }
+import ./batch { Batch, Refusal, is_abandoned }
 import ./code { folded, is_code }
 import ./pattern { Pattern }
 import ./slips { Search, one_slip_apart }
 import ./state { Clash, Code, Rejection, State }
-import ./upload { Line }
 
 // How many codes one step tries or frees.
-const step_size = 500
-
-pub data Submission { id: Text, name: Text, by: Text, at: Moment, replaces: Origin? = none }
-
-pub fn submit_pattern(edit state: State, new: Submission, wanted: Pattern, quantity: Quantity) {
-  claim state.batches.row(new.id) is some(saved)
-    and saved.source == :pattern(wanted)
-    and saved.requested == quantity
-
-  submit(edit state, new, :pattern(wanted), quantity)
-}
-
-pub fn submit_list(edit state: State, new: Submission, lines: [Line]) {
-  require 1 <= lines.size <= max_quantity
-  claim state.batches.row(new.id) is some(saved)
-    and saved.source is :list
-    and saved.requested == lines.size
-  claim every start in 0..lines.size by step_size { has_part(state, new.id, lines, start) }
-
-  for start in 0..lines.size by step_size {
-    invariant every part: (Text, Int) {
-      state.uploads.row(part) == (old state).uploads.row(part)
-        or ((old state).uploads.row(part) is none and part.0 == new.id)
-    }
-
-    invariant every earlier in 0..start by step_size { has_part(state, new.id, lines, earlier) }
-
-    state.uploads.insert((new.id, start), copy lines[start..].first_items(step_size))
-  }
-
-  submit(edit state, new, :list, lines.size)
-}
-
-spec fn has_part(state: State, id: Text, lines: [Line], start: Size) -> Bool {
-  start <= lines.size
-    and state.uploads.row((id, start)) is some(part)
-    and part == lines[start..min(start + step_size, lines.size)]
-}
-
-fn submit(edit state: State, new: Submission, source: Source, requested: Quantity) {
-  history: List<Event> = [Event { status: :filling, by: new.by, at: new.at }]
-  state.batches.insert(new.id, Batch {
-    name: new.name,
-    source,
-    requested,
-    history,
-    replaces: new.replaces,
-  })
-
-  state.queue.join(new.id, new.at)
-}
+pub const step_size = 500
 
 // Takes one step for the batch at this place in the queue. But an abandoned batch's codes are freed
 // first, wherever its own turn is, or they would keep good codes out.

@@ -1,6 +1,8 @@
 import server/saved_state
+import ./batch { Quantity, max_quantity }
 import ./decisions
 import ./slips { edit_distance }
+import ./submitting { Submission, queue_list, queue_pattern }
 import ./upload
 
 const now = Moment.epoch()
@@ -23,7 +25,7 @@ fn finish(edit state: State) -> Int {
 fn submission(id: Str) -> Submission { Submission { id, name: "Spring", by: "mark", at: now } }
 
 fn generate(edit state: State, id: Str, source: Pattern, quantity: Quantity) -> Batch {
-  submit_pattern(edit state, submission(id), source, quantity)
+  queue_pattern(edit state, submission(id), source, quantity)
   _ = finish(edit state)
   state.batches.get(id) else panic("it was submitted")
 }
@@ -56,7 +58,7 @@ test "no drawn code has a blocked word" {
 
 test "a pattern that runs out of room fails, and frees its codes for the next batch" {
   var state = State {}
-  submit_pattern(edit state, submission("a"), "####", 1_000)
+  queue_pattern(edit state, submission("a"), "####", 1_000)
   expect generate(edit state, "b", "####", 300).status is :staged
   expect state.batches.get("a") is some(Batch { status: :failed(:too_crowded), size: 0, .. })
   expect state.codes.size() == 300
@@ -64,7 +66,7 @@ test "a pattern that runs out of room fails, and frees its codes for the next ba
 
 // Whether it fails within as many steps as the largest batch takes when every try gives a code.
 fn gives_up_soon(edit state: State, source: Pattern, quantity: Quantity) -> Bool {
-  submit_pattern(edit state, submission("hopeless"), source, quantity)
+  queue_pattern(edit state, submission("hopeless"), source, quantity)
   var tx = saved_state.fake_tx("", now)
   for _ in 0..max_quantity / step_size {
     take_turn(edit state, edit tx, 0)
@@ -113,8 +115,8 @@ test "a quantity that takes most of a small pattern's room is staged" {
   expect generate(edit state, "a", source, quantity).status is :staged
 }
 
-fn queue_list(edit state: State, id: Str, text: Str) {
-  submit_list(edit state, submission(id), upload.read_lines(text))
+fn send_list(edit state: State, id: Str, text: Str) {
+  queue_list(edit state, submission(id), upload.read_lines(text))
 }
 
 fn refusals(state: State, id: Str) -> List<(Int, Refusal)> {
@@ -124,7 +126,7 @@ fn refusals(state: State, id: Str) -> List<(Int, Refusal)> {
 test "a list's bad lines are left out, each with its reason" {
   var state = State {}
   state.blocked.add("DARN", "darn")
-  queue_list(edit state, "a", "BOLD-42\n8o1d 42\nBOLD-43\nBOLD-24\nBOLD-4\n\nX-DAR-N\n50%\nbold-77")
+  send_list(edit state, "a", "BOLD-42\n8o1d 42\nBOLD-43\nBOLD-24\nBOLD-4\n\nX-DAR-N\n50%\nbold-77")
   _ = finish(edit state)
   expect state.codes.all().values().map(row => row.printed) == ["BOLD-42", "bold-77"]
   expect refusals(state, "a") == [
@@ -147,9 +149,9 @@ test "a line clashes with the first batch's first code, whichever slips lead to 
   (start, split) = (each(0..4), each(1..4))
   codes = near[start..] + near[..start]
   var state = State {}
-  queue_list(edit state, "a", (["WELCOME"] + codes[..split]).join("\n"))
-  queue_list(edit state, "b", codes[split..].join("\n"))
-  queue_list(edit state, "c", "ACDEFG")
+  send_list(edit state, "a", (["WELCOME"] + codes[..split]).join("\n"))
+  send_list(edit state, "b", codes[split..].join("\n"))
+  send_list(edit state, "c", "ACDEFG")
   _ = finish(edit state)
   expect state.codes.size() == 5
   expect clashes(state, "c") == [some(Clash { batch_id: "a", printed: codes[0] })]
@@ -158,7 +160,7 @@ test "a line clashes with the first batch's first code, whichever slips lead to 
 test "a line clashes with one from an earlier step, and never with a later or a rejected one" {
   var state = State {}
   filler = List.filled_by(500, n => "{n.zero_pad(4)}X{n.zero_pad(4)}").join("\n")
-  queue_list(edit state, "a", "Acd-11\n{filler}\nACD-13\nACD-33\nacd 13")
+  send_list(edit state, "a", "Acd-11\n{filler}\nACD-13\nACD-33\nacd 13")
   _ = finish(edit state)
   first = Clash { batch_id: "a", printed: "Acd-11" }
   expect clashes(state, "a") == [some(first), some(first)]
@@ -168,8 +170,8 @@ test "a long list is screened to its end, and the earlier of two lists gets a co
   var state = State {}
   count = each(500, 501, 1_001)
   text = List.filled_by(count, n => "{n.zero_pad(4)}X{n.zero_pad(4)}").join("\n")
-  queue_list(edit state, "b", text)
-  queue_list(edit state, "a", text)
+  send_list(edit state, "b", text)
+  send_list(edit state, "a", text)
   _ = finish(edit state)
   expect state.batches.get("b") is some(first) and first.status is :staged and first.size == count
   expect state.batches.get("a")?.status is some(:failed(:nothing_usable))
@@ -179,11 +181,11 @@ test "a long list is screened to its end, and the earlier of two lists gets a co
 test "a list that's discarded at any point frees its codes before it's sent again" {
   var state = State {}, tx = saved_state.fake_tx("", now)
   text = List.filled_by(1_001, n => "{n.zero_pad(4)}X{n.zero_pad(4)}").join("\n")
-  queue_list(edit state, "a", text)
+  send_list(edit state, "a", text)
   for _ in 0..each(0..=3) { take_turn(edit state, edit tx, 0) }
 
   decisions.discard(edit state, "a", "mona", now)
-  queue_list(edit state, "b", text)
+  send_list(edit state, "b", text)
   _ = finish(edit state)
   expect state.batches.get("a")?.size == 0 and state.batches.get("b")?.size == 1_001
   expect state.uploads.size() == 0
@@ -191,9 +193,9 @@ test "a list that's discarded at any point frees its codes before it's sent agai
 
 test "a discarded batch keeps no code from a list that was already waiting" {
   var state = State {}
-  queue_list(edit state, "a", "WELCOME\nAUTUMN\nSPRNIG")
+  send_list(edit state, "a", "WELCOME\nAUTUMN\nSPRNIG")
   _ = finish(edit state)
-  queue_list(edit state, "b", "WELCOME\nAUTUMN\nSPRING")
+  send_list(edit state, "b", "WELCOME\nAUTUMN\nSPRING")
   decisions.discard(edit state, "a", "mona", now)
   _ = finish(edit state)
   expect refusals(state, "b") == [] and state.batch("b").size == 3
@@ -201,7 +203,7 @@ test "a discarded batch keeps no code from a list that was already waiting" {
 
 test "discarding a batch from anywhere in the queue leaves the others their turns" {
   var state = State {}
-  for id in 0..3 { submit_pattern(edit state, submission("{id}"), "******", 1) }
+  for id in 0..3 { queue_pattern(edit state, submission("{id}"), "******", 1) }
 
   gone = each(0..3)
   decisions.discard(edit state, "{gone}", "mona", now)

@@ -3,12 +3,13 @@ import error
 import server/saved_state
 import ./decisions
 import ./exporting
-import ./minting { Submission }
+import ./minting
 import ./redeeming
 import ./replacing
 import ./slips { edit_distance }
 import ./state { Clash, State }
 import ./stopping { Named, NewRecall, NotInBatch }
+import ./submitting { Submission }
 import ./upload { Line }
 
 // Codes are made of very few characters, so that they often collide.
@@ -156,7 +157,7 @@ fn take_step(edit state: State, edit model: Model, step: Step) {
     :send(spellings) => {
       texts = spellings.map(spelling => spell(spelling))
       lines = List.filled_by(texts.size, at => Line { number: at + 1, text: texts[at] })
-      minting.submit_list(
+      submitting.queue_list(
         edit state,
         Submission { id: id_of(newest + 1), name: "A", by: "mark", at: now },
         lines,
@@ -200,7 +201,7 @@ fn take_step(edit state: State, edit model: Model, step: Step) {
       pattern = "{spell(spelling)}A"
       expect succeeded(() => {
         (wanted, quantity) = replacing.appoint(edit state, origin, new.id, pattern)
-        minting.submit_pattern(edit state, new, wanted, quantity)
+        submitting.queue_pattern(edit state, new, wanted, quantity)
       }) == model.replace_part(number, pattern)
     }
     :redeem(age, at, margins) => {

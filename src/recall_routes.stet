@@ -1,14 +1,19 @@
-// The routes that recall part of a batch.
+// The routes that recall part of a batch, and replace that part.
 import error
 import json { Json }
-import server/http { Created, Later, Reply, Request, Response, SignedIn }
+import server/http { Accepted, Created, Later, Reply, Request, Response, SignedIn }
 import server/verbs { Verbs }
 import ./access
+import ./batch_routes { Name }
 import ./paging { Page, Wanted }
+import ./pattern { Pattern }
+import ./replacing
 import ./replies { PartialRecallView }
+import ./room
 import ./saving
 import ./state { database }
 import ./stopping { Named, NewRecall, NotInBatch }
+import ./submitting { Submission }
 
 // The longest list fits, even if JSON escapes each of its characters. The longest run takes a
 // quarter of a second to count, and mustn't be cut off on a machine that's overloaded.
@@ -17,6 +22,7 @@ const recall_limits = http.Options { max_body: 256 << 10, cpu: 5s }
 pub fn add_routes(edit router: http.Router<Text>) {
   router.with(recall_limits, group => group.write("POST /batches/:id/partial-recalls", recall))
   router.read("GET /batches/:id/partial-recalls", list)
+  router.write("POST /batches/:id/partial-recalls/:recall/replace", replace_stopped)
 }
 
 type Reason = Text where 1 <= it.char_count() <= 200, "must be 1 to 200 characters"
@@ -59,4 +65,27 @@ fn list(
   wanted: Wanted,
 ) -> Page<PartialRecallView> {
   database.read(request, state => replies.list_partial_recalls(state, caller.id, id, wanted))
+}
+
+// Without `pattern`, it has the original batch's.
+data NewReplacement is Json { name: Name, pattern: Pattern? }
+
+fn replace_stopped(
+  caller: SignedIn<Text>,
+  request: Request,
+  id: Str,
+  recall: Str,
+  body: Later<NewReplacement>,
+) -> Response {
+  access.permit(database.state(), caller.id, :decide)  // whatever the body is
+  new = body.read()
+  fitting = room.for_codes()
+  saving.write(request, caller, (state, tx) => {
+    access.permit(state, tx.user_id, :decide)
+    origin = replacing.origin_of(state, id, recall)
+    submission = Submission(edit tx, new.name, replaces: origin)
+    (wanted, quantity) = replacing.appoint(edit state, origin, submission.id, new.pattern)
+    submitting.submit_pattern(edit state, submission, wanted, quantity, fitting)
+    Accepted(replies.writers_view(state, tx, submission.id)).respond()
+  })
 }

@@ -3,6 +3,7 @@
 import error
 import json { Json }
 import server/members { Member }
+import server/saved_state { Tx }
 import ./access
 import ./batch { Failure, Status }
 import ./code { folded, typed_key }
@@ -43,7 +44,7 @@ table explain(failure: Failure) -> Str {
   :nothing_usable => "Every code in the list was rejected."
 }
 
-pub fn batch_view(state: State, viewer: Member, id: Str) -> BatchView {
+fn batch_view(state: State, viewer: Member, id: Str) -> BatchView {
   found = error.found(state.batches.get(id))
   sees_pattern = access.may_see_submission(state, viewer, found)
   redeemed = state.redemptions.count_by(it => it.batch, id)
@@ -69,6 +70,11 @@ pub fn batch_view(state: State, viewer: Member, id: Str) -> BatchView {
       EventView { status: status_name(event.status), by: event.by, at: event.at }
     }),
   }
+}
+
+// The batch, as the user who is making this change sees it.
+pub fn writers_view(state: State, tx: Tx, id: Str) -> BatchView {
+  batch_view(state, access.signed_in(tx.members, tx.user_id), id)
 }
 
 // The newest comes first.

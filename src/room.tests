@@ -1,11 +1,11 @@
 import ./decisions
-import ./minting { Submission }
+import ./submitting { Submission }
 
 test "the batches that are waiting count against the room, unless they're discarded" {
   var state = State {}
   now = Moment.epoch()
   for id in ["a", "b"] {
-    minting.submit_pattern(
+    submitting.queue_pattern(
       edit state,
       Submission { id, name: "A", by: "mark", at: now },
       "****",
