@@ -1,7 +1,8 @@
 import server/saved_state
-import ./batch { Quantity, max_quantity }
+import ./batch { Quantity, Refusal, max_quantity }
 import ./decisions
 import ./slips { edit_distance }
+import ./state { Clash }
 import ./submitting { Submission, queue_list, queue_pattern }
 import ./upload
 
