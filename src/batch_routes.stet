@@ -18,8 +18,10 @@ import ./upload
 // The longest list of the longest codes is a little over 4 MB.
 const list_limits = http.Options { max_body: 8 << 20, cpu: 2s }
 
-// These two read every code of a batch, which for the largest takes seconds.
+// Accepting looks for blocked words in every code of a batch, which can take seconds.
 const accept_limits = http.Options { time_limit: 2m }
+
+// The largest export takes about 0.2 seconds, which is too near the usual limit of 0.25.
 const export_limits = http.Options { cpu: 5s }
 
 pub fn add_routes(edit router: http.Router<Text>) {
@@ -30,7 +32,7 @@ pub fn add_routes(edit router: http.Router<Text>) {
   router.read("GET /batches/:id/rejections", list_rejections)
   router.with(accept_limits, group => group.write("POST /batches/:id/accept", accept))
   router.write("POST /batches/:id/discard", discard)
-  router.write("POST /batches/:id/recall", recall)
+  router.write("POST /batches/:id/recall", recall_whole)
   router.with(export_limits, group => group.stream("GET /batches/:id/export", export_codes))
 }
 
@@ -115,13 +117,13 @@ fn insist_on_whole_batch(caller: SignedIn<Text>, request: Request, body: http.Bo
 }
 
 fn accept(caller: SignedIn<Text>, request: Request, id: Str, body: http.Body) -> Response {
-  claim before decisions.screen(_, named) { named == id }
+  claim before decisions.check_words(_, named) { named == id }
 
   insist_on_whole_batch(caller, request, body)
-  screening = database.read(request, state => decisions.screen(state, id))
+  checked = database.read(request, state => decisions.check_words(state, id))
   saving.write(request, caller, (state, tx) => {
     access.permit(state, tx.user_id, :decide)
-    decisions.accept(edit state, screening, access.user_name(tx), tx.now)
+    decisions.accept(edit state, checked, access.user_name(tx), tx.now)
     http.json_of(200, replies.writers_view(state, tx, id))
   })
 }
@@ -137,13 +139,13 @@ fn discard(caller: SignedIn<Text>, request: Request, id: Str, body: http.Body) -
   })
 }
 
-fn recall(caller: SignedIn<Text>, request: Request, id: Str, body: http.Body) -> Response {
-  claim before decisions.recall(_, named, _, _) { named == id }
+fn recall_whole(caller: SignedIn<Text>, request: Request, id: Str, body: http.Body) -> Response {
+  claim before decisions.recall_whole(_, named, _, _) { named == id }
 
   insist_on_whole_batch(caller, request, body)
   saving.write_even_if_full(request, caller, (state, tx) => {
     access.permit(state, tx.user_id, :decide)
-    decisions.recall(edit state, id, access.user_name(tx), tx.now)
+    decisions.recall_whole(edit state, id, access.user_name(tx), tx.now)
     http.json_of(200, replies.writers_view(state, tx, id))
   })
 }

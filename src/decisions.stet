@@ -9,12 +9,12 @@ type Codes = store.Table<Text, Code, store.InMemory, CodeIndexes>
 
 // Whether a batch's codes were clear of the blocked words. It keeps both tables as they were, which
 // takes no memory, since a copy shares their rows.
-pub type Screening { batch_id: Text, codes: Codes, words: Words, is_clear: Bool }
+pub type WordCheck { batch_id: Text, codes: Codes, words: Words, is_clear: Bool }
   claim @is_clear == every key: Text {
     if @codes.row(key)?.batch_id == @batch_id { @words.are_absent_from(key.bytes) }
   }
 
-spec fn Screening.is_current(self, state: State) -> Bool {
+spec fn WordCheck.is_current(self, state: State) -> Bool {
   every key: Text {
     (@codes.row(key)?.batch_id == @batch_id) == (state.codes.row(key)?.batch_id == @batch_id)
   }
@@ -23,13 +23,13 @@ spec fn Screening.is_current(self, state: State) -> Bool {
     }
 }
 
-// Words may have been blocked since the batch was filled, so it's screened again to be accepted.
-// That's too long a job for a change, and is done just before it.
-pub fn screen(state: State, id: Str) -> Screening {
+// Words may have been blocked since the batch was filled, so its codes are checked for them again
+// when it's accepted. That's too long a job for a change, and is done just before it.
+pub fn check_words(state: State, id: Str) -> WordCheck {
   claim result.batch_id == id and result.is_current(state)
 
   is_clear = is_clear_of_words(state, id)
-  Screening { batch_id: id, codes: copy state.codes, words: copy state.blocked, is_clear }
+  WordCheck { batch_id: id, codes: copy state.codes, words: copy state.blocked, is_clear }
 }
 
 fn is_clear_of_words(state: State, id: Str) -> Bool {
@@ -48,37 +48,37 @@ fn is_clear_of_words(state: State, id: Str) -> Bool {
   true
 }
 
-// Accepts the batch that was screened, unless a code or a word has been added since.
-pub fn accept(edit state: State, screening: Screening, by: Str, now: Moment) {
+// Accepts the batch that was checked, unless a code or a word has been added since.
+pub fn accept(edit state: State, checked: WordCheck, by: Str, now: Moment) {
   claim if succeeds {
-    state.batches.row(screening.batch_id)?.status is some(:accepted)
+    state.batches.row(checked.batch_id)?.status is some(:accepted)
   }
 
-  claim if succeeds { state.is_clear_of_words(screening.batch_id) }
-  claim if screening.is_current(old state) {
+  claim if succeeds { state.is_clear_of_words(checked.batch_id) }
+  claim if checked.is_current(old state) {
     succeeds
-      == ((old state).batches.row(screening.batch_id)?.status is some(:staged)
-        and (old state).is_clear_of_words(screening.batch_id))
+      == ((old state).batches.row(checked.batch_id)?.status is some(:staged)
+        and (old state).is_clear_of_words(checked.batch_id))
   }
 
-  id = screening.batch_id
+  id = checked.batch_id
   accepted = moved(state, id, :accepted, by, now)
-  if not screening.saw_each_code(state) {
+  if not checked.saw_each_code(state) {
     fail error.conflict("The batch was still filling. Try again.", code: "wrong_status")
   }
 
-  if not screening.saw_each_word(state) {
+  if not checked.saw_each_word(state) {
     fail error.conflict("A word was just blocked. Try again.", code: "words_changed")
   }
 
-  if not screening.is_clear {
+  if not checked.is_clear {
     fail error.conflict("A code has a word that has since been blocked.", code: "blocked_word")
   }
 
   state.batches.put(id, accepted)
 }
 
-fn Screening.saw_each_code(self, state: State) -> Bool {
+fn WordCheck.saw_each_code(self, state: State) -> Bool {
   claim result == every key: Text {
     if state.codes.row(key)?.batch_id == @batch_id { @codes.row(key)?.batch_id == @batch_id }
   }
@@ -96,7 +96,7 @@ fn Screening.saw_each_code(self, state: State) -> Bool {
   true
 }
 
-fn Screening.saw_each_word(self, state: State) -> Bool {
+fn WordCheck.saw_each_word(self, state: State) -> Bool {
   claim result == every word: Text {
     if state.blocked.by_key.row(word) is not none { @words.by_key.row(word) is not none }
   }
@@ -115,7 +115,7 @@ pub fn discard(edit state: State, id: Str, by: Str, now: Moment) {
   if not is_queued { state.queue.join(id, now) }
 }
 
-pub fn recall(edit state: State, id: Str, by: Str, now: Moment) {
+pub fn recall_whole(edit state: State, id: Str, by: Str, now: Moment) {
   claim succeeds == ((old state).batches.row(id)?.status is some(:accepted))
   claim if succeeds { state.batches.row(id)?.status is some(:recalled) }
   claim state.batches.differs_only_at(old state.batches, id)

@@ -15,8 +15,8 @@ fn add_batch(edit state: State, id: Str, status: Status, key: Str) {
 }
 
 // Returns the code of the 409, or "" if the batch is accepted.
-fn refusal(edit state: State, screening: Screening) -> Text {
-  accept(edit state, screening, "mona", Moment.epoch()) catch e {
+fn refusal(edit state: State, checked: WordCheck) -> Text {
+  accept(edit state, checked, "mona", Moment.epoch()) catch e {
     expect e.status == 409
     return "{e.code}"
   }
@@ -24,40 +24,40 @@ fn refusal(edit state: State, screening: Screening) -> Text {
   ""
 }
 
-test "a word that's blocked between the screening and the change stops the batch" {
+test "a word that's blocked between the check and the change stops the batch" {
   var state = State {}
   add_batch(edit state, "a", :staged, "DARN1")
   state.blocked.add("HECK", "heck")
-  screening = screen(state, "a")
+  checked = check_words(state, "a")
   state.blocked.add("DARN", "darn")
   if each(false, true) { state.blocked.remove("HECK") }
-  expect refusal(edit state, screening) == "words_changed"
+  expect refusal(edit state, checked) == "words_changed"
   expect state.batches.get("a")?.status is some(:staged)
 }
 
-test "a batch that gained a code after its screening has to be screened again" {
+test "a batch that gained a code after its check has to be checked again" {
   var state = State {}
   add_batch(edit state, "a", :filling, "ACDE")
-  screening = screen(state, "a")
+  checked = check_words(state, "a")
   add_batch(edit state, "a", :staged, "WXYY")
-  expect refusal(edit state, screening) == "wrong_status"
-  expect refusal(edit state, screen(state, "a")) == ""
+  expect refusal(edit state, checked) == "wrong_status"
+  expect refusal(edit state, check_words(state, "a")) == ""
 }
 
-test "another batch's new codes don't stop one that was screened before them" {
+test "another batch's new codes don't stop one that was checked before them" {
   var state = State {}
   add_batch(edit state, "a", :staged, "ACDE")
-  screening = screen(state, "a")
+  checked = check_words(state, "a")
   add_batch(edit state, "b", :filling, "WXYY")
-  expect refusal(edit state, screening) == ""
+  expect refusal(edit state, checked) == ""
 }
 
-test "one batch's screening doesn't let another through" {
+test "one batch's check doesn't let another through" {
   var state = State {}
   add_batch(edit state, "a", :staged, "ACDE")
   add_batch(edit state, "b", :staged, "DARN1")
   state.blocked.add("DARN", "darn")
-  expect refusal(edit state, screen(state, "a")) == ""
-  expect refusal(edit state, screen(state, "b")) == "blocked_word"
+  expect refusal(edit state, check_words(state, "a")) == ""
+  expect refusal(edit state, check_words(state, "b")) == "blocked_word"
   expect state.batches.get("b")?.status is some(:staged)
 }

@@ -1,15 +1,15 @@
-// Fills batches with codes, in the background. It takes small steps, each of which is one change,
-// so that checkout never waits long, and so that the work carries on after a crash.
+// Fills batches with codes, in the background. It works in small rounds, each of which is one
+// change, so that checkout never waits long, and so that the work carries on after a crash.
 import server/saved_state { Tx }
 import ./batch { Batch, is_abandoned }
 import ./pattern { Pattern }
 import ./screening
 import ./state { State }
 
-// How many codes one step tries or frees.
-pub const step_size = 500
+// How many codes one round draws, screens or frees.
+pub const round_size = 500
 
-// Takes one step for the batch at this place in the queue. But an abandoned batch's codes are freed
+// Does one round for the batch at this place in the queue. But an abandoned batch's codes are freed
 // first, wherever its own turn is, or they would keep good codes out.
 pub fn take_turn(edit state: State, edit tx: Tx, place: Int) {
   // The proof of `State.rules` is too large without these.
@@ -53,7 +53,7 @@ spec fn leaves_issued_alone(before: State, after: State) -> Bool {
 fn draw_codes(edit state: State, id: Str, wanted: Pattern, now: Moment) {
   needed = state.batch(id).remaining()
   var added = 0
-  for _ in 0..step_size {
+  for _ in 0..round_size {
     invariant only_gained_codes(old state, state, id)
     invariant if (old state).keeps_places_apart()
         and state.batches.row(id)?.status is some(:filling) {
@@ -73,10 +73,16 @@ fn draw_codes(edit state: State, id: Str, wanted: Pattern, now: Moment) {
   })
 }
 
-// Whether a step gave no code, or 500 more like it would still leave the batch over 10,000 short.
-// That margin is for an unlucky step, so that a batch of nine tenths of a pattern's room is staged.
+// How many more rounds it's worth keeping the queue waiting. This doesn't depend on `round_size`.
+const rounds_worth_trying = 500
+
+// A margin for an unlucky round, so that a batch of nine tenths of a pattern's room is staged.
+const allowed_shortfall = 10_000
+
+// Whether the last round gave no code, or more rounds like it would still leave the batch far
+// short.
 fn is_hopeless(added: Size, remaining: Int) -> Bool {
-  added == 0 or remaining > 500 * added + 10_000
+  added == 0 or remaining > rounds_worth_trying * added + allowed_shortfall
 }
 
 fn screen_lines(edit state: State, id: Str, now: Moment) {
@@ -116,7 +122,7 @@ fn screen_lines(edit state: State, id: Str, now: Moment) {
 
 fn free_codes(edit state: State, id: Str) {
   _ = state.uploads.remove_range(:under(id))
-  for key in state.codes.all_by(it => it.place).under(id).limit(step_size).keys() {
+  for key in state.codes.all_by(it => it.place).under(id).limit(round_size).keys() {
     invariant only_lost_codes(old state, state, id)
 
     if state.codes.get(key)?.batch_id != id { panic("the index has just the batch's own codes") }

@@ -8,19 +8,19 @@ import ./upload
 
 const now = Moment.epoch()
 
-// Works through the queue, and holds each step to the store's rules. Returns the number of steps.
+// Works through the queue, and holds each round to the store's rules. Returns the number of rounds.
 fn finish(edit state: State) -> Int {
-  var steps = 0
+  var rounds = 0
   while state.queue.turns.all().keys().first() is some(place) {
     before = copy state
     var tx = saved_state.fake_tx("", now)
     take_turn(edit state, edit tx, place)
     saved_state.run_rules(before, state, edit tx)
     expect tx.broken_rule is none
-    steps += 1
+    rounds += 1
   }
 
-  steps
+  rounds
 }
 
 fn submission(id: Str) -> Submission { Submission { id, name: "Spring", by: "mark", at: now } }
@@ -31,7 +31,7 @@ fn generate(edit state: State, id: Str, source: Pattern, quantity: Quantity) -> 
   state.batches.get(id) else panic("it was submitted")
 }
 
-test "a batch has exactly the number asked for, on either side of a step's size" {
+test "a batch has exactly the number asked for, on either side of a round's size" {
   var state = State {}
   quantity = each(1, 499, 500, 501, 1_001)
   made = generate(edit state, "a", "SAVE-****", quantity)
@@ -65,11 +65,11 @@ test "a pattern that runs out of room fails, and frees its codes for the next ba
   expect state.codes.size() == 300
 }
 
-// Whether it fails within as many steps as the largest batch takes when every try gives a code.
+// Whether it fails within as many rounds as the largest batch takes when every try gives a code.
 fn gives_up_soon(edit state: State, source: Pattern, quantity: Quantity) -> Bool {
   queue_pattern(edit state, submission("hopeless"), source, quantity)
   var tx = saved_state.fake_tx("", now)
-  for _ in 0..max_quantity / step_size {
+  for _ in 0..max_quantity / round_size {
     take_turn(edit state, edit tx, 0)
     if state.batch("hopeless").status is :failed(:too_crowded) { return true }
   }
@@ -158,7 +158,7 @@ test "a line clashes with the first batch's first code, whichever slips lead to 
   expect clashes(state, "c") == [some(Clash { batch_id: "a", printed: codes[0] })]
 }
 
-test "a line clashes with one from an earlier step, and never with a later or a rejected one" {
+test "a line clashes with one from an earlier round, and never with a later or a rejected one" {
   var state = State {}
   filler = List.filled_by(500, n => "{n.zero_pad(4)}X{n.zero_pad(4)}").join("\n")
   send_list(edit state, "a", "Acd-11\n{filler}\nACD-13\nACD-33\nacd 13")

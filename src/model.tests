@@ -170,8 +170,8 @@ fn take_step(edit state: State, edit model: Model, step: Step) {
       model.words.push(word)
     }
     :accept(age) => {
-      screening = decisions.screen(state, id_of(newest - age))
-      expect succeeded(() => decisions.accept(edit state, screening, "mona", now))
+      checked = decisions.check_words(state, id_of(newest - age))
+      expect succeeded(() => decisions.accept(edit state, checked, "mona", now))
         == model.move(newest - age, ["staged"], "accepted")
     }
     :discard(age) => {
@@ -179,7 +179,7 @@ fn take_step(edit state: State, edit model: Model, step: Step) {
         == model.move(newest - age, ["filling", "staged"], "discarded")
     }
     :recall(age) => {
-      expect succeeded(() => decisions.recall(edit state, id_of(newest - age), "mona", now))
+      expect succeeded(() => decisions.recall_whole(edit state, id_of(newest - age), "mona", now))
         == model.move(newest - age, ["accepted"], "recalled")
     }
     :recall_part(age, first, last, is_run, margins) => {
@@ -234,7 +234,7 @@ fn work(edit state: State, edit model: Model) {
 }
 
 fn recalls_part(edit state: State, new: NewRecall, named: Named) -> Bool {
-  _ = stopping.recall(edit state, new, named) catch refusal {
+  _ = stopping.recall_part(edit state, new, named) catch refusal {
     expect refusal is NotInBatch(_) | error.Error { status: 404 | 409 | 422, .. }
     return false
   }

@@ -53,7 +53,7 @@ pub fn Queue.join(edit self, batch_id: Str, now: Moment) {
   }
 }
 
-// Keeps the first place for another step, which comes after the changes that are waiting.
+// Keeps the first place for another round, which comes after the changes that are waiting.
 pub fn Queue.stay(edit self, place: Int) {
   claim if (old self).is_in_order() { @is_in_order() }
   claim every id: Text { @has(id) == (old self).has(id) }

@@ -20,7 +20,7 @@ import ./submitting { Submission }
 const recall_limits = http.Options { max_body: 256 << 10, cpu: 5s }
 
 pub fn add_routes(edit router: http.Router<Text>) {
-  router.with(recall_limits, group => group.write("POST /batches/:id/partial-recalls", recall))
+  router.with(recall_limits, group => group.write("POST /batches/:id/partial-recalls", recall_part))
   router.read("GET /batches/:id/partial-recalls", list)
   router.write("POST /batches/:id/partial-recalls/:recall/replace", replace_stopped)
 }
@@ -37,7 +37,12 @@ fn RecallBody.named(self) -> Named {
   }
 }
 
-fn recall(caller: SignedIn<Text>, request: Request, id: Str, body: Later<RecallBody>) -> Response {
+fn recall_part(
+  caller: SignedIn<Text>,
+  request: Request,
+  id: Str,
+  body: Later<RecallBody>,
+) -> Response {
   access.permit(database.state(), caller.id, :decide)  // whatever the body is
   sent = body.read()
   named = sent.named()
@@ -45,7 +50,7 @@ fn recall(caller: SignedIn<Text>, request: Request, id: Str, body: Later<RecallB
     access.permit(state, tx.user_id, :decide)
     by = access.user_name(tx)
     new = NewRecall { id: tx.new_id(), batch_id: id, reason: sent.reason, by, at: tx.now }
-    number = stopping.recall(edit state, new, named) catch NotInBatch(stray) {
+    number = stopping.recall_part(edit state, new, named) catch NotInBatch(stray) {
       return not_in_batch(stray.typed)
     }
 

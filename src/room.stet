@@ -1,4 +1,4 @@
-// A batch is taken only if memory has room for it and for those ahead of it. Its steps can't check
+// A batch is taken only if memory has room for it and for those ahead of it. Its rounds can't check
 // that later, and the store would let them use up the room that checkout and a recall need.
 import error
 import runtime

@@ -78,7 +78,7 @@ pub inline fn write_even_if_full(
   change: Edit<State, Response>,
 ) -> Response {
   // One at a time, so that none takes another's padding.
-  slots.run_when_free("recall", () => 1, forever, () => {
+  slots.run_when_free("padding", () => 1, forever, () => {
     var rows = 0
     loop {
       return write(request, caller, (state, tx) => {

@@ -17,7 +17,7 @@ data Tally { recalled: Size = 0, redeemed: Size = 0, already_recalled: Size = 0 
 
 // Stops the unused codes among those that are named, and saves the partial recall. Returns its
 // number in the batch.
-pub fn recall(edit state: State, new: NewRecall, named: Named) -> Int {
+pub fn recall_part(edit state: State, new: NewRecall, named: Named) -> Int {
   claim identical(state, State {
     ..old state,
     stops: state.stops,

@@ -46,11 +46,11 @@ fn check_recall(edit state: State, edit fates: List<Fate>, id: Str, named: Named
   used = places.count(at => fates[at] is :used)
   new = NewRecall { id, batch_id: "A", reason: "Lost", by: "mona", at: Moment.epoch() }
   if unused.is_empty() {
-    expect recall(edit state, new, named) fails error.Error { status: 409, .. }
+    expect recall_part(edit state, new, named) fails error.Error { status: 409, .. }
     return
   }
 
-  number = recall(edit state, new, named)
+  number = recall_part(edit state, new, named)
   expect state.partial_recalls.get(("A", number)) is some(saved)
     and saved.id == id
     and (saved.recalled, saved.redeemed) == (unused.size, used)

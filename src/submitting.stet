@@ -3,7 +3,7 @@ import error
 import server/saved_state { Tx }
 import ./access
 import ./batch { Batch, Event, Origin, Quantity, Source, max_quantity }
-import ./minting { step_size }
+import ./minting { round_size }
 import ./pattern { Pattern }
 import ./room
 import ./state { State }
@@ -57,17 +57,17 @@ pub fn queue_list(edit state: State, new: Submission, lines: [Line]) {
   claim state.batches.row(new.id) is some(saved)
     and saved.source is :list
     and saved.requested == lines.size
-  claim every start in 0..lines.size by step_size { has_part(state, new.id, lines, start) }
+  claim every start in 0..lines.size by round_size { has_part(state, new.id, lines, start) }
 
-  for start in 0..lines.size by step_size {
+  for start in 0..lines.size by round_size {
     invariant every part: (Text, Int) {
       state.uploads.row(part) == (old state).uploads.row(part)
         or ((old state).uploads.row(part) is none and part.0 == new.id)
     }
 
-    invariant every earlier in 0..start by step_size { has_part(state, new.id, lines, earlier) }
+    invariant every earlier in 0..start by round_size { has_part(state, new.id, lines, earlier) }
 
-    state.uploads.insert((new.id, start), copy lines[start..].first_items(step_size))
+    state.uploads.insert((new.id, start), copy lines[start..].first_items(round_size))
   }
 
   queue_batch(edit state, new, :list, lines.size)
@@ -76,7 +76,7 @@ pub fn queue_list(edit state: State, new: Submission, lines: [Line]) {
 spec fn has_part(state: State, id: Text, lines: [Line], start: Size) -> Bool {
   start <= lines.size
     and state.uploads.row((id, start)) is some(part)
-    and part == lines[start..min(start + step_size, lines.size)]
+    and part == lines[start..min(start + round_size, lines.size)]
 }
 
 fn queue_batch(edit state: State, new: Submission, source: Source, requested: Quantity) {

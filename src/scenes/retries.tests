@@ -169,7 +169,7 @@ test "with memory full, a write and its retry get the same answer however many k
 
 test "whatever fails, a batch ends up with exactly its quantity, and a retry doesn't make another" {
   set_time_limit(120s)
-  generate_with_faults(501, each_fault_group())  // That takes two steps.
+  generate_with_faults(501, each_fault_group())  // That takes two rounds.
 }
 
 test "whatever fails, even in several ways at once, a small batch gets its quantity" {

@@ -51,7 +51,7 @@ test "a bad pattern or quantity is refused" {
 
 test "a batch goes on filling if the clock is set back" {
   with_team(team => {
-    set_disk_fault(:slow(100ms))  // so that its steps take time
+    set_disk_fault(:slow(100ms))  // so that its rounds take time
     submitted = team.marketer.post("/batches", new_batch("*****", 1_001))
     move_clock(-1h)
     expect team.marketer.get(team.wait_for(submitted)).int_at("codes") == 1_001
