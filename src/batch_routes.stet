@@ -6,6 +6,7 @@ import server/verbs { Verbs }
 import ./access
 import ./batch { Quantity }
 import ./decisions
+import ./label { Label }
 import ./paging { Page, Wanted }
 import ./pattern { Pattern }
 import ./replies { BatchView, RejectionView }
@@ -36,8 +37,7 @@ pub fn add_routes(edit router: http.Router<Text>) {
   router.with(export_limits, group => group.stream("GET /batches/:id/export", export_codes))
 }
 
-pub type Name = Text where 1 <= it.char_count() <= 200, "must be 1 to 200 characters"
-data NewBatch is Json { name: Name, pattern: Pattern, quantity: Quantity }
+data NewBatch is Json { name: Label, pattern: Pattern, quantity: Quantity }
 
 fn generate(caller: SignedIn<Text>, request: Request, new: NewBatch) -> Response {
   claim before submitting.queue_pattern(_, _, wanted, quantity) {
@@ -53,7 +53,7 @@ fn generate(caller: SignedIn<Text>, request: Request, new: NewBatch) -> Response
   })
 }
 
-data NewImport is http.Query { name: Name }
+data NewImport is http.Query { name: Label }
 
 fn import_list(
   caller: SignedIn<Text>,

@@ -3,6 +3,7 @@ import json { Json }
 import server/http { Created, Reply, Request, Response, SignedIn }
 import server/verbs { Verbs }
 import ./access
+import ./label { Label }
 import ./paging { Page, Wanted }
 import ./redeeming
 import ./replies { CodeView }
@@ -23,8 +24,7 @@ fn show(caller: SignedIn<Text>, request: Request, typed: Str) -> CodeView {
   database.read(request, state => replies.show_code(state, caller.id, typed))
 }
 
-type Order = Text where 1 <= it.char_count() <= 200, "must be 1 to 200 characters"
-data NewRedemption is Json { code: Text, order: Order }
+data NewRedemption is Json { code: Text, order: Label }
 
 fn redeem(caller: SignedIn<Text>, request: Request, new: NewRedemption) -> Response {
   claim before redeeming.redeem(_, typed, order, _, _) { typed == new.code and order == new.order }

@@ -1,9 +1,10 @@
 // What a manager decides about a batch.
 import error
 import server/store
-import ./batch { Batch, Status, can_move }
+import ./batch { Batch, Status }
 import ./blocked { Words }
 import ./state { Code, CodeIndexes, State }
+import ./statuses
 
 type Codes = store.Table<Text, Code, store.InMemory, CodeIndexes>
 
@@ -125,11 +126,7 @@ pub fn recall_whole(edit state: State, id: Str, by: Str, now: Moment) {
 
 // Returns the batch as it would be after the move. Fails with 404 or 409 if it can't make that.
 fn moved(state: State, id: Str, status: Status, by: Str, now: Moment) -> Batch {
-  var found = error.found(state.batches.get(id))
-  if not can_move(found.status, status) {
-    fail error.conflict("The batch's status doesn't allow that.", code: "wrong_status")
-  }
-
+  var found = statuses.movable_batch(state, id, status)
   found.move_to(status, some(by), now)
   found
 }

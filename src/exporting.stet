@@ -1,6 +1,6 @@
 // What gets printed.
-import error
 import ./state { State, part_size }
+import ./statuses
 import ./stops { Stops }
 
 // An accepted batch's codes, one on each line, apart from those that were stopped when it began.
@@ -23,11 +23,7 @@ pub fn begin(state: State, id: Str) -> Export {
       and result.position == 0
   }
 
-  found = error.found(state.batches.get(id))
-  if found.status is not :accepted {
-    fail error.conflict("Only an accepted batch can be exported.", code: "wrong_status")
-  }
-
+  found = statuses.accepted_batch(state, id, refusal: "Only an accepted batch can be exported.")
   var size = 0, bytes = 0
   for row in state.codes.all_by(it => it.place).under(id) {
     size += 1

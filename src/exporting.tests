@@ -1,3 +1,4 @@
+import error
 import ./batch { Batch, Status }
 import ./state { Code }
 

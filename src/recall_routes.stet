@@ -4,7 +4,7 @@ import json { Json }
 import server/http { Accepted, Created, Later, Reply, Request, Response, SignedIn }
 import server/verbs { Verbs }
 import ./access
-import ./batch_routes { Name }
+import ./label { Label }
 import ./paging { Page, Wanted }
 import ./pattern { Pattern }
 import ./replacing
@@ -25,9 +25,8 @@ pub fn add_routes(edit router: http.Router<Text>) {
   router.write("POST /batches/:id/partial-recalls/:recall/replace", replace_stopped)
 }
 
-type Reason = Text where 1 <= it.char_count() <= 200, "must be 1 to 200 characters"
 type Codes = List<Text> where 1 <= it.size <= 1_000, "must have 1 to 1,000 codes"
-data RecallBody is Json { reason: Reason, codes: Codes?, first: Text?, last: Text? }
+data RecallBody is Json { reason: Label, codes: Codes?, first: Text?, last: Text? }
 
 fn RecallBody.named(self) -> Named {
   match (@codes, @first, @last) {
@@ -73,7 +72,7 @@ fn list(
 }
 
 // Without `pattern`, it has the original batch's.
-data NewReplacement is Json { name: Name, pattern: Pattern? }
+data NewReplacement is Json { name: Label, pattern: Pattern? }
 
 fn replace_stopped(
   caller: SignedIn<Text>,

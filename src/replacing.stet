@@ -3,7 +3,7 @@ import error
 import ./batch { Origin, Quantity, is_abandoned }
 import ./pattern { Pattern }
 import ./state { State }
-import ./stopping
+import ./statuses
 
 // Fails with 404 unless the batch has a partial recall with this id.
 pub fn origin_of(state: State, batch_id: Str, recall_id: Str) -> Origin {
@@ -29,7 +29,7 @@ pub fn appoint(
   }
 
   var recall = state.partial_recall(origin.batch_id, origin.number)
-  original = stopping.accepted_batch(state, origin.batch_id)
+  original = statuses.accepted_batch(state, origin.batch_id)
   if recall.replacement is some(latest) and not is_abandoned(state.batch(latest).status) {
     fail error.conflict("Those codes have a replacement.", code: "already_replaced")
   }

@@ -1,9 +1,9 @@
 // A partial recall, which stops some of an accepted batch's codes.
 import error
-import ./batch { Batch }
 import ./code
 import ./redeeming { is_typed_as, is_usable }
 import ./state { PartialRecall, State, part_size }
+import ./statuses
 
 // The codes that it names, as they were typed.
 pub type Named = codes(List<Text>) | run(first: Text, last: Text)
@@ -37,7 +37,7 @@ pub fn recall_part(edit state: State, new: NewRecall, named: Named) -> Int {
   }
 
   NewRecall { id, batch_id, reason, by, at } = new
-  _ = accepted_batch(state, batch_id)
+  _ = statuses.accepted_batch(state, batch_id)
   number = state.partial_recalls.count_under(batch_id) + 1
   var tally = Tally {}
   match named {
@@ -90,16 +90,6 @@ spec fn names(state: State, batch_id: Text, named: Named, key: Text) -> Bool {
         is_typed_as(end, last) and state.codes.row(end) is some(it) and row.position <= it.position
       }
   }
-}
-
-// Fails with 404 or 409 unless there's such a batch, and it's accepted.
-pub fn accepted_batch(state: State, id: Str) -> Batch {
-  found = error.found(state.batches.get(id))
-  if found.status is not :accepted {
-    fail error.conflict("The batch's status doesn't allow that.", code: "wrong_status")
-  }
-
-  found
 }
 
 // Returns the key and the position of the batch's code that was typed.
