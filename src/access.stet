@@ -1,9 +1,10 @@
 // Who may do what. Everyone works for one retailer, so roles decide nearly all of that.
 import error
+import server/http { SignedIn }
 import server/members { Member, Members }
 import server/saved_state { Tx }
 import ./batch { Batch }
-import ./state { Role, State }
+import ./state { Role, State, database }
 
 pub type Action = submit | see_batches | review | decide | block_words | redeem
 
@@ -36,9 +37,15 @@ pub fn may_see_codes(state: State, viewer: Member, batch_id: Str) -> Bool {
   is_allowed(state, viewer.id, if is_accepted { :see_batches } else { :review })
 }
 
-pub fn signed_in(accounts: Members, member_id: Str) -> Member {
+// The user who is reading.
+pub fn viewer_of(caller: SignedIn<Text>) -> Member { member(database.members(), caller.id) }
+
+// The user who is making this change.
+pub fn writer_of(tx: Tx) -> Member { member(tx.members, tx.user_id) }
+
+fn member(accounts: Members, member_id: Str) -> Member {
   accounts.get(member_id) else panic("a caller is a member, and members are never deleted")
 }
 
 // The name that a signed-in user's change is recorded under.
-pub fn user_name(tx: Tx) -> Text { signed_in(tx.members, tx.user_id).name }
+pub fn user_name(tx: Tx) -> Text { writer_of(tx).name }

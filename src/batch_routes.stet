@@ -79,12 +79,12 @@ fn import_list(
 }
 
 fn list(caller: SignedIn<Text>, request: Request, wanted: Wanted) -> Page<BatchView> {
-  viewer = access.signed_in(database.members(), caller.id)
+  viewer = access.viewer_of(caller)
   database.read(request, state => replies.list_batches(state, viewer, wanted))
 }
 
 fn show(caller: SignedIn<Text>, request: Request, id: Str) -> BatchView {
-  viewer = access.signed_in(database.members(), caller.id)
+  viewer = access.viewer_of(caller)
   database.read(request, state => replies.show_batch(state, viewer, id))
 }
 
@@ -94,7 +94,7 @@ fn list_rejections(
   id: Str,
   wanted: Wanted,
 ) -> Page<RejectionView> {
-  viewer = access.signed_in(database.members(), caller.id)
+  viewer = access.viewer_of(caller)
   database.read(request, state => replies.list_rejections(state, viewer, id, wanted))
 }
 
@@ -151,7 +151,8 @@ fn recall_whole(caller: SignedIn<Text>, request: Request, id: Str, body: http.Bo
 }
 
 fn export_codes(caller: SignedIn<Text>, edit out: http.Stream, request: Request, id: Str) {
-  var export = database.read(request, state => replies.export_codes(state, caller.id, id))
+  viewer = access.viewer_of(caller)
+  var export = database.read(request, state => replies.export_codes(state, viewer, id))
   out.send_with(http.text(200, "").as_attachment("batch-{id}.txt"), to => {
     to.set_length(export.bytes)  // so that a download that's cut short can't pass for a whole one
 

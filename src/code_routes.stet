@@ -17,11 +17,13 @@ pub fn add_routes(edit router: http.Router<Text>) {
 }
 
 fn list(caller: SignedIn<Text>, request: Request, id: Str, wanted: Wanted) -> Page<CodeView> {
-  database.read(request, state => replies.list_codes(state, caller.id, id, wanted))
+  viewer = access.viewer_of(caller)
+  database.read(request, state => replies.list_codes(state, viewer, id, wanted))
 }
 
 fn show(caller: SignedIn<Text>, request: Request, typed: Str) -> CodeView {
-  database.read(request, state => replies.show_code(state, caller.id, typed))
+  viewer = access.viewer_of(caller)
+  database.read(request, state => replies.show_code(state, viewer, typed))
 }
 
 data NewRedemption is Json { code: Text, order: Label }

@@ -40,13 +40,13 @@ fn reply_to(state: State, viewer: Member, get: Get) -> Outcome {
     :batches(wanted) => :batches(replies.list_batches(state, viewer, wanted))
     :batch(id) => :batch(replies.show_batch(state, viewer, id))
     :rejections(id, wanted) => :rejections(replies.list_rejections(state, viewer, id, wanted))
-    :exported(id) => :exported(replies.export_codes(state, viewer.id, id))
+    :exported(id) => :exported(replies.export_codes(state, viewer, id))
     :partial_recalls(id, wanted) => {
-      :partial_recalls(replies.list_partial_recalls(state, viewer.id, id, wanted))
+      :partial_recalls(replies.list_partial_recalls(state, viewer, id, wanted))
     }
-    :codes(id, wanted) => :codes(replies.list_codes(state, viewer.id, id, wanted))
-    :code(typed) => :code(replies.show_code(state, viewer.id, typed))
-    :words(wanted) => :words(replies.list_words(state, viewer.id, wanted))
+    :codes(id, wanted) => :codes(replies.list_codes(state, viewer, id, wanted))
+    :code(typed) => :code(replies.show_code(state, viewer, typed))
+    :words(wanted) => :words(replies.list_words(state, viewer, wanted))
   }
 }
 

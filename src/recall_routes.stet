@@ -68,7 +68,8 @@ fn list(
   id: Str,
   wanted: Wanted,
 ) -> Page<PartialRecallView> {
-  database.read(request, state => replies.list_partial_recalls(state, caller.id, id, wanted))
+  viewer = access.viewer_of(caller)
+  database.read(request, state => replies.list_partial_recalls(state, viewer, id, wanted))
 }
 
 // Without `pattern`, it has the original batch's.

@@ -74,7 +74,7 @@ fn batch_view(state: State, viewer: Member, id: Str) -> BatchView {
 
 // The batch, as the user who is making this change sees it.
 pub fn writers_view(state: State, tx: Tx, id: Str) -> BatchView {
-  batch_view(state, access.signed_in(tx.members, tx.user_id), id)
+  batch_view(state, access.writer_of(tx), id)
 }
 
 // The newest comes first.
@@ -120,10 +120,10 @@ pub fn list_rejections(
   Page { items: page.items, next: page.next }
 }
 
-pub fn export_codes(state: State, viewer: Str, id: Str) -> Export {
+pub fn export_codes(state: State, viewer: Member, id: Str) -> Export {
   claim before exporting.begin(_, of) { of == id }
 
-  access.permit(state, viewer, :see_batches)
+  access.permit(state, viewer.id, :see_batches)
   exporting.begin(state, id)
 }
 
@@ -147,11 +147,11 @@ pub fn partial_recall_view(state: State, batch_id: Str, number: Int) -> PartialR
 // The oldest comes first.
 pub fn list_partial_recalls(
   state: State,
-  viewer: Str,
+  viewer: Member,
   id: Str,
   wanted: Wanted,
 ) -> Page<PartialRecallView> {
-  access.permit(state, viewer, :review)
+  access.permit(state, viewer.id, :review)
   if not state.batches.has(id) { fail error.not_found() }
   rows = state.partial_recalls.all().under(id)
   page = rows.page(wanted.from, wanted.limit, ((_, number), _) => number)
@@ -182,26 +182,26 @@ pub fn code_view(state: State, key: Str) -> CodeView? {
   }
 }
 
-pub fn list_codes(state: State, viewer: Str, id: Str, wanted: Wanted) -> Page<CodeView> {
-  access.permit(state, viewer, :review)
+pub fn list_codes(state: State, viewer: Member, id: Str, wanted: Wanted) -> Page<CodeView> {
+  access.permit(state, viewer.id, :review)
   if not state.batches.has(id) { fail error.not_found() }
   rows = state.codes.all_by(it => it.place).under(id)
   page = rows.page(wanted.from, wanted.limit, (key, _) => copy key)
   Page { items: page.items.filter_map(key => code_view(state, key)), next: page.next }
 }
 
-pub fn show_code(state: State, viewer: Str, typed: Str) -> CodeView {
+pub fn show_code(state: State, viewer: Member, typed: Str) -> CodeView {
   // The only code that it shows is the one that was typed.
   claim if succeeds and state.keeps_codes_apart() {
     folded(result.code.bytes) == typed_key(typed.bytes)
   }
 
-  access.permit(state, viewer, :redeem)
+  access.permit(state, viewer.id, :redeem)
   error.found(code_view(state, error.found(code.key_of_typed(typed))))
 }
 
-pub fn list_words(state: State, viewer: Str, wanted: Wanted) -> Page<Text> {
-  access.permit(state, viewer, :see_batches)
+pub fn list_words(state: State, viewer: Member, wanted: Wanted) -> Page<Text> {
+  access.permit(state, viewer.id, :see_batches)
   page = state.blocked.by_key.all().page(wanted.from, wanted.limit, (_, word) => word)
   Page { items: page.items, next: page.next }
 }

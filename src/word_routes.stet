@@ -17,7 +17,8 @@ pub fn add_routes(edit router: http.Router<Text>) {
 }
 
 fn list(caller: SignedIn<Text>, request: Request, wanted: Wanted) -> Page<Text> {
-  database.read(request, state => replies.list_words(state, caller.id, wanted))
+  viewer = access.viewer_of(caller)
+  database.read(request, state => replies.list_words(state, viewer, wanted))
 }
 
 data NewWords is Json { words: List<Text> }
