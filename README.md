@@ -214,10 +214,10 @@ request and sending the reply are only tested.
 - **Replacing.** It's allowed exactly when the original batch is accepted, there's a pattern to use,
   and the latest replacement, if any, failed or was discarded. It may still be refused as any
   generated batch may.
-- **Exporting.** Only an accepted batch is exported. An export is made in parts, which follow on from
-  one another from the batch's first code to its last. Each has all of its codes that weren't stopped
-  when the export began and nothing else, one on each line, as they were stored. That the route sends
-  every part is only tested.
+- **Exporting.** Only an accepted batch is exported. An export is made in parts. Taken together, they
+  are exactly the batch's codes that weren't stopped when it began, each once, in order and on a line of
+  its own. The route's loop sends each part once and nothing else, and reaches the end unless sending
+  fails. That the route gives the loop the export that it began, and the headers, are only tested.
 
 ### What a GET gives away
 

@@ -6,6 +6,7 @@ import server/verbs { Verbs }
 import ./access
 import ./batch { Quantity }
 import ./decisions
+import ./exporting { Export }
 import ./label { Label }
 import ./paging { Page, Wanted }
 import ./pattern { Pattern }
@@ -151,12 +152,32 @@ fn recall_whole(caller: SignedIn<Text>, request: Request, id: Str, body: http.Bo
 }
 
 fn export_codes(caller: SignedIn<Text>, edit out: http.Stream, request: Request, id: Str) {
+  claim before replies.export_codes(_, _, named) { named == id }
+
   viewer = access.viewer_of(caller)
   var export = database.read(request, state => replies.export_codes(state, viewer, id))
   out.send_with(http.text(200, "").as_attachment("batch-{id}.txt"), to => {
     to.set_length(export.bytes)  // so that a download that's cut short can't pass for a whole one
 
     // allow(lost-edit): only its position changes, which isn't stored
-    while export.next(database.state()) is some(part) { to.add(part) }
+    send_parts(edit export, edit to)
   })
+}
+
+fn send_parts(edit export: Export, edit to: http.BodyWriter) {
+  // It sends each part once, before it reads the next, and sends nothing else.
+  claim before http.BodyWriter.add(_, sent) {
+    last Export.next(_, _) returned some(part)
+      and part.bytes == sent
+      and Export.next.calls.size == http.BodyWriter.add.calls.size + 1
+  }
+
+  claim before Export.next(_, _) { Export.next.calls.size == http.BodyWriter.add.calls.size }
+
+  // Unless it fails, it goes on to the end.
+  claim if succeeds {
+    last Export.next(_, _) returned none and http.BodyWriter.add never failed
+  }
+
+  while export.next(database.state()) is some(part) { to.add(part) }
 }

@@ -1,4 +1,6 @@
-// What gets printed.
+// What gets printed. The claims here are about one part, and whole_export.stet joins them up.
+part whole_export
+
 import ./state { State, part_size }
 import ./statuses
 import ./stops { Stops }
@@ -43,7 +45,9 @@ pub fn Export.next(edit self, state: State) -> Text? {
   claim if result is some(text) {
     old @position < @position <= @size and {
       keys = state.keys_between(@batch_id, old @position, @position - 1)
-      keys.size == @position - old @position and text.bytes == listing(state, @kept(state, keys))
+      keys.size == @position - old @position
+        and text.bytes == listing(state, @kept(state, keys))
+        and every at in 0..keys.size { state.codes.row(keys[at])?.position == old @position + at }
     }
   }
 

@@ -52,3 +52,19 @@ test "an export has each code once on either side of a part's size, as they were
   kept = codes.filter(code => code is not "0" | "498")
   expect rest_of(export, state) == "{kept.join("\n")}\n"
 }
+
+test "an export's parts add up to the whole, though the store changes between them" {
+  var state = State {}
+  codes = List.filled_by(1_001, n => "{n}")
+  add_batch(edit state, "a", :accepted, codes.map(code => code[..]))
+  state.stops.add("a", Set.of([500]), 1)
+  first = copy state
+  later = List.filled_by(4, n => {
+    state.stops.add("a", Set.of([n * 333]), n + 2)
+    add_batch(edit state, "b{n}", :staged, ["X{n}"])
+    copy state
+  })
+
+  expect join_parts(first, "a", later)?.text == "{codes.filter(code => code != "500").join("\n")}\n"
+  expect join_parts(first, "a", later[..2]) is none
+}

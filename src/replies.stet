@@ -122,6 +122,9 @@ pub fn list_rejections(
 
 pub fn export_codes(state: State, viewer: Member, id: Str) -> Export {
   claim before exporting.begin(_, of) { of == id }
+  claim if succeeds {
+    last exporting.begin(_, _) returned begun and identical(begun, result)
+  }
 
   access.permit(state, viewer.id, :see_batches)
   exporting.begin(state, id)

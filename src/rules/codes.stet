@@ -46,6 +46,21 @@ inline fn code_rules(before: State, after: State, edit tx: Tx) {
   if not tx.skips_proof {
     proved require if before.keeps_codes_apart() { after.keeps_codes_apart() }
   }
+
+  // So is this, which follows from the rules above. An export relies on it between its parts.
+  if not tx.skips_proof {
+    proved require every id: Text {
+      if before.is_issued(id) { after.has_same_codes(before, id) }
+    }
+  }
+}
+
+pub spec fn State.has_same_codes(self, earlier: State, id: Text) -> Bool {
+  every key: Text {
+    if @codes.row(key)?.batch_id == id or earlier.codes.row(key)?.batch_id == id {
+      @codes.row(key) == earlier.codes.row(key)
+    }
+  }
 }
 
 // Every code is stored under its own key, and no two keys are one slip apart.
