@@ -4,11 +4,11 @@
 //     stet build
 //     PROGRAM=$PWD/tmp/main DATA=$(mktemp -d) PORT=8099 URL=http://127.0.0.1:8099 \
 //       stet run slow/held_up.stet
-import exec
-import json
 import tasks
 import web
-import ../test/built { Batch, NewBatch, accept, issue, log_in, of_run, recall_part, redeem, start }
+import ../test/built {
+  accept, generate, issue, largest, log_in, of_run, recall_part, redeem, start, stop,
+}
 
 // Redeems the codes one after another, and returns the longest that any of them took.
 fn longest_wait(till: web.Client, codes: [Text]) -> Duration {
@@ -26,8 +26,7 @@ fn main() {
   server = start()
   admin = log_in("admin")
   (_, others) = issue(admin, 2_000)
-  wanted = NewBatch { name: "Spring", pattern: "*".repeat(40), quantity: 100_000 }
-  id = admin.post_json<Batch>("/batches", json.encode(wanted)).id
+  id = generate(admin, "*".repeat(40), largest)
   codes = accept(admin, id)
   _ = tasks.map_index(50_000, max_tasks: 64, n => redeem(admin, codes[n * 2]))
 
@@ -36,7 +35,7 @@ fn main() {
     () => longest_wait(admin, others),
   )
 
-  if exec.stop(server, :term, 10s) is not :exited(0) { panic("the server didn't stop cleanly") }
+  stop(server)
   Console.print("Checkout waited {waited} at most.")
   if waited >= 1s { panic("the run held checkout up") }
 }

@@ -4,17 +4,14 @@
 //     stet build
 //     PROGRAM=$PWD/tmp/main DATA=$(mktemp -d) PORT=8099 URL=http://127.0.0.1:8099 \
 //       stet run slow/hopeless.stet
-import exec
-import json
 import web
-import ../test/built { Batch, NewBatch, import_list, log_in, start, wait_for }
+import ../test/built { generate, import_list, log_in, start, stop, wait_for }
 
 // Returns how long a one-line list took behind the batch, which has to end with this status.
-fn time_behind(api: web.Client, ending: Str, quantity: Int, status: Str, line: Text) -> Duration {
+fn time_behind(api: web.Client, ending: Str, quantity: Int, status: Str, line: Str) -> Duration {
   began = Clock.monotonic()
-  wanted = NewBatch { name: "Autumn", pattern: "BLACK-FRIDAY-NEWSLETTER-2027-{ending}", quantity }
-  id = api.post_json<Batch>("/batches", json.encode(wanted)).id
-  if import_list(api, [line]).status != "staged" { panic("the list wasn't staged") }
+  id = generate(api, "BLACK-FRIDAY-NEWSLETTER-2027-{ending}", quantity)
+  if import_list(api, line).status != "staged" { panic("the list wasn't staged") }
   waited = Clock.monotonic() - began
   if wait_for(api, id, batch => batch.status != "filling").status != status {
     panic("the batch ended with the wrong status")
@@ -33,7 +30,7 @@ fn main() {
   roomy = time_behind(api, "******", 100_000, "staged", "WELCOME")
   tight = time_behind(api, "######", 45_000, "staged", "THANKS")
 
-  if exec.stop(server, :term, 10s) is not :exited(0) { panic("the server didn't stop cleanly") }
+  stop(server)
   Console.print("The list waited {hopeless} if hopeless, {roomy} if roomy and {tight} if tight.")
   if hopeless > roomy { panic("the hopeless pattern held up the queue") }
 }

@@ -1,15 +1,14 @@
 // Takes the built server to the very edge of a full memory, with the largest export and as many
 // blocked words as fit. No request may need memory in proportion to either.
-import exec
 import tasks
 import web
 import ./built {
-  Batch, add_user, export_of, fill_up, issue, log_in, post_with_key, redeem, stage, start, wait_for,
+  Batch, add_user, export_of, fill_up, issue, largest, log_in, post_with_key, redeem, stage,
+  start_with_memory, stop, wait_for,
 }
 
-const largest = 100_000
-
-fn accept(api: web.Client, id: Str) -> Int {
+// Returns the reply's status, since there may be no room.
+fn try_to_accept(api: web.Client, id: Str) -> Int {
   post_with_key(api, "accept", "/batches/{id}/accept", `{}`).status
 }
 
@@ -27,7 +26,7 @@ fn redeem_once_there_is_room(api: web.Client, code: Str) {
 }
 
 fn main() {
-  server = start([exec.EnvVar { name: "STET_MEMORY", value: "112M" }])
+  server = start_with_memory("112M")
   manager = add_user(log_in("admin"), "mona", "manager")
   (_, codes) = issue(manager, 2)
   spare = stage(manager, "XXXX-******", 15_000)
@@ -35,7 +34,7 @@ fn main() {
 
   // The memory in use wavers, so there may be room for this after all.
   fill_up(manager)
-  first_try = accept(manager, id)
+  first_try = try_to_accept(manager, id)
   match (first_try, manager.get_json<Batch>("/batches/{id}").status[..]) {
     (200, "accepted") | (503 | 507, "staged") => {}
     _ => panic("with memory full, accepting got {first_try}")
@@ -46,7 +45,7 @@ fn main() {
   _ = wait_for(manager, spare, batch => batch.codes == 0)
   redeem_once_there_is_room(manager, codes[0])
 
-  if accept(manager, id) != 200 { panic("the batch wasn't accepted") }
+  if try_to_accept(manager, id) != 200 { panic("the batch wasn't accepted") }
   if Set.of(export_of(manager, id)).size != largest { panic("the export is wrong") }
   _ = manager.get("/batches/{id}/codes?limit=1000")
   _ = manager.get("/blocked-words?limit=1000")
@@ -57,5 +56,5 @@ fn main() {
     panic("with memory full, exporting went wrong")
   }
 
-  if exec.stop(server, :term, 10s) is not :exited(0) { panic("the server didn't stop cleanly") }
+  stop(server)
 }

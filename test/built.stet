@@ -1,10 +1,16 @@
 // What the scripts here share. Each starts in an empty folder, with the built server's path in
 // PROGRAM, a free port in PORT, and its address in URL.
 import exec
+import io
 import json { Json }
 import settings
 import tasks
 import web
+
+pub const largest = 100_000
+
+pub data Page<T> { items: List<T>, next: Text? }
+pub Page<T: Json> is Json
 
 pub data NewBatch is Json { name: Text, pattern: Text, quantity: Int }
 
@@ -41,6 +47,27 @@ pub fn start(more_settings: List<exec.EnvVar> = []) -> exec.Child {
   server
 }
 
+// The limit is written as it is for STET_MEMORY.
+pub fn start_with_memory(limit: Setting) -> exec.Child {
+  start([exec.EnvVar { name: "STET_MEMORY", value: limit }])
+}
+
+// Starts the server on an embedded copy of an earlier build's data folder.
+pub fn start_on(old_data: [(Str, [u8])]) -> exec.Child {
+  io.make_folders("data")
+  for (name, bytes) in old_data { io.save("data/{name}", bytes) }
+  start()
+}
+
+pub fn stop(take server: exec.Child) {
+  if exec.stop(server, :term, 10s) is not :exited(0) { panic("the server didn't stop cleanly") }
+}
+
+pub fn kill_and_restart(take server: exec.Child) -> exec.Child {
+  _ = exec.stop(server, :kill, 0s)
+  start()
+}
+
 data Login is Json { name: Text, password: Text }
 data Session is Json { token: Text }
 
@@ -69,16 +96,19 @@ pub fn wait_for(api: web.Client, id: Str, is_ready: fn(Batch) -> Bool) -> Batch 
   panic("the batch is stuck")
 }
 
+// Submits a pattern, and returns its batch's id without waiting.
+pub fn generate(api: web.Client, pattern: Str, quantity: Int, name: Str = "Spring") -> Text {
+  api.post_json<Batch>("/batches", json.encode(NewBatch { name, pattern, quantity })).id
+}
+
 // Generates a batch, and returns its id once it's staged.
 pub fn stage(api: web.Client, pattern: Str, quantity: Int, name: Str = "Spring") -> Text {
-  id = api.post_json<Batch>("/batches", json.encode(NewBatch { name, pattern, quantity })).id
-  wait_for(api, id, batch => batch.status == "staged").id
+  wait_for(api, generate(api, pattern, quantity, name), batch => batch.status == "staged").id
 }
 
 // Generates a batch and accepts it. Returns its id and its codes.
 pub fn issue(manager: web.Client, quantity: Int, name: Str = "Spring") -> (Text, List<Text>) {
-  wanted = NewBatch { name, pattern: "****-****", quantity }
-  id = manager.post_json<Batch>("/batches", json.encode(wanted)).id
+  id = generate(manager, "****-****", quantity, name)
   (id, accept(manager, id))
 }
 
@@ -124,21 +154,20 @@ pub fn recall_part(api: web.Client, id: Str, body: Str, counts: (Int, Int, Int))
   made
 }
 
-// Imports the lines, and returns their batch once it's no longer filling.
-pub fn import_list(api: web.Client, lines: [Text]) -> Batch {
-  upload = web.Request { method: "POST", body: :bytes("text/plain", lines.join("\n").into_bytes()) }
+// Imports the list, and returns its batch once it's no longer filling.
+pub fn import_list(api: web.Client, list: Str) -> Batch {
+  upload = web.Request { method: "POST", body: :bytes("text/plain", list.bytes) }
   id = json.decode<Batch>(api.request("/imports?name=Partner", upload).body).id
   wait_for(api, id, batch => batch.status != "filling")
 }
 
 pub data Clash is Json { batch: Text, code: Text? }
 pub data Rejection is Json { line: Int, text: Text, reason: Text, clash: Clash? }
-data Rejections is Json { items: List<Rejection>, next: Text? }
 
 pub fn rejections_of(api: web.Client, id: Str) -> List<Rejection> {
   var found = List<Rejection>(), cursor = ""
   loop {
-    page = api.get_json<Rejections>("/batches/{id}/rejections?limit=1000&from={cursor}")
+    page = api.get_json<Page<Rejection>>("/batches/{id}/rejections?limit=1000&from={cursor}")
     found.extend(page.items)
     cursor = page.next else return found
   }

@@ -1,13 +1,12 @@
 // One checkout account redeems more codes in a day than the largest batch has.
-import exec
 import tasks
-import ./built { Batch, add_user, issue, log_in, redeem, start }
+import ./built { Batch, add_user, issue, largest, log_in, redeem, start, stop }
 
 fn main() {
   server = start()
   admin = log_in("admin")
   till = add_user(admin, "till", "checkout")
-  batches = [issue(admin, 100_000), issue(admin, 1)]
+  batches = [issue(admin, largest), issue(admin, 1)]
   codes = batches.flat_map(((_, issued)) => issued)
 
   answers = tasks.map_index(codes.size, max_tasks: 64, at => redeem(till, codes[at]))
@@ -23,5 +22,5 @@ fn main() {
   for (id, _) in batches { redeemed += admin.get_json<Batch>("/batches/{id}").redeemed }
   if redeemed != 100_001 { panic("{redeemed} redemptions were saved") }
 
-  if exec.stop(server, :term, 10s) is not :exited(0) { panic("the server didn't stop cleanly") }
+  stop(server)
 }

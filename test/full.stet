@@ -1,27 +1,21 @@
 // Gives the built server more than its memory can hold. The simulator has no memory limit, so a
 // scene can't do this.
 import codec
-import exec
 import json
 import tasks
 import web
 import ./built {
-  Batch, NewBatch, Redemption, add_user, fill_up, log_in, of_run, offer, recall_part, start,
-  wait_for,
+  Batch, NewBatch, Redemption, add_user, fill_up, log_in, of_run, offer, recall_part, stage,
+  start_with_memory, stop, wait_for,
 }
 
-// Returns the batch's id, or none if there's no room for it.
-fn generate(api: web.Client, pattern: Str, quantity: Int) -> Text? {
+// These two return the batch's id, or none if there's no room for it.
+fn offer_pattern(api: web.Client, pattern: Str, quantity: Int) -> Text? {
   wanted = NewBatch { name: "Spring", pattern, quantity }
   json.decode<Batch>(try offer(api, "/batches", :json(json.encode(wanted)))).id
 }
 
-fn stage(api: web.Client, pattern: Str) -> Text {
-  id = generate(api, pattern, 1) else panic("there's no room for one code")
-  wait_for(api, id, batch => batch.status == "staged").id
-}
-
-fn upload(api: web.Client, count: Size, line: fn() -> Text) -> Text? {
+fn offer_list(api: web.Client, count: Size, line: fn() -> Text) -> Text? {
   list = List.filled_by(count, _ => line()).join("\n")
   reply = try offer(api, "/imports?name=Partner", :bytes("text/plain", list.into_bytes()))
   json.decode<Batch>(reply).id
@@ -31,9 +25,9 @@ fn upload(api: web.Client, count: Size, line: fn() -> Text) -> Text? {
 fn submit_each_kind(api: web.Client) -> List<Text> {
   tasks
     .map_index(4, kind => match kind {
-      0 => generate(api, "*".repeat(40), 1_000)
-      1 => upload(api, 1_000, () => codec.hex(Random.bytes(20)))
-      else => upload(api, 4_000, () => "?".repeat(100))
+      0 => offer_pattern(api, "*".repeat(40), 1_000)
+      1 => offer_list(api, 1_000, () => codec.hex(Random.bytes(20)))
+      else => offer_list(api, 4_000, () => "?".repeat(100))
     })
     .filter_map(id => id)
 }
@@ -54,12 +48,12 @@ fn submit_too_much(api: web.Client) {
 }
 
 fn main() {
-  server = start([exec.EnvVar { name: "STET_MEMORY", value: "64M" }])
+  server = start_with_memory("64M")
 
   // The library lets an admin's changes through anyway, so this is an ordinary manager.
   api = add_user(log_in("admin"), "mona", "manager")
-  (issued, staged) = (stage(api, "WELCOME"), stage(api, "AUTUMN"))
-  leaked = stage(api, "THANKS")
+  (issued, staged) = (stage(api, "WELCOME", 1), stage(api, "AUTUMN", 1))
+  leaked = stage(api, "THANKS", 1)
   for id in [issued, leaked] { _ = api.post("/batches/{id}/accept", :json(`{}`)) }
 
   // Batches leave room for checkout.
@@ -78,5 +72,5 @@ fn main() {
   _ = api.post("/batches/{staged}/discard", :json(`{}`))
   _ = wait_for(api, staged, batch => batch.codes == 0)
 
-  if exec.stop(server, :term, 10s) is not :exited(0) { panic("the server didn't stop cleanly") }
+  stop(server)
 }

@@ -1,10 +1,11 @@
 // One checkout account fills the built server's memory with redemptions and their keys. It may be
 // refused only once an account that has redeemed nothing is refused too.
-import exec
 import json
 import tasks
 import web
-import ./built { Batch, add_user, issue, log_in, of_run, post_with_key, redeem, stage, start }
+import ./built {
+  Batch, add_user, issue, log_in, of_run, post_with_key, redeem, stage, start_with_memory, stop,
+}
 
 // The longest orders fill memory soonest.
 const order = "€".repeat(200)
@@ -47,7 +48,7 @@ fn discard(manager: web.Client, id: Str, key: Str) {
 
 fn main() {
   // This is the smallest limit that README.md allows.
-  server = start([exec.EnvVar { name: "STET_MEMORY", value: "112M" }])
+  server = start_with_memory("112M")
   admin = log_in("admin")
   (busy, idle) = (add_user(admin, "busy", "checkout"), add_user(admin, "idle", "checkout"))
   (id, codes) = issue(admin, 60_000, longest_text)
@@ -98,5 +99,5 @@ fn main() {
   recalls = List.filled_by(2, _ => post_with_key(manager, "recall", "/batches/{id}/recall", `{}`))
   if recalls[0].status != 200 or recalls[1] != recalls[0] { panic("the recall went wrong") }
 
-  if exec.stop(server, :term, 10s) is not :exited(0) { panic("the server didn't stop cleanly") }
+  stop(server)
 }

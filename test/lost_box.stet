@@ -1,11 +1,9 @@
 // Recalls a box of the largest batch and replaces it, and then recalls all of the rest while
 // checkout is redeeming the replacement's codes.
-import exec
-import json
 import tasks
 import ./built {
-  Batch, NewBatch, accept, add_user, export_of, log_in, of_run, recall_part, redeem, start,
-  wait_for,
+  Batch, accept, add_user, export_of, generate, largest, log_in, of_run, recall_part, redeem, start,
+  stop, wait_for,
 }
 
 const pattern = "SAVE-****-****"
@@ -14,8 +12,7 @@ fn main() {
   server = start()
   admin = log_in("admin")
   (mark, till) = (add_user(admin, "mark", "marketer"), add_user(admin, "till", "checkout"))
-  wanted = NewBatch { name: "Spring", pattern, quantity: 100_000 }
-  id = mark.post_json<Batch>("/batches", json.encode(wanted)).id
+  id = generate(mark, pattern, largest)
   codes = accept(admin, id)
 
   box = recall_part(admin, id, of_run(codes[500], codes[999]), counts: (500, 0, 0))
@@ -37,5 +34,5 @@ fn main() {
   if answers.any(answer => answer.status != 201) { panic("a good code was refused") }
   if not export_of(mark, id).is_empty() { panic("a stopped code is exported") }
 
-  if exec.stop(server, :term, 10s) is not :exited(0) { panic("the server didn't stop cleanly") }
+  stop(server)
 }

@@ -1,21 +1,17 @@
 // Imports the export of the largest batch, so that every line clashes.
-import exec
-import json
 import ./built {
-  Batch, Clash, NewBatch, Rejection, accept, add_user, import_list, log_in, rejections_of, start,
+  Clash, Rejection, accept, add_user, generate, import_list, largest, log_in, rejections_of, start,
+  stop,
 }
-
-const largest = 100_000
 
 fn main() {
   server = start()
   admin = log_in("admin")
   mark = add_user(admin, "mark", "marketer")
-  wanted = NewBatch { name: "Spring", pattern: "SAVE-****-****", quantity: largest }
-  id = mark.post_json<Batch>("/batches", json.encode(wanted)).id
+  id = generate(mark, "SAVE-****-****", largest)
   codes = accept(admin, id)
 
-  list = import_list(mark, codes)
+  list = import_list(mark, codes.join("\n"))
   if list.status != "failed" or list.rejected != largest { panic("the import is wrong") }
   expected = List.filled_by(largest, at => {
     clash = Clash { batch: id, code: codes[at] }
@@ -23,5 +19,5 @@ fn main() {
   })
 
   if rejections_of(mark, list.id) != expected { panic("the rejections are wrong") }
-  if exec.stop(server, :term, 10s) is not :exited(0) { panic("the server didn't stop cleanly") }
+  stop(server)
 }

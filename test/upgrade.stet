@@ -1,20 +1,17 @@
 // Starts the built server on data that was saved while every marketer could see every pattern. In
 // old_data/, ann has staged the pattern VIP-GOLD, and then a list that repeats a line. bob is
 // another marketer.
-import exec
-import io
 import json { Json }
 import web
-import ./built { log_in, start }
+import ./built { Page, log_in, start_on, stop }
 
 const old_data = embed "old_data/"
 
 data View is Json { id: Text, pattern: Text?, requested: Int, codes: Int, rejected: Int }
-data Views is Json { items: List<View> }
 
 // Returns the list's batch and the pattern's, which have to be the same by either route.
 fn seen_by(user: web.Client) -> (View, View) {
-  listed = user.get_json<Views>("/batches").items
+  listed = user.get_json<Page<View>>("/batches").items
   if listed.map(view => user.get_json<View>("/batches/{view.id}")) != listed {
     panic("the routes disagree")
   }
@@ -23,9 +20,7 @@ fn seen_by(user: web.Client) -> (View, View) {
 }
 
 fn main() {
-  io.make_folders("data")
-  for (name, bytes) in old_data { io.save("data/{name}", bytes) }
-  server = start()
+  server = start_on(old_data)
   bob = log_in("bob")
 
   (list, gold) = seen_by(bob)
@@ -48,5 +43,5 @@ fn main() {
     panic("the export is wrong")
   }
 
-  if exec.stop(server, :term, 10s) is not :exited(0) { panic("the server didn't stop cleanly") }
+  stop(server)
 }

@@ -1,17 +1,13 @@
 // Starts the built server on data that was saved before there were partial recalls. In
 // six_codes_data/, mona has accepted a list of six codes, and till has redeemed DDD-444.
-import exec
-import io
 import json { Json }
 import web
 import ./built {
-  Batch, PartialRecall, export_of, log_in, of_run, post_with_key, recall_part, start,
+  Batch, Page, PartialRecall, export_of, kill_and_restart, log_in, of_run, post_with_key,
+  recall_part, start_on, stop,
 }
 
 const old_data = embed "six_codes_data/"
-
-data Page<T> { items: List<T> }
-Page<T: Json> is Json
 
 data Code is Json { status: Text, partial_recall: Text? }
 
@@ -23,9 +19,7 @@ fn insist_on_conflict(manager: web.Client, path: Url, body: Str, code: Str) {
 }
 
 fn main() {
-  io.make_folders("data")
-  for (name, bytes) in old_data { io.save("data/{name}", bytes) }
-  var server = start()
+  var server = start_on(old_data)
   (mona, till) = (log_in("mona"), log_in("till"))
   Batch { id, recalled, .. } = mona.get_json<Page<Batch>>("/batches").items[0]
   if recalled != 0 { panic("codes are recalled already") }
@@ -37,8 +31,7 @@ fn main() {
   list: Url = "/batches/{id}/partial-recalls"
   insist_on_conflict(mona, list, run, "nothing_to_recall")
 
-  _ = exec.stop(server, :kill, 0s)
-  server = start()
+  server = kill_and_restart(server)
   if mona.get_json<Page<PartialRecall>>(list).items != [first, second] {
     panic("the list is wrong")
   }
@@ -63,5 +56,5 @@ fn main() {
     "wrong_status",
   )
 
-  if exec.stop(server, :term, 10s) is not :exited(0) { panic("the server didn't stop cleanly") }
+  stop(server)
 }
