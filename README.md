@@ -267,9 +267,9 @@ ones. One list finds every code of a pattern as small as GO-#####.
 The tests compare the service with a plain model, and race requests against each other. `stet test
 --thorough` tries every single crash and disk fault that the simulator has, on a batch that fills in
 two steps and on a short list that's discarded and sent again. test/run.stet takes the largest
-batches through the built program, and test/full.stet fills its memory. test/busy_day.stet redeems
-100,001 codes from one account, and test/last_room.stet redeems until memory is full.
-test/nearly_full.stet and test/brim.stet accept and export the largest batch with little room left.
+batches through the built program, and test/submit_until_full.stet fills its memory. test/busy_day.stet redeems
+100,001 codes from one account, and test/redeem_until_full.stet redeems until memory is full.
+test/accept_after_redemptions.stet and test/accept_when_full_of_words.stet accept and export the largest batch with little room left.
 test/lost_box.stet recalls runs of the largest batch, and test/sent_back.stet imports its export.
 The three test/upgrade*.stet start it on earlier builds' data. slow/held_up.stet times checkout
 during the longest run, and slow/hopeless.stet times the queue behind a hopeless pattern. The gate
