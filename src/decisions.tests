@@ -1,18 +1,4 @@
-import ./state { Code }
-
-fn add_batch(edit state: State, id: Str, status: Status, key: Str) {
-  state.batches.put(id, Batch {
-    name: "A",
-    source: :list,
-    requested: 1,
-    size: 1,
-    status,
-    history: [],
-  })
-
-  position = state.codes.all_by(it => it.place).under(id).count()
-  state.codes.put(key, Code { printed: key, batch_id: id, position })
-}
+import ./samples { put_batch }
 
 // Returns the code of the 409, or "" if the batch is accepted.
 fn refusal(edit state: State, checked: WordCheck) -> Text {
@@ -26,7 +12,7 @@ fn refusal(edit state: State, checked: WordCheck) -> Text {
 
 test "a word that's blocked between the check and the change stops the batch" {
   var state = State {}
-  add_batch(edit state, "a", :staged, "DARN1")
+  put_batch(edit state, "a", :staged, ["DARN1"])
   state.blocked.add("HECK", "heck")
   checked = check_words(state, "a")
   state.blocked.add("DARN", "darn")
@@ -37,25 +23,25 @@ test "a word that's blocked between the check and the change stops the batch" {
 
 test "a batch that gained a code after its check has to be checked again" {
   var state = State {}
-  add_batch(edit state, "a", :filling, "ACDE")
+  put_batch(edit state, "a", :filling, ["ACDE"])
   checked = check_words(state, "a")
-  add_batch(edit state, "a", :staged, "WXYY")
+  put_batch(edit state, "a", :staged, ["ACDE", "WXYY"])
   expect refusal(edit state, checked) == "wrong_status"
   expect refusal(edit state, check_words(state, "a")) == ""
 }
 
 test "another batch's new codes don't stop one that was checked before them" {
   var state = State {}
-  add_batch(edit state, "a", :staged, "ACDE")
+  put_batch(edit state, "a", :staged, ["ACDE"])
   checked = check_words(state, "a")
-  add_batch(edit state, "b", :filling, "WXYY")
+  put_batch(edit state, "b", :filling, ["WXYY"])
   expect refusal(edit state, checked) == ""
 }
 
 test "one batch's check doesn't let another through" {
   var state = State {}
-  add_batch(edit state, "a", :staged, "ACDE")
-  add_batch(edit state, "b", :staged, "DARN1")
+  put_batch(edit state, "a", :staged, ["ACDE"])
+  put_batch(edit state, "b", :staged, ["DARN1"])
   state.blocked.add("DARN", "darn")
   expect refusal(edit state, check_words(state, "a")) == ""
   expect refusal(edit state, check_words(state, "b")) == "blocked_word"

@@ -1,6 +1,6 @@
 import error
-import ./batch { Batch, Status }
-import ./state { Code }
+import ./batch { Status }
+import ./samples { put_batch }
 
 pub fn text_of(state: State, id: Str) -> Text { rest_of(begin(state, id), state) }
 
@@ -11,26 +11,10 @@ fn rest_of(take export: Export, state: State) -> Text {
   text
 }
 
-fn add_batch(edit state: State, id: Str, status: Status, codes: [Str]) {
-  size = codes.size
-  state.batches.put(id, Batch {
-    name: "A",
-    source: :list,
-    requested: size,
-    size,
-    status,
-    history: [],
-  })
-
-  for position, key in codes {
-    state.codes.put(key, Code { printed: key.lower_ascii(), batch_id: id, position })
-  }
-}
-
 test "an export has just its own batch's codes, even if another's id begins the same way" {
   var state = State {}
-  add_batch(edit state, "b1", :accepted, ["WXYY", "ACDE"])
-  add_batch(edit state, "b10", :staged, ["MNPQ"])
+  put_batch(edit state, "b1", :accepted, ["wxyy", "acde"])
+  put_batch(edit state, "b10", :staged, ["MNPQ"])
   expect text_of(state, "b1") == "wxyy\nacde\n"
   expect text_of(state, "b") fails error.Error { status: 404, .. }
 }
@@ -38,14 +22,14 @@ test "an export has just its own batch's codes, even if another's id begins the 
 test "only an accepted batch is exported" {
   var state = State {}
   status: Status = each(:filling, :staged, :recalled, :discarded, :failed(:too_crowded))
-  add_batch(edit state, "a", status, ["ACDE"])
+  put_batch(edit state, "a", status, ["ACDE"])
   expect text_of(state, "a") fails error.Error { status: 409, .. }
 }
 
 test "an export has each code once on either side of a part's size, as they were when it began" {
   var state = State {}
   codes = List.filled_by(each(499, 500, 501, 1_001), n => "{n}")
-  add_batch(edit state, "a", :accepted, codes.map(code => code[..]))
+  put_batch(edit state, "a", :accepted, codes)
   state.stops.add("a", Set.of([0, 498]), 1)
   export = begin(state, "a")
   state.stops.add("a", Set.of([1, 497]), 2)
@@ -56,12 +40,12 @@ test "an export has each code once on either side of a part's size, as they were
 test "an export's parts add up to the whole, though the store changes between them" {
   var state = State {}
   codes = List.filled_by(1_001, n => "{n}")
-  add_batch(edit state, "a", :accepted, codes.map(code => code[..]))
+  put_batch(edit state, "a", :accepted, codes)
   state.stops.add("a", Set.of([500]), 1)
   first = copy state
   later = List.filled_by(4, n => {
     state.stops.add("a", Set.of([n * 333]), n + 2)
-    add_batch(edit state, "b{n}", :staged, ["X{n}"])
+    put_batch(edit state, "b{n}", :staged, ["X{n}"])
     copy state
   })
 

@@ -1,7 +1,6 @@
-import ./batch { Batch }
 import ./exporting
 import ./redeeming
-import ./state { Code }
+import ./samples { put_batch }
 import ./stops { block_size }
 
 // Three blocks and a part of a fourth.
@@ -13,19 +12,7 @@ fn code_at(batch_id: Str, position: Int) -> Text { "{batch_id}X{position}" }
 fn with_batches() -> State {
   var state = State {}
   for id in ["A", "A1"] {
-    state.batches.put(id, Batch {
-      name: "A",
-      source: :list,
-      requested: batch_size,
-      size: batch_size,
-      status: :accepted,
-      history: [],
-    })
-
-    for position in 0..batch_size {
-      key = code_at(id, position)
-      state.codes.put(key, Code { printed: key, batch_id: id, position })
-    }
+    put_batch(edit state, id, :accepted, List.filled_by(batch_size, at => code_at(id, at)))
   }
 
   state
