@@ -188,5 +188,11 @@ pub State is saved_state.Stored {
     redemption_rules(before, after, author, edit tx)
     list_rules(before, after, edit tx)
     partial_recall_rules(before, after, author, edit tx)
+
+    // Keep a `proved require` here. A function hands its helpers' on to its callers, which are the
+    // routes and jobs, only if it has one of its own.
+    if not tx.skips_proof {
+      proved require if before.gives_turns() { after.gives_turns() }
+    }
   }
 }

@@ -64,11 +64,6 @@ inline fn batch_rules(before: State, after: State, author: Author, edit tx: Tx) 
 
   kept_is_exact = tx.keeps_rule("a finished batch has all that was asked for", is_exact)
   proved require kept_is_exact
-
-  // This one is only proved.
-  if not tx.skips_proof {
-    proved require if before.gives_turns() { after.gives_turns() }
-  }
 }
 
 // A batch that has codes to gain or to free has a turn, and a finished one has none.
