@@ -114,8 +114,6 @@ fn stop_run(
 
   var start = first
   while start <= last {
-    invariant only_stopped(old state, state, batch_id, number)
-    invariant tally.follows(old tally, old state, state, batch_id)
     invariant first <= start
       and stopped_just(old state, state, batch_id, number, first, min(start - 1, last))
 

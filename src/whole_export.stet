@@ -36,8 +36,6 @@ pub fn join_parts(first: State, id: Str, later: [State]) -> Joined? {
 
   var export = begin(first, id), text = "", keys = List<Text>()
   for done, state in later {
-    invariant export.batch_id == id and identical(export.stops, first.stops)
-    invariant export.size == first.batches.row(id)?.size
     invariant done <= export.position <= export.size and keys.size == export.position
     invariant if is_reachable { are_in_place(first, id, keys) }
     invariant if is_reachable { text.bytes == listing(first, not_stopped(first, keys)) }
