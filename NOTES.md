@@ -48,8 +48,8 @@ None.
   Discard it and submit it again. Codes that are already issued go on working.
 - If a word is added while a batch is being accepted, the manager gets 409 `words_changed`, and can
   try again. A batch that gains its last codes meanwhile gets 409 `wrong_status`.
-- Batches are filled one at a time, in the order they came. Of two codes that are too close, the
-  one in the earlier batch or on the earlier line is kept.
+- Batches are filled in the order they came. Of two codes that are too close, the one in the earlier
+  batch or on the earlier line is kept.
 - A failed or discarded batch's codes can be used again, even by a batch that was already waiting.
 - Codes that were stopped before a whole recall go on showing their `partial_recall`.
 - A marketer is still shown a `clash`'s `code` if a partial recall has stopped that code.
