@@ -332,7 +332,7 @@ tell. Nor do they stop a marketer from guessing, as the limits above say.
     stet prove --thorough
     stet test --thorough --scripts
 
-Together they take about 20 minutes, and a plain `stet test` takes one or two. The tests in src/
+Together they take 10 to 20 minutes, and a plain `stet test` takes one or two. The tests in src/
 compare the service with a plain model. Those in src/scenes/ run the whole server on a simulated
 network and disk, and race requests against each other. With `--thorough`, they try every single
 crash and disk fault that the simulator has, on a batch that fills in two rounds and on a short list
